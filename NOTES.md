@@ -1,0 +1,15 @@
+# Notes
+
+## Open questions about the spec
+- **What if a part's other route is damaged too?** The spec has two marks, "solely dependent" and "another listed route". A beam on two cracked bearings is solely dependent on neither, but "another route" alone would sound like good news. So it gets a third mark, which says that its other routes all meet a finding.
+- **May a span fold if it has no finding, but rests on a damaged pier of its neighbor?** The spec allows it, but also wants everything above a defect shaded. Here such a span is always drawn by itself.
+- **Do matching spans fold when others lie between them?** Here they don't, so that the picture keeps the bridge's order.
+
+## Rules that must always hold
+1. A part is marked solely dependent on a defect when all of its listed routes to the ground pass through that defect, and only then.
+2. Everything above a defect is shaded, and nothing else is.
+3. I'm never shown a way around the damage unless there is a listed route that meets no finding.
+4. Spans fold only when their members and connections match, and a fold never hides a finding or a shaded part.
+5. The folded counts add up to my full inventory.
+6. Every member is drawn in its own span, above all that it rests on.
+7. A list with a mistake in it is refused, and never drawn as a guess.
