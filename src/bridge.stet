@@ -1,0 +1,37 @@
+// A bridge as its inspector listed it: the spans, their members, and what each member rests on.
+
+// The kinds of member, in their usual order from the deck to the ground.
+pub table Kind | singular: Str | plural: Str {
+  panel        | "deck panel"  | "deck panels"
+  beam         | "beam"        | "beams"
+  bearing      | "bearing"     | "bearings"
+  pier         | "pier"        | "piers"
+}
+
+// A member's index in `Bridge.members`.
+pub type MemberId = Size
+
+pub data Member {
+  name: Text,
+  kind: Kind,
+  span: Size,  // This is an index in `Bridge.span_names`.
+  line: Size,  // The line that lists the member, which orders it among its neighbors.
+  supports: List<MemberId>,
+  is_on_ground: Bool,
+  findings: List<Text>,
+}
+
+pub fn Member.is_damaged(self) -> Bool { not @findings.is_empty() }
+
+// The members are in order from the ground up, so that one pass can follow every route.
+pub data Bridge { title: Text?, span_names: List<Text>, members: List<Member> }
+  where is_ground_up(members) and every member in members { member.span < span_names.size }
+
+// Whether each member rests on something, and comes after all that it rests on. Then no route goes
+// in a circle, and every one ends at the ground.
+pub fn is_ground_up(members: [Member]) -> Bool {
+  every id, member in members {
+    (member.is_on_ground or member.supports.size > 0)
+      and member.supports.all(support => support < id)
+  }
+}
