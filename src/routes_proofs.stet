@@ -1,0 +1,266 @@
+// What the marks mean, in terms of whole routes, and the proof that the code gives just those.
+part of routes
+
+// ## The rules
+// A member is marked as above a defect exactly when one of its routes passes through it.
+pub proof fn shades_all_that_is_above(bridge: Bridge, start: MemberId, defect: MemberId) {
+  require start < bridge.members.size
+  claim (exposures(bridge)[start].dependence_on(defect) is not none)
+    == (is_defect(bridge.members, defect) and has_route_through(bridge.members, start, defect))
+
+  matches_routes(bridge.members, exposures(bridge), start, defect)
+}
+
+// A member is marked solely dependent on a defect exactly when no route goes around it.
+pub proof fn sole_means_every_route(bridge: Bridge, start: MemberId, defect: MemberId) {
+  require start < bridge.members.size
+  claim (exposures(bridge)[start].dependence_on(defect) is some(:sole))
+    == (is_defect(bridge.members, defect) and not has_route_around(bridge.members, start, defect))
+
+  matches_routes(bridge.members, exposures(bridge), start, defect)
+}
+
+// Nobody is reassured by a route that is itself damaged, or alarmed when a clear one is listed.
+pub proof fn other_route_is_clear(bridge: Bridge, start: MemberId, defect: MemberId) {
+  require start < bridge.members.size
+  claim if exposures(bridge)[start].dependence_on(defect) is some(dependence) {
+    (dependence is :other_route) == has_clear_route(bridge.members, start)
+  }
+
+  matches_routes(bridge.members, exposures(bridge), start, defect)
+}
+
+// A member's overall mark is the worst of its marks for each defect.
+pub proof fn overall_mark_is_the_worst(bridge: Bridge, start: MemberId) {
+  require start < bridge.members.size
+  claim is_worst_mark(exposures(bridge)[start])
+
+  spec exposure = exposures(bridge)[start]
+  prove every defect: MemberId {
+    if exposure.on_every_route.has(defect) { exposure.on_some_route.has(defect) }
+  } by {
+    every_implies_some(bridge.members, exposures(bridge), start, defect)
+  }
+}
+
+// ## Their terms
+// A route from `start` lists the members below it, down to one that stands on the ground. It's
+// empty if `start` stands there itself.
+pub spec fn is_route(members: [Member], start: Int, route: [MemberId]) -> Bool {
+  decreases route.size
+
+  if not (0 <= start < members.size) { return false }
+  if route.size == 0 { return members[start].is_on_ground }
+  members[start].supports.has(route[0]) and is_route(members, route[0], route[1..])
+}
+
+pub spec fn is_defect(members: [Member], id: Int) -> Bool {
+  0 <= id < members.size and members[id].findings.size > 0
+}
+
+pub spec fn has_route_through(members: [Member], start: Int, id: MemberId) -> Bool {
+  any route: List<MemberId> { is_route(members, start, route) and route.has(id) }
+}
+
+pub spec fn has_route_around(members: [Member], start: Int, id: MemberId) -> Bool {
+  any route: List<MemberId> { is_route(members, start, route) and not route.has(id) }
+}
+
+pub spec fn has_clear_route(members: [Member], start: Int) -> Bool {
+  any route: List<MemberId> {
+    is_route(members, start, route) and every id in route { not is_defect(members, id) }
+  }
+}
+
+pub spec fn is_worst_mark(exposure: Exposure) -> Bool {
+  match exposure.dependence() {
+    none => every defect: MemberId { exposure.dependence_on(defect) is none }
+    some(worst) => (any defect: MemberId { exposure.dependence_on(defect) == worst })
+      and every defect: MemberId {
+        worst is :sole
+          or exposure.dependence_on(defect) is none
+          or exposure.dependence_on(defect) == worst
+      }
+  }
+}
+
+// ## The proof
+// The code works from each member's supports alone. The lemmas lift that to whole routes.
+spec fn is_at(members: [Member], support: Int, defect: Int) -> Bool {
+  support == defect and is_defect(members, defect)
+}
+
+spec fn follows_from_supports(
+  exposure: Exposure,
+  member: Member,
+  members: [Member],
+  below: [Exposure],
+) -> Bool {
+  below.size <= members.size
+    and (every support in member.supports { support < below.size })
+    and (every defect: MemberId {
+      exposure.on_some_route.has(defect) == any support in member.supports {
+        is_at(members, support, defect) or below[support].on_some_route.has(defect)
+      }
+    })
+    and (every defect: MemberId {
+      exposure.on_every_route.has(defect)
+        == (not member.is_on_ground and every support in member.supports {
+          is_at(members, support, defect) or below[support].on_every_route.has(defect)
+        })
+    })
+    and exposure.has_clear_route
+      == (member.is_on_ground or any support in member.supports {
+        not is_defect(members, support) and below[support].has_clear_route
+      })
+}
+
+pub spec fn are_exposures(members: [Member], found: [Exposure]) -> Bool {
+  found.size <= members.size and every id in 0..found.size {
+    follows_from_supports(found[id], members[id], members, found)
+  }
+}
+
+// Whatever holds of all routes, holds of this one.
+proof fn on_any_route(
+  members: [Member],
+  found: [Exposure],
+  start: MemberId,
+  route: [MemberId],
+  defect: MemberId,
+) {
+  require found.size == members.size, are_exposures(members, found), is_route(members, start, route)
+  decreases route.size
+  claim if found[start].on_every_route.has(defect) { route.has(defect) }
+  claim if is_defect(members, defect) and route.has(defect) {
+    found[start].on_some_route.has(defect)
+  }
+
+  claim if every id in route { not is_defect(members, id) } { found[start].has_clear_route }
+
+  if route.size > 0 { on_any_route(members, found, route[0], route[1..], defect) }
+}
+
+spec fn is_solved(members: [Member], found: [Exposure]) -> Bool {
+  found.size == members.size and are_exposures(members, found) and every id, member in members {
+    (member.is_on_ground or member.supports.size > 0)
+      and every support in member.supports { support < id }
+  }
+}
+
+// Each of the next three builds the route that an Exposure says there is.
+spec fn route_around(
+  members: [Member],
+  found: [Exposure],
+  start: Int,
+  defect: MemberId,
+) -> [MemberId] {
+  decreases start
+  claim result.size <= max(start, 0)
+  claim if is_solved(members, found) and 0 <= start < members.size {
+    is_route(members, start, result)
+      and (if is_defect(members, defect) and not found[start].on_every_route.has(defect) {
+        not result.has(defect)
+      })
+  }
+
+  if not (is_solved(members, found) and 0 <= start < members.size) or members[start].is_on_ground {
+    return []
+  }
+
+  supports = members[start].supports
+  next = supports[
+    supports.find_where(id => id != defect and not found[id].on_every_route.has(defect)) else 0
+  ]
+  [next] + route_around(members, found, next, defect)
+}
+
+spec fn route_through(
+  members: [Member],
+  found: [Exposure],
+  start: Int,
+  defect: MemberId,
+) -> [MemberId] {
+  decreases start
+  claim result.size <= max(start, 0)
+  claim if is_solved(members, found)
+      and 0 <= start < members.size
+      and found[start].on_some_route.has(defect) {
+    is_route(members, start, result) and result.has(defect) and is_defect(members, defect)
+  }
+
+  if not (is_solved(members, found) and 0 <= start < members.size) { return [] }
+  supports = members[start].supports
+  at = supports.find_where(id => is_at(members, id, defect) or found[id].on_some_route.has(defect))
+    else return []
+  next = supports[at]
+  if is_at(members, next, defect) { return [next] + route_around(members, found, next, defect) }
+  [next] + route_through(members, found, next, defect)
+}
+
+spec fn clear_route(members: [Member], found: [Exposure], start: Int) -> [MemberId] {
+  decreases start
+  claim result.size <= max(start, 0)
+  claim if is_solved(members, found)
+      and 0 <= start < members.size
+      and found[start].has_clear_route {
+    is_route(members, start, result) and every id in result { not is_defect(members, id) }
+  }
+
+  if not (is_solved(members, found) and 0 <= start < members.size) or members[start].is_on_ground {
+    return []
+  }
+
+  supports = members[start].supports
+  at = supports.find_where(id => not is_defect(members, id) and found[id].has_clear_route)
+    else return []
+  [supports[at]] + clear_route(members, found, supports[at])
+}
+
+proof fn matches_routes(members: [Member], found: [Exposure], start: MemberId, defect: MemberId) {
+  require is_solved(members, found), start < members.size <= 1 << 48
+  claim found[start].on_some_route.has(defect)
+    == (is_defect(members, defect) and has_route_through(members, start, defect))
+  claim (found[start].on_every_route.has(defect) and is_defect(members, defect))
+    == (is_defect(members, defect) and not has_route_around(members, start, defect))
+  claim found[start].has_clear_route == has_clear_route(members, start)
+  claim if is_defect(members, defect) and found[start].on_every_route.has(defect) {
+    found[start].on_some_route.has(defect) and not found[start].has_clear_route
+  }
+
+  prove every route: List<MemberId> {
+    if is_route(members, start, route) {
+      (if found[start].on_every_route.has(defect) { route.has(defect) })
+        and (if is_defect(members, defect) and route.has(defect) {
+          found[start].on_some_route.has(defect)
+        })
+        and (if every id in route { not is_defect(members, id) } { found[start].has_clear_route })
+    }
+  } by {
+    on_any_route(members, found, start, route, defect)
+  }
+
+  prove is_route(members, start, route_around(members, found, start, defect))
+  prove if found[start].on_some_route.has(defect) {
+    is_route(members, start, route_through(members, found, start, defect))
+  }
+
+  prove if found[start].has_clear_route {
+    is_route(members, start, clear_route(members, found, start))
+  }
+}
+
+proof fn every_implies_some(
+  members: [Member],
+  found: [Exposure],
+  start: MemberId,
+  defect: MemberId,
+) {
+  require is_solved(members, found), start < members.size
+  decreases start
+  claim if found[start].on_every_route.has(defect) { found[start].on_some_route.has(defect) }
+
+  if members[start].supports.first() is some(next) {
+    every_implies_some(members, found, next, defect)
+  }
+}

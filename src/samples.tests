@@ -1,0 +1,35 @@
+// Bridges for the other modules' tests.
+import ./bridge { Bridge, Kind, MemberId }
+
+pub fn id_of(bridge: Bridge, name: Str) -> MemberId {
+  bridge.members.find_where(member => member.name == name) else panic("no member is named {name}")
+}
+
+// A generated member. Each support counts back through the members before it, and past them is the
+// ground, so any kind may rest on any other, in any span, but never in a circle.
+pub data Seed { kind: Kind, span: SpanSeed, supports: SupportSeeds, is_damaged: Bool }
+pub type SpanSeed = Int where 0 <= it <= 3
+pub type SupportSeeds = List<u8> where 1 <= it.size <= 3
+pub type Seeds = List<Seed> where 1 <= it.size <= 12
+
+// Writes a list whose members are named M0, M1 and so on.
+pub fn tangle(seeds: Seeds) -> Text {
+  var list = ""
+  for span in 0..=3 {
+    if seeds.any(seed => seed.span == span) { list.add("span {span}\n") }
+    for at, seed in seeds {
+      if seed.span != span { continue }
+      supports =
+        seed_supports(seeds, at).map(below => if below < 0 { "ground" } else { "M{below}" })
+      list.add("{seed.kind.name} M{at} on {supports.join(" ")}\n")
+      if seed.is_damaged { list.add("finding M{at}: cracked\n") }
+    }
+  }
+
+  list
+}
+
+// The indexes of what a seed rests on, where -1 is the ground.
+pub fn seed_supports(seeds: Seeds, at: Int) -> List<Int> {
+  Set.of(seeds[at].supports.map(back => at - 1 - Int(back) % (at + 1))).keys()
+}
