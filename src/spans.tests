@@ -1,0 +1,61 @@
+import ./listing
+import ./rows
+
+// Gives each span a letter, which is the same for spans that match.
+fn letters(spans: [Str]) -> Text {
+  var list = ""
+  for at, members in spans { list.add("span {at}\n{members.replace("; ", "\n")}\n") }
+  bridge = listing.parse(list)
+  described = describe(bridge, rows.assign(bridge))
+  described
+    .map(span => {
+      first =
+        described.find_where(other => other.pattern == span.pattern) else panic("it matches itself")
+      "{Char(u8('a' + first))}"
+    })
+    .join("")
+}
+
+const plain = "panel D on G H; beam G on P; beam H on Q; pier P on ground; pier Q on ground"
+
+test "names, and the order of kinds and of supports, make no difference" {
+  other = "pier p on ground; beam g on p; pier q on ground; beam h on q; panel d on h g"
+  expect letters([plain, other]) == "aa"
+}
+
+test "any difference in members or connections does" {
+  other = each(
+    "panel d on g; beam g on p; beam h on q; pier p on ground; pier q on ground",
+    "panel d on g h; beam g on p; beam h on p; pier p on ground; pier q on ground",
+    "panel d on g h; beam g on p ground; beam h on q; pier p on ground; pier q on ground",
+    "panel d on g h; bearing g on p; bearing h on q; pier p on ground; pier q on ground",
+    "panel d on g h; beam g on p; beam h on q; pier p on ground; pier q on ground; pier r on ground",
+  )
+  expect letters([plain, other]) == "ab"
+}
+
+test "spans that share piers match, apart from those at the ends" {
+  expect letters([
+    "beam G1 on A P1; pier A on ground; pier P1 on ground",
+    "beam G2 on P1 P2; pier P2 on ground",
+    "beam G3 on P2 P3; pier P3 on ground",
+    "beam G4 on P3 Z; pier Z on ground",
+  ]) == "abbd"
+
+  // Here each pier is listed with the span that it begins.
+  expect letters([
+    "beam G1 on A P1; pier A on ground",
+    "beam G2 on P1 P2; pier P1 on ground",
+    "beam G3 on P2 P3; pier P2 on ground",
+    "beam G4 on P3 Z; pier P3 on ground; pier Z on ground",
+  ]) == "abbd"
+}
+
+test "it matters which span a support is in, and what else a member carries" {
+  expect letters([
+    "beam G1 on P1; pier P1 on ground",
+    "beam G2 on P2; pier P2 on ground",
+    "beam G3 on P2; pier P3 on ground",
+    "beam G4 on P4; pier P4 on ground",
+  ]) == "abca"
+}
