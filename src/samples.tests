@@ -33,3 +33,18 @@ pub fn tangle(seeds: Seeds) -> Text {
 pub fn seed_supports(seeds: Seeds, at: Int) -> List<Int> {
   Set.of(seeds[at].supports.map(back => at - 1 - Int(back) % (at + 1))).keys()
 }
+
+// Writes a list of spans that share their piers. Span N has the panel DN, the beam GN, the bearings
+// LN and RN, and the pier PN. The first span also has the pier P0.
+pub fn viaduct(span_count: Int, damaged: [Str] = []) -> Text {
+  var list = ""
+  for n in 1..=span_count {
+    list.add("span {n}\npanel D{n} on G{n}\nbeam G{n} on L{n} R{n}\n")
+    list.add("bearing L{n} on P{n - 1}\nbearing R{n} on P{n}\n")
+    if n == 1 { list.add("pier P0 on ground\n") }
+    list.add("pier P{n} on ground\n")
+  }
+
+  for name in damaged { list.add("finding {name}: cracked\n") }
+  list
+}
