@@ -1,0 +1,160 @@
+// Places the members on a grid, with a column for each fold, in pixels from the grid's top left.
+import ./bridge { Kind, MemberId }
+import ./folds { Fold }
+import ./lettering
+import ./spans { Role }
+import ./survey { Survey }
+
+pub const name_size = 13
+pub const name_height = 28  // The part of a tile that has its name. Its marks go below that.
+pub const mark_size = 11
+pub const mark_height = 20
+pub const heading_size = 13
+pub const row_gap = 48
+
+const marks_per_line = 4
+const tile_gap = 14
+const column_padding = 8
+const min_column_width = 170  // This leaves room beside two bearings for a pier to move over.
+
+pub data Layout { columns: List<Column>, rows: List<Row>, tiles: List<Tile> }
+pub data Column { fold: Fold, heading: Text, x: Int, width: Int }
+pub data Row { kinds: List<Kind>, y: Int, height: Int }
+
+// The box that's drawn for a member. In a fold, it stands for the same member of each span.
+pub data Tile {
+  members: List<MemberId>,
+  label: Text,
+  column: Size,
+  row: Size,
+  x: Int = 0,
+  width: Int,
+  height: Int,
+  marks_across: Int,
+  mark_width: Int,
+}
+
+pub fn Tile.center(self) -> Int { @x + @width / 2 }
+
+pub fn Layout.width(self) -> Int { @columns.sum(column => column.width) }
+pub fn Layout.ground_y(self) -> Int { @rows.sum(row => row.height + row_gap) }
+
+pub fn arrange(survey: Survey) -> Layout {
+  var columns = List<Column>(), tiles = List<Tile>(), x = 0
+  for index, fold in survey.folds {
+    pattern = survey.spans[fold.first].pattern
+    var own = List.filled_by(pattern.size, at => new_tile(survey, index, at))
+    heading = heading_of(survey.bridge.span_names, fold)
+    width = place_across(edit own, pattern, x, lettering.width(heading, heading_size) + tile_gap)
+
+    columns.push(Column { fold, heading, x, width })
+    tiles.append(own)
+    x += width
+  }
+
+  Layout { columns, rows: stack_rows(survey, tiles), tiles }
+}
+
+fn heading_of(span_names: [Text], fold: Fold) -> Text {
+  if fold.count == 1 { return "Span {span_names[fold.first]}" }
+  "Spans {span_names[fold.first]} to {span_names[fold.last()]}"
+}
+
+// Makes the tile for the member that's at this position in each of the column's spans.
+fn new_tile(survey: Survey, column: Size, at: Size) -> Tile {
+  fold = survey.folds[column]
+  members = survey.spans[fold.first..=fold.last()].map(span => span.members[at])
+  first = members[0]
+  var label = copy survey.bridge.members[first].name
+  if fold.count > 1 {
+    label.add(" … {survey.bridge.members[members[fold.count - 1]].name}")
+  }
+
+  mark_count = survey.exposures[first].on_some_route.size
+  mark_width = max(lettering.width("{survey.defects.size}", mark_size) + 12, mark_height)
+
+  // A member that's above very many defects grows in both directions.
+  marks_across = min(mark_count, max(marks_per_line, mark_count.isqrt()))
+  mark_lines = if mark_count == 0 { 0 } else { mark_count.ceil_div(marks_across) }
+
+  Tile {
+    members,
+    label,
+    column,
+    row: survey.rows[first],
+    width: max(max(lettering.width(label, name_size) + 20, 52), marks_across * mark_width + 8),
+    height: name_height + if mark_lines == 0 { 0 } else { mark_lines * mark_height + 4 },
+    marks_across,
+    mark_width,
+  }
+}
+
+// Spreads each row's tiles across a column that starts at `left`, and returns the column's width.
+fn place_across(edit tiles: [Tile], pattern: [Role], left: Int, heading_width: Int) -> Int {
+  var by_row = Map<Size, List<Size>>()
+  for at, tile in tiles { by_row.get_or_insert(tile.row, []).push(at) }
+
+  var inner = max(min_column_width, heading_width)
+  for _, row in by_row {
+    inner = max(inner, row.sum(at => tiles[at].width + tile_gap))
+  }
+
+  for _, row in by_row {
+    cells = share_out(row.map(at => tiles[at].width), left + column_padding, inner)
+    for position, at in row { tiles[at].settle_in(cells[position], pattern[at]) }
+  }
+
+  inner + 2 * column_padding
+}
+
+pub data Cell { x: Int, width: Int }
+
+// Gives each item a cell that's as wide as it needs, plus an equal share of the room that's left.
+fn share_out(widths: [Int], left: Int, room: Int) -> List<Cell> {
+  require widths.size > 0, widths.sum(width => width + tile_gap) <= room
+
+  spare = room - widths.sum(width => width + tile_gap)
+  var cells = List<Cell>(), x = left
+  for at, width in widths {
+    share = spare * (at + 1) / widths.size - spare * at / widths.size
+    cells.push(Cell { x: x + tile_gap / 2, width: width + share })
+    x += width + share + tile_gap
+  }
+
+  cells
+}
+
+// Panels fill their cells, to look like a deck. A member that helps to carry the next span or the
+// one before moves toward it, which puts a shared pier where the two meet.
+fn Tile.settle_in(edit self, cell: Cell, role: Role) {
+  if role.kind is :panel { @width = cell.width }
+
+  spare = cell.width - @width
+  @x = cell.x
+    + match (
+      role.carries.any(place => place.spans_away < 0),
+      role.carries.any(place => place.spans_away > 0),
+    ) {
+      (true, false) => 0
+      (false, true) => spare
+      else => spare / 2
+    }
+}
+
+fn stack_rows(survey: Survey, tiles: [Tile]) -> List<Row> {
+  last_row = survey.rows.max() else panic("a bridge has members")
+  var rows = List.filled(last_row + 1, Row { kinds: [], y: 0, height: 0 })
+  for tile in tiles {
+    edit row = rows[tile.row]
+    row.kinds.push_unique(survey.bridge.members[tile.members[0]].kind)
+    row.height = max(row.height, tile.height)
+  }
+
+  var y = 0
+  for edit row in rows {
+    row.y = y
+    y += row.height + row_gap
+  }
+
+  rows
+}
