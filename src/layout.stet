@@ -32,12 +32,22 @@ pub data Tile {
   height: Int,
   marks_across: Int,
   mark_width: Int,
+  lowest_support_row: Size,  // The ground counts as one more row.
+  lanes: List<Lane> = [],
 }
+
+// A gap that's kept in a lower row for a tile's lines. Without it they'd pass behind another tile,
+// and seem to rest on that one.
+pub data Lane { row: Size, x: Int }
 
 pub fn Tile.center(self) -> Int { @x + @width / 2 }
 
 pub fn Layout.width(self) -> Int { @columns.sum(column => column.width) }
-pub fn Layout.ground_y(self) -> Int { @rows.sum(row => row.height + row_gap) }
+
+pub fn Layout.ground_y(self) -> Int {
+  last = @rows[@rows.size - 1]
+  last.y + last.height + row_gap
+}
 
 pub fn arrange(survey: Survey) -> Layout {
   var columns = List<Column>(), tiles = List<Tile>(), x = 0
@@ -86,25 +96,60 @@ fn new_tile(survey: Survey, column: Size, at: Size) -> Tile {
     height: name_height + if mark_lines == 0 { 0 } else { mark_lines * mark_height + 4 },
     marks_across,
     mark_width,
+    lowest_support_row: members.map(id => lowest_support_row(survey, id)).max()
+      else panic("a fold has a span"),
   }
 }
 
+fn lowest_support_row(survey: Survey, id: MemberId) -> Size {
+  member = survey.bridge.members[id]
+  if member.is_on_ground { return survey.row_count }
+  member.supports.map(support => survey.rows[support]).max() else panic("it rests on something")
+}
+
+// A place in a row for a tile, or for a lane of a tile above. `across` runs from 0 at the left
+// to 1.
+type Slot { tile: Size, is_lane: Bool, width: Int, across: F64 }
+
 // Spreads each row's tiles across a column that starts at `left`, and returns the column's width.
 fn place_across(edit tiles: [Tile], pattern: [Role], left: Int, heading_width: Int) -> Int {
-  var by_row = Map<Size, List<Size>>()
-  for at, tile in tiles { by_row.get_or_insert(tile.row, []).push(at) }
-
+  rows = slots_by_row(tiles)
   var inner = max(min_column_width, heading_width)
-  for _, row in by_row {
-    inner = max(inner, row.sum(at => tiles[at].width + tile_gap))
-  }
+  for _, slots in rows { inner = max(inner, slots.sum(slot => slot.width + tile_gap)) }
 
-  for _, row in by_row {
-    cells = share_out(row.map(at => tiles[at].width), left + column_padding, inner)
-    for position, at in row { tiles[at].settle_in(cells[position], pattern[at]) }
+  for row, slots in rows {
+    cells = share_out(slots.map(slot => slot.width), left + column_padding, inner)
+    for at, slot in slots {
+      if slot.is_lane {
+        tiles[slot.tile].lanes.push(Lane { row, x: cells[at].x + cells[at].width / 2 })
+      } else {
+        tiles[slot.tile].settle_in(cells[at], pattern[slot.tile])
+      }
+    }
   }
 
   inner + 2 * column_padding
+}
+
+// Returns the slots of each row that has tiles, from the top down and from left to right.
+fn slots_by_row(tiles: [Tile]) -> Map<Size, List<Slot>> {
+  top_down = List.filled_by(tiles.size, at => Size(at)).sorted_by(at => tiles[at].row)
+  var rows = Map<Size, List<Slot>>(), passing = List<Slot>()
+  for in_row in top_down.chunks_by(at => tiles[at].row) {
+    row = tiles[in_row[0]].row
+    passing.retain(slot => tiles[slot.tile].lowest_support_row > row)
+
+    var slots = copy passing
+    for position, tile in in_row {
+      across = (F64(position) + 0.5) / F64(in_row.size)
+      slots.push(Slot { tile, is_lane: false, width: tiles[tile].width, across })
+      passing.push(Slot { tile, is_lane: true, width: 0, across })
+    }
+
+    rows[row] = slots.sorted_by(slot => slot.across)
+  }
+
+  rows
 }
 
 pub data Cell { x: Int, width: Int }
@@ -142,8 +187,7 @@ fn Tile.settle_in(edit self, cell: Cell, role: Role) {
 }
 
 fn stack_rows(survey: Survey, tiles: [Tile]) -> List<Row> {
-  last_row = survey.rows.max() else panic("a bridge has members")
-  var rows = List.filled(last_row + 1, Row { kinds: [], y: 0, height: 0 })
+  var rows = List.filled(survey.row_count, Row { kinds: [], y: 0, height: 0 })
   for tile in tiles {
     edit row = rows[tile.row]
     row.kinds.push_unique(survey.bridge.members[tile.members[0]].kind)

@@ -9,6 +9,7 @@ pub type Survey {
   pub readonly bridge: Bridge,
   pub readonly exposures: List<Exposure>,
   pub readonly rows: List<Size>,
+  pub readonly row_count: Size,
   pub readonly spans: List<Span>,
   pub readonly folds: List<Fold>,
   pub readonly defects: List<MemberId>,  // These are in the order that the members were listed.
@@ -33,6 +34,7 @@ pub fn Survey.new(take bridge: Bridge) -> Survey {
     bridge,
     exposures,
     rows: member_rows,
+    row_count: Set.of(member_rows).size,
     spans: all_spans,
     folds: all_folds,
     defects,

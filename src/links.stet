@@ -1,0 +1,82 @@
+// Finds a path for the line from each tile to each thing that it rests on.
+import ./bridge { MemberId }
+import ./layout { Layout, Tile, row_gap }
+import ./survey { Survey }
+
+// What following a line down leads to.
+pub type Tone =
+  | plain       // Nothing that the picture is about.
+  | way_around  // The ground without meeting a defect, from a member that's above one.
+  | to_defect   // A defect, on at least one route.
+
+pub data Point { x: Int, y: Int }
+
+// `from` and `to` are indexes in the layout's tiles, and `to` is none for the ground. The path goes
+// down all the way, and only moves sideways between rows.
+pub data Link { from: Size, to: Size?, tone: Tone, path: List<Point> }
+
+pub fn connect(survey: Survey, grid: Layout) -> List<Link> {
+  members = survey.bridge.members
+  var tile_of = List<Size>.filled(members.size, 0)
+  for at, tile in grid.tiles {
+    for id in tile.members { tile_of[id] = at }
+  }
+
+  var links = List<Link>()
+  for from, tile in grid.tiles {
+    var targets = Map<Size?, Tone>()
+    for id in tile.members {
+      if members[id].is_on_ground { targets[none] = tone(survey, id, none) }
+      for support in members[id].supports {
+        // Between two spans of one fold, the lines at the fold's edge stand for this one. Drawn
+        // inside the column, it would look like a support in the member's own span.
+        is_repeat = members[support].span != members[id].span
+          and grid.tiles[tile_of[support]].column == tile.column
+        if not is_repeat { targets[tile_of[support]] = tone(survey, id, support) }
+      }
+    }
+
+    for to, line_tone in targets {
+      links.push(Link { from, to, tone: line_tone, path: path(grid, tile, to) })
+    }
+  }
+
+  links
+}
+
+fn tone(survey: Survey, id: MemberId, support: MemberId?) -> Tone {
+  if survey.exposures[id].dependence() is none { return :plain }
+
+  below = support else return :way_around
+  is_clear =
+    not survey.bridge.members[below].is_damaged() and survey.exposures[below].dependence() is none
+  if is_clear { :way_around } else { :to_defect }
+}
+
+fn path(grid: Layout, tile: Tile, to: Size?) -> List<Point> {
+  var points: List<Point> = [Point { x: tile.center(), y: grid.rows[tile.row].y + tile.height }]
+  end_row = if to is some(at) { grid.tiles[at].row } else { grid.rows.size }
+  for lane in tile.lanes {
+    if lane.row < end_row {
+      cross_gap(edit points, Point { x: lane.x, y: grid.rows[lane.row].y })
+    }
+  }
+
+  end = match to {
+    some(at) => Point { x: grid.tiles[at].center(), y: grid.rows[end_row].y }
+    none => Point { x: points[points.size - 1].x, y: grid.ground_y() }
+  }
+
+  cross_gap(edit points, end)
+  points
+}
+
+// Goes straight down to the gap above a row, and across that to a point at the top of the row.
+fn cross_gap(edit points: List<Point>, end: Point) {
+  last = points[points.size - 1]
+  if last.x != end.x and last.y < end.y - row_gap {
+    points.push(Point { x: last.x, y: end.y - row_gap })
+  }
+
+  points.push(end)
+}

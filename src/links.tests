@@ -1,0 +1,61 @@
+import ./listing
+import ./samples { Seeds, seed_supports, tangle, viaduct }
+
+fn lines(list: Str) -> List<Text> {
+  survey = Survey(listing.parse(list))
+  grid = layout.arrange(survey)
+  connect(survey, grid).map(link => {
+    to: Text = if link.to is some(at) { grid.tiles[at].label } else { "ground" }
+    "{grid.tiles[link.from].label} > {to} {link.tone.name}"
+  })
+}
+
+test "a line's tone says whether it leads to the defect or around it" {
+  expect lines(viaduct(1, ["P0"])) == [
+    "D1 > G1 to_defect",
+    "G1 > L1 to_defect",
+    "G1 > R1 way_around",
+    "L1 > P0 to_defect",
+    "R1 > P1 plain",
+    "P0 > ground plain",
+    "P1 > ground plain",
+  ]
+}
+
+test "a fold is joined to its neighbors as each of its spans is" {
+  expect lines(viaduct(6)).filter(line => line.starts_with("L")) == [
+    "L1 > P0 plain",
+    "L2 … L5 > P1 plain",
+    "L6 > P2 … P5 plain",
+  ]
+}
+
+test "with nothing folded, the lines are exactly the listed connections" (seeds: Seeds) {
+  damaged = Seeds(seeds.map(seed => samples.Seed { ..seed, is_damaged: true }))
+  var expected = List<Text>()
+  for at in 0..damaged.size {
+    for below in seed_supports(damaged, at) {
+      expected.push(if below < 0 { "M{at} > ground" } else { "M{at} > M{below}" })
+    }
+  }
+
+  expect lines(tangle(damaged)).map(line => "{line.cut_last(' ').0}").sorted() == expected.sorted()
+}
+
+test "a line goes down, and never passes behind a tile" (seeds: Seeds) {
+  survey = Survey(listing.parse(tangle(seeds)))
+  grid = layout.arrange(survey)
+  for link in connect(survey, grid) {
+    for at in 1..link.path.size {
+      (a, b) = (link.path[at - 1], link.path[at])
+      expect a.y < b.y
+      for tile in grid.tiles {
+        top = grid.rows[tile.row].y
+        expect b.y <= top
+          or a.y >= top + tile.height
+          or max(a.x, b.x) < tile.x
+          or min(a.x, b.x) > tile.x + tile.width
+      }
+    }
+  }
+}
