@@ -3,24 +3,35 @@ import cli
 import io
 import system
 import ./listing
+import ./picture
+import ./survey { Survey }
 
-// Reads a list of a bridge's members, and counts them.
+// Draws what rests on what in a bridge as an SVG, and shades all that's above each defect.
 data Options {
-  list: cli.FileOrDash?,  // the members and findings (default: standard input)
+  list: cli.FileOrDash?,  // the spans, members and findings (default: standard input)
+  out: cli.FileOrDash?,   // where to save the picture (default: standard output)
 }
 
-Options is cli.Cli { list as "LIST" }
+Options is cli.Cli { list as "LIST", out as "-o --out FILE" }
 
 fn main() -> u8 {
   options = cli.read<Options>("loadpath") catch e { return cli.report(e) }
-  bytes = io.reader_or_stdin(options.list?.path()).read_all() catch e { return report(2, "{e}") }
+  source = options.list?.path()
+  out = options.out?.path()
+  if source is some(from) and out is some(to) {
+    is_same = io.is_same_file(from, to) catch e { return report(2, "{e}") }
+    if is_same { return report(2, "the picture would replace the list") }
+  }
+
+  bytes = io.reader_or_stdin(source).read_all() catch e { return report(2, "{e}") }
   text = bytes.utf8() else return report(1, "the list isn't UTF-8 text")
   bridge = listing.parse(text) catch mistake {
     line = mistake.line else return report(1, mistake.message)
     return report(1, "line {line}: {mistake.message}")
   }
 
-  Console.print("{bridge.members.size} members")
+  svg = picture.svg(Survey(bridge))
+  io.save_or_print(out, add => add(svg)) catch e { return report(3, "{e}") }
   0
 }
 

@@ -1,5 +1,5 @@
 // These tests run the real main on a simulated machine.
-import server/scenarios { CommandResult, run_command, write_file }
+import server/scenarios { CommandResult, check_all_or_nothing, read_file, run_command, write_file }
 
 const footbridge = "span 1\npanel D on P\npier P on ground\nfinding P: scour\n"
 
@@ -7,11 +7,38 @@ fn with_tool(scene: fn()) {
   scenarios.run(main, autostart: false, files: [("list", footbridge)], scene)
 }
 
-test "reads a file or standard input" with scenarios {
+test "reads a file or standard input, and prints or saves the picture" with scenarios {
+  expected = picture.svg(Survey(listing.parse(footbridge)))
   with_tool(() => {
-    expect run_command("list") == CommandResult { stdout: "2 members\n" }
-    expect run_command("", input: footbridge) == CommandResult { stdout: "2 members\n" }
+    expect run_command("list") == CommandResult { stdout: expected }
+    expect run_command("", input: footbridge) == CommandResult { stdout: expected }
+    expect run_command("- -o -", input: footbridge) == CommandResult { stdout: expected }
+    expect run_command("list -o a.svg") == CommandResult {}
+    expect read_file("a.svg") == expected
   })
+}
+
+test "the list is never replaced, and a mistake leaves the old picture alone" with scenarios {
+  with_tool(() => {
+    expect run_command("list -o ./list")
+      == CommandResult { exit_code: 2, stderr: "loadpath: the picture would replace the list\n" }
+    expect read_file("list") == footbridge
+
+    write_file("a.svg", "old")
+    expect run_command("-o a.svg", input: "span 1").exit_code == 1
+    expect read_file("a.svg") == "old"
+  })
+}
+
+test "whatever fails, the saved picture is the old one or the new one" with scenarios {
+  with_tool(() => {
+    write_file("a.svg", "old")
+    check_all_or_nothing("list -o a.svg")
+  })
+}
+
+test "a picture that can't be saved exits with 3" with scenarios {
+  with_tool(() => { expect run_command("list -o missing/a.svg").exit_code == 3 })
 }
 
 test "a mistake exits with 1, and a list that can't be read with 2" with scenarios {

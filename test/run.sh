@@ -20,7 +20,7 @@ expect_text() {
 
 printf 'span 1\npanel D on P\npier P on ground\nfinding P: scour\n' > list
 expect_exit 0 "$PROGRAM" list
-expect_text out '2 members'
+expect_text out '<svg'
 
 expect_exit 2 "$PROGRAM" missing
 expect_text err 'no such file or folder'

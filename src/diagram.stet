@@ -1,0 +1,135 @@
+// Draws the grid of members, with the spans' headings above it and the ground below.
+import markup
+import unicode
+import ./ink { Rect }
+import ./layout {
+  Column, Layout, Row, Tile, heading_size, mark_height, mark_size, name_height, name_size,
+}
+import ./links { Link, Tone }
+import ./survey { Survey }
+
+pub const gutter = 104  // The room at the left for the rows' names.
+
+const heading_height = 62
+const ground_height = 24
+
+pub fn height(grid: Layout) -> Int { heading_height + grid.ground_y() + ground_height }
+
+pub fn draw(survey: Survey, grid: Layout) -> Html {
+  var parts = List<Html>()
+  for column in grid.columns { parts.push(draw_column(column, grid.ground_y())) }
+  for row in grid.rows { parts.push(draw_row_name(row)) }
+  parts.push(draw_ground(grid))
+
+  // The lines that matter most go on top.
+  all_links = links.connect(survey, grid)
+  for tone in Tone.all {
+    for link in all_links {
+      if link.tone == tone { parts.push(draw_link(link)) }
+    }
+  }
+
+  for tile in grid.tiles { parts.push(draw_tile(survey, tile, grid.rows[tile.row].y)) }
+  ink.moved(gutter, heading_height, parts)
+}
+
+fn draw_column(column: Column, ground_y: Int) -> Html {
+  band = Rect {
+    x: column.x + 2,
+    y: -heading_height,
+    width: column.width - 4,
+    height: heading_height + ground_y,
+  }
+
+  heading = ink.centered(Rect { ..band, height: 30 }, column.heading, heading_size, ink.dark)
+  pill = Rect { x: band.x + band.width / 2 - 60, y: band.y + 27, width: 120, height: 18 }
+  count: Html = if column.fold.count == 1 {
+    ""
+  } else {
+    "{ink.box(pill, ink.muted, radius: 9)}{ink.centered(pill, "× {column.fold.count.with_commas()} alike", 12, "#fff")}"
+  }
+
+  "<g class=\"column\">{ink.box(band, ink.faint, radius: 0)}{ink.bold("{heading}{count}")}</g>\n"
+}
+
+fn draw_row_name(row: Row) -> Html {
+  var names = List<Html>()
+  for at, kind in row.kinds {
+    names.push(ink.text(-gutter, row.y + 18 + 15 * at, unicode.upper(kind.plural), 11, ink.muted))
+  }
+
+  "{names}\n"
+}
+
+fn draw_ground(grid: Layout) -> Html {
+  y = grid.ground_y()
+  soil = ink.box(Rect { x: 0, y, width: grid.width(), height: ground_height }, "#e2d8c6", radius: 0)
+  surface = ink.box(Rect { x: 0, y, width: grid.width(), height: 3 }, "#85755a", radius: 0)
+  "{soil}{surface}{ink.text(-gutter, y + 16, "GROUND", 11, ink.muted)}\n"
+}
+
+fn draw_link(link: Link) -> Html {
+  var steps = "M{link.path[0].x} {link.path[0].y}"
+  for at in 1..link.path.size {
+    (from, to) = (link.path[at - 1], link.path[at])
+    middle = (from.y + to.y) / 2
+    steps.add(
+      if from.x == to.x { "V{to.y}" } else { "C{from.x} {middle} {to.x} {middle} {to.x} {to.y}" }
+    )
+  }
+
+  "{ink.line(link.tone, steps)}\n"
+}
+
+fn draw_tile(survey: Survey, tile: Tile, y: Int) -> Html {
+  // The first member speaks for a fold, in which nothing is shaded or damaged.
+  id = tile.members[0]
+  look = ink.shade(survey.exposures[id].dependence())
+  whole = Rect { x: tile.x, y, width: tile.width, height: tile.height }
+
+  var parts = List<Html>()
+  if tile.members.size > 1 {
+    for step in [6, 3] {
+      parts.push(ink.box(Rect { ..whole, x: whole.x + step, y: y - step }, look.fill, look.outline))
+    }
+  }
+
+  if tile.height > name_height { parts.push(ink.box(whole, "#fff", look.outline)) }
+  parts.push(ink.chip(Rect { ..whole, height: name_height }, look, tile.label, name_size))
+  parts.append(draw_marks(survey, tile, y + name_height))
+  if survey.defect_number(id) is some(number) {
+    parts.push("{ink.damage_frame(whole)}{ink.defect_disc(whole.x, y - 3, number)}")
+  }
+
+  "<g class=\"member {look.name}\"><title>{tooltip(survey, tile)}</title>{parts}</g>\n"
+}
+
+// Draws the number of each defect that the member is above, shaded by how it depends on that one.
+fn draw_marks(survey: Survey, tile: Tile, top: Int) -> List<Html> {
+  left = tile.center() - tile.marks_across * tile.mark_width / 2
+  var chips = List<Html>()
+  for at, mark in survey.marks(tile.members[0]) {
+    place = Rect {
+      x: left + at % tile.marks_across * tile.mark_width + 1,
+      y: top + at / tile.marks_across * mark_height + 3,
+      width: tile.mark_width - 2,
+      height: mark_height - 3,
+    }
+
+    chips.push(ink.chip(place, ink.shade(mark.dependence), "{mark.number}", mark_size, radius: 8))
+  }
+
+  chips
+}
+
+// Names each member that the tile stands for, and what it rests on.
+fn tooltip(survey: Survey, tile: Tile) -> Text {
+  tile.members
+    .map(id => {
+      member = survey.bridge.members[id]
+      var supports = member.supports.map(support => survey.bridge.members[support].name)
+      if member.is_on_ground { supports.push("ground") }
+      "{member.name} on {supports.join(", ")}"
+    })
+    .join("; ")
+}

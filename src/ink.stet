@@ -1,0 +1,84 @@
+// The colors and the small shapes that the picture's sections share.
+import markup
+import ./layout { mark_size }
+import ./lettering
+import ./links { Tone }
+import ./routes { Dependence }
+
+pub const dark = "#1d2733"
+pub const muted = "#566371"
+pub const faint = "#f1f4f7"
+
+// The shades differ in lightness too, so that they survive a gray printer. None is green, since
+// nothing here says that a part is safe.
+pub table Shade        | fill: Str | outline: Str | lettering: Str {
+  unshaded             | "#fff"    | "#7d8a98"    | dark
+  other_route          | "#ffe596" | "#a88514"    | dark
+  other_routes_damaged | "#f2903d" | "#a3540f"    | dark
+  sole                 | "#b3261e" | "#7a1712"    | "#fff"
+}
+
+pub table shade(dependence: Dependence?) -> Shade {
+  none                        => :unshaded
+  some(:other_route)          => :other_route
+  some(:other_routes_damaged) => :other_routes_damaged
+  some(:sole)                 => :sole
+}
+
+pub data Rect { x: Int, y: Int, width: Int, height: Int }
+
+pub fn box(at: Rect, fill: Str, outline: Str = "none", radius: Int = 3) -> Html {
+  """
+    <rect x="{at.x}" y="{at.y}" width="{at.width}" height="{at.height}" rx="{radius}" fill="{fill}" stroke="{outline}"/>
+    """
+}
+
+// Writes text in the middle of a rectangle.
+pub fn centered(at: Rect, text: Str, size: Int, color: Str) -> Html {
+  baseline = at.y + at.height / 2 + size * 3 / 8
+  """
+    <text x="{at.x + at.width / 2}" y="{baseline}" font-size="{size}" fill="{color}" text-anchor="middle">{text}</text>
+    """
+}
+
+pub fn text(x: Int, baseline: Int, words: Str, size: Int, color: Str = dark) -> Html {
+  """
+    <text x="{x}" y="{baseline}" font-size="{size}" fill="{color}">{words}</text>
+    """
+}
+
+pub fn bold(content: Html) -> Html { "<g font-weight=\"bold\">{content}</g>" }
+
+pub fn moved(x: Int, y: Int, content: [Html]) -> Html {
+  "<g transform=\"translate({x} {y})\">\n{content}</g>\n"
+}
+
+// A shaded box with a name or a number in it.
+pub fn chip(at: Rect, look: Shade, label: Str, size: Int, radius: Int = 3) -> Html {
+  "{box(at, look.fill, look.outline, radius)}{centered(at, label, size, look.lettering)}"
+}
+
+// The heavy frame around a damaged member.
+pub fn damage_frame(at: Rect, radius: Int = 3) -> Html {
+  "<g stroke-width=\"3\">{box(at, "none", dark, radius)}</g>"
+}
+
+// A defect's number, on a black disc that's centered at this point.
+pub fn defect_disc(x: Int, y: Int, number: Int) -> Html {
+  width = max(20, lettering.width("{number}", mark_size) + 8)
+  at = Rect { x: x - width / 2, y: y - 10, width, height: 20 }
+  "{box(at, dark, "#fff", 10)}{bold(centered(at, "{number}", mark_size, "#fff"))}"
+}
+
+// `steps` is SVG path data.
+pub fn line(tone: Tone, steps: Str) -> Html {
+  (color, width, dashes) = match tone {
+    :plain => ("#97a3b0", "1.3", "none")
+    :way_around => ("#1565c0", "2.2", "6 3")
+    :to_defect => ("#b3261e", "2.2", "none")
+  }
+
+  """
+    <path d="{steps}" fill="none" stroke="{color}" stroke-width="{width}" stroke-dasharray="{dashes}"/>
+    """
+}
