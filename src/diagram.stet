@@ -21,7 +21,7 @@ pub fn draw(survey: Survey, grid: Layout) -> Html {
   for row in grid.rows { parts.push(draw_row_name(row)) }
   parts.push(draw_ground(grid))
 
-  // The lines that matter most go on top.
+  // Where lines share a path, the dashed ones go on top, so that both can be seen.
   all_links = links.connect(survey, grid)
   for tone in Tone.all {
     for link in all_links {

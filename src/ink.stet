@@ -75,6 +75,7 @@ pub fn line(tone: Tone, steps: Str) -> Html {
   (color, width, dashes) = match tone {
     :plain => ("#97a3b0", "1.3", "none")
     :way_around => ("#1565c0", "2.2", "6 3")
+    :both => ("#c79500", "2.2", "none")
     :to_defect => ("#b3261e", "2.2", "none")
   }
 

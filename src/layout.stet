@@ -17,7 +17,14 @@ const tile_gap = 14
 const column_padding = 8
 const min_column_width = 170  // This leaves room beside two bearings for a pier to move over.
 
-pub data Layout { columns: List<Column>, rows: List<Row>, tiles: List<Tile> }
+pub data Layout {
+  columns: List<Column>,
+  rows: List<Row>,
+  tiles: List<Tile>,
+  // Where each panel goes in a strip of deck, which is one row even if panels rest on each other.
+  deck: Map<MemberId, Cell>,
+}
+
 pub data Column { fold: Fold, heading: Text, x: Int, width: Int }
 pub data Row { kinds: List<Kind>, y: Int, height: Int }
 
@@ -50,19 +57,28 @@ pub fn Layout.ground_y(self) -> Int {
 }
 
 pub fn arrange(survey: Survey) -> Layout {
-  var columns = List<Column>(), tiles = List<Tile>(), x = 0
+  var columns = List<Column>(), tiles = List<Tile>(), deck = Map<MemberId, Cell>(), x = 0
   for index, fold in survey.folds {
     pattern = survey.spans[fold.first].pattern
     var own = List.filled_by(pattern.size, at => new_tile(survey, index, at))
     heading = heading_of(survey.bridge.span_names, fold)
-    width = place_across(edit own, pattern, x, lettering.width(heading, heading_size) + tile_gap)
+    panels = own.filter(tile => survey.bridge.members[tile.members[0]].kind is :panel)
+    least = max(
+      lettering.width(heading, heading_size) + tile_gap,
+      panels.sum(tile => tile.width + tile_gap),
+    )
+    width = place_across(edit own, pattern, x, least)
+
+    cells =
+      share_out(panels.map(tile => tile.width), x + column_padding, width - 2 * column_padding)
+    for at, panel in panels { deck[panel.members[0]] = cells[at] }
 
     columns.push(Column { fold, heading, x, width })
     tiles.append(own)
     x += width
   }
 
-  Layout { columns, rows: stack_rows(survey, tiles), tiles }
+  Layout { columns, rows: stack_rows(survey, tiles), tiles, deck }
 }
 
 fn heading_of(span_names: [Text], fold: Fold) -> Text {
@@ -112,9 +128,9 @@ fn lowest_support_row(survey: Survey, id: MemberId) -> Size {
 type Slot { tile: Size, is_lane: Bool, width: Int, across: F64 }
 
 // Spreads each row's tiles across a column that starts at `left`, and returns the column's width.
-fn place_across(edit tiles: [Tile], pattern: [Role], left: Int, heading_width: Int) -> Int {
+fn place_across(edit tiles: [Tile], pattern: [Role], left: Int, least_width: Int) -> Int {
   rows = slots_by_row(tiles)
-  var inner = max(min_column_width, heading_width)
+  var inner = max(min_column_width, least_width)
   for _, slots in rows { inner = max(inner, slots.sum(slot => slot.width + tile_gap)) }
 
   for row, slots in rows {
@@ -156,7 +172,7 @@ pub data Cell { x: Int, width: Int }
 
 // Gives each item a cell that's as wide as it needs, plus an equal share of the room that's left.
 fn share_out(widths: [Int], left: Int, room: Int) -> List<Cell> {
-  require widths.size > 0, widths.sum(width => width + tile_gap) <= room
+  require widths.sum(width => width + tile_gap) <= room
 
   spare = room - widths.sum(width => width + tile_gap)
   var cells = List<Cell>(), x = left

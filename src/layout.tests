@@ -40,3 +40,12 @@ test "a shared pier stands between the bearings that it carries" {
   centers = Map.of(tiles, tile => (tile.label, tile.center()))
   expect centers["R1"] < centers["P1"] < centers["L2"]
 }
+
+test "a strip of deck lines up with the panels above it" {
+  layout = arrange(Survey(listing.parse(viaduct(5, ["G3"]))))
+  for tile in layout.tiles {
+    if tile.row == 0 {
+      expect layout.deck[tile.members[0]] == Cell { x: tile.x, width: tile.width }
+    }
+  }
+}

@@ -3,11 +3,12 @@ import ./bridge { MemberId }
 import ./layout { Layout, Tile, row_gap }
 import ./survey { Survey }
 
-// What following a line down leads to.
+// What following a line down leads to. Later tones are drawn over earlier ones.
 pub type Tone =
-  | plain       // Nothing that the picture is about.
-  | way_around  // The ground without meeting a defect, from a member that's above one.
-  | to_defect   // A defect, on at least one route.
+  | plain       // The line is from a member that isn't above a defect.
+  | to_defect   // Every route this way meets a defect.
+  | both        // Some routes this way meet a defect, and some don't.
+  | way_around  // No route this way meets a defect.
 
 pub data Point { x: Int, y: Int }
 
@@ -48,9 +49,12 @@ fn tone(survey: Survey, id: MemberId, support: MemberId?) -> Tone {
   if survey.exposures[id].dependence() is none { return :plain }
 
   below = support else return :way_around
-  is_clear =
-    not survey.bridge.members[below].is_damaged() and survey.exposures[below].dependence() is none
-  if is_clear { :way_around } else { :to_defect }
+  if survey.bridge.members[below].is_damaged() { return :to_defect }
+  match survey.exposures[below].dependence() {
+    none => :way_around
+    some(:other_route) => :both
+    some(:other_routes_damaged | :sole) => :to_defect
+  }
 }
 
 fn path(grid: Layout, tile: Tile, to: Size?) -> List<Point> {

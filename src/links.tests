@@ -12,7 +12,7 @@ fn lines(list: Str) -> List<Text> {
 
 test "a line's tone says whether it leads to the defect or around it" {
   expect lines(viaduct(1, ["P0"])) == [
-    "D1 > G1 to_defect",
+    "D1 > G1 both",
     "G1 > L1 to_defect",
     "G1 > R1 way_around",
     "L1 > P0 to_defect",

@@ -1,21 +1,60 @@
 // Puts the picture's sections together, from the top of the page down.
 import markup
+import ./bridge { Kind }
 import ./diagram
+import ./findings
 import ./ink { Rect }
+import ./key
 import ./layout
+import ./page { Page }
 import ./survey { Survey }
 
 const margin = 28
 
+const reading_note = """
+  A damaged member has a heavy frame and a number. The numbers under a name are the defects that it is above, each shaded by how it depends on that one.
+  """
+
+const caution =
+  "This shows listed routes only. It does not judge whether any route is strong enough."
+
 pub fn svg(survey: Survey) -> Text {
   grid = layout.arrange(survey)
-  width = diagram.gutter + grid.width() + 2 * margin
-  height = diagram.height(grid) + 2 * margin
+  title = survey.bridge.title else "Bridge load paths"
+  var page = Page(max(diagram.gutter + grid.width(), key.width))
+
+  page.add_heading(title, 22)
+  page.add_paragraph(inventory(survey), color: ink.muted)
+  page.skip(14)
+  page.add(diagram.draw(survey, grid), diagram.height(grid))
+  page.skip(20)
+  page.add(key.draw(), key.height)
+  page.add_paragraph(reading_note, size: 12)
+  page.skip(20)
+  findings.add_to(edit page, survey, grid)
+  page.skip(20)
+  page.add_paragraph(caution, color: ink.muted)
+
+  width = page.width + 2 * margin
+  height = page.height + 2 * margin
   document: Html = """
     <svg xmlns="http://www.w3.org/2000/svg" width="{width}" height="{height}" viewBox="0 0 {width} {height}" font-family="Helvetica, Arial, sans-serif">
+    <title>{title}</title>
     {ink.box(Rect { x: 0, y: 0, width, height }, "#fff", radius: 0)}
-    {ink.moved(margin, margin, [diagram.draw(survey, grid)])}</svg>
+    {ink.moved(margin, margin, page.parts)}</svg>
 
     """
   document.xml()
+}
+
+// The counts come from the folds, and not from the list, so they say what the picture stands for.
+fn inventory(survey: Survey) -> Text {
+  counts = survey.folds.map(fold => fold.count)
+  var spans = counts.sum().with_noun("span", "spans")
+  if counts.any(count => count > 1) {
+    spans.add(" ({counts.map(count => count.with_commas()).join(" + ")})")
+  }
+
+  members = Kind.all.map(kind => survey.total(kind).with_noun(kind.singular, kind.plural))
+  "{spans}: {members.join(", ")}."
 }

@@ -63,3 +63,61 @@ test "a name can't add markup, or a character that XML forbids" {
   expect picture.contains(">&lt;script&gt;&amp;\u{fffd}<")
   expect not picture.contains(each("<script", "<b>", "\u{1}"))
 }
+
+test "the heading adds up the folds, and the picture says what it doesn't judge" {
+  picture = drawn("bridge Mill Creek\n" + viaduct(10, ["G5"]))
+  expect picture.contains(">Mill Creek</text>")
+  expect picture.contains(
+    ">10 spans (1 + 3 + 1 + 4 + 1): 10 deck panels, 10 beams, 20 bearings, 11 piers.<"
+  )
+  expect picture.contains("does not judge")
+  expect drawn("span 1\npier P on ground")
+    .contains(">1 span: 0 deck panels, 0 beams, 0 bearings, 1 pier.<")
+}
+
+// The text of the section on findings, a line for each piece.
+fn findings_text(list: Str) -> List<Text> {
+  (_, some(section)) =
+    drawn(list).cut_text("What the deck depends on") else panic("no such section")
+  pieces: List<Text> = section.split('>').map(piece => "{piece.cut('<').0.trim()}")
+  pieces.filter(piece => not piece.is_empty() and piece != caution)
+}
+
+test "each defect lists the panels that depend on it, and shows them on a strip" {
+  list = """
+    span A
+    panel Edge on G1
+    panel Middle on G1 G2
+    panel Far on G1 G3
+    beam G1 on P
+    beam G2 on P
+    beam G3 on P
+    pier P on ground
+    pier Spare on ground
+    finding Spare: scour
+    finding G1: cracked
+    finding G3: bent
+    finding G1: rusty
+    """
+  expect findings_text(list) == [
+    "1",
+    "Span A, beam G1: cracked; rusty",
+    "Solely dependent (1 panel): Edge",
+    "Other listed routes all meet another defect (1 panel): Far",
+    "Another listed route meets no defect (1 panel): Middle",
+    "Edge",
+    "Middle",
+    "Far",
+    "2",
+    "Span A, beam G3: bent",
+    "Other listed routes all meet another defect (1 panel): Far",
+    "Far",
+    "3",
+    "Span A, pier Spare: scour",
+    "No deck panel is above it.",
+  ]
+}
+
+test "a bridge with no findings says so" {
+  expect drawn(viaduct(2)).contains(">No findings are listed.<")
+}

@@ -1,0 +1,42 @@
+// The picture's key, which says what each shade and line means.
+import markup
+import ./ink { Rect, Shade }
+import ./links { Tone }
+
+pub const width = 900
+pub const height = 4 * line_height
+
+const line_height = 22
+const size = 12
+const second_column = 460
+
+table shade_meaning(shade: Shade) -> Str {
+  :sole                 => "Solely dependent: every listed route passes through the defect"
+  :other_routes_damaged => "Has other listed routes, but each meets another defect"
+  :other_route          => "Above a defect, with another listed route that meets none"
+  :unshaded             => "Not above any defect"
+}
+
+table tone_meaning(tone: Tone) -> Str {
+  :to_defect  => "Rests on: every route this way meets a defect"
+  :both       => "Rests on: some routes this way meet a defect"
+  :way_around => "Rests on: no route this way meets a defect"
+  :plain      => "Rests on, from a member that isn't above a defect"
+}
+
+pub fn draw() -> Html {
+  var parts = List<Html>()
+  for at, shade in Shade.all.reversed() {
+    y = at * line_height
+    parts.push(ink.box(Rect { x: 0, y, width: 28, height: 15 }, shade.fill, shade.outline))
+    parts.push(ink.text(38, y + 12, shade_meaning(shade), size))
+  }
+
+  for at, tone in [Tone.to_defect, :both, :way_around, :plain] {
+    y = at * line_height
+    parts.push(ink.line(tone, "M{second_column} {y + 8}h28"))
+    parts.push(ink.text(second_column + 38, y + 12, tone_meaning(tone), size))
+  }
+
+  "{parts}\n"
+}
