@@ -86,17 +86,23 @@ fn draw_tile(survey: Survey, tile: Tile, y: Int) -> Html {
   id = tile.members[0]
   look = ink.shade(survey.exposures[id].dependence())
   whole = Rect { x: tile.x, y, width: tile.width, height: tile.height }
+  top = Rect { ..whole, height: name_height }
 
   var parts = List<Html>()
-  if tile.members.size > 1 {
-    for step in [6, 3] {
+  if tile.last_label is some(last_label) {
+    for step in [6, 3, 0] {
       parts.push(ink.box(Rect { ..whole, x: whole.x + step, y: y - step }, look.fill, look.outline))
     }
+
+    parts.push(ink.centered(top, tile.label, name_size, look.lettering))
+    second_line = Rect { ..top, y: y + layout.second_line_height }
+    parts.push(ink.centered(second_line, last_label, name_size, look.lettering))
+  } else {
+    if tile.height > name_height { parts.push(ink.box(whole, "#fff", look.outline)) }
+    parts.push(ink.chip(top, look, tile.label, name_size))
+    parts.append(draw_marks(survey, tile, y + name_height))
   }
 
-  if tile.height > name_height { parts.push(ink.box(whole, "#fff", look.outline)) }
-  parts.push(ink.chip(Rect { ..whole, height: name_height }, look, tile.label, name_size))
-  parts.append(draw_marks(survey, tile, y + name_height))
   if survey.defect_number(id) is some(number) {
     parts.push("{ink.damage_frame(whole)}{ink.defect_disc(whole.x, y - 3, number)}")
   }

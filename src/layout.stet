@@ -7,6 +7,7 @@ import ./survey { Survey }
 
 pub const name_size = 13
 pub const name_height = 28  // The part of a tile that has its name. Its marks go below that.
+pub const second_line_height = 16
 pub const mark_size = 11
 pub const mark_height = 20
 pub const heading_size = 13
@@ -32,6 +33,7 @@ pub data Row { kinds: List<Kind>, y: Int, height: Int }
 pub data Tile {
   members: List<MemberId>,
   label: Text,
+  last_label: Text?,  // A fold's second line, which names its last member.
   column: Size,
   row: Size,
   x: Int = 0,
@@ -91,25 +93,31 @@ fn new_tile(survey: Survey, column: Size, at: Size) -> Tile {
   fold = survey.folds[column]
   members = survey.spans[fold.first..=fold.last()].map(span => span.members[at])
   first = members[0]
-  var label = copy survey.bridge.members[first].name
-  if fold.count > 1 {
-    label.add(" … {survey.bridge.members[members[fold.count - 1]].name}")
-  }
+  label = survey.bridge.members[first].name
+  last = survey.bridge.members[members[fold.count - 1]]
+  last_label: Text? = if fold.count == 1 { none } else { "… {last.name}" }
+  label_width =
+    max(lettering.width(label, name_size), lettering.width(last_label else "", name_size))
 
   mark_count = survey.exposures[first].on_some_route.size
   mark_width = max(lettering.width("{survey.defects.size}", mark_size) + 12, mark_height)
 
   // A member that's above very many defects grows in both directions.
   marks_across = min(mark_count, max(marks_per_line, mark_count.isqrt()))
-  mark_lines = if mark_count == 0 { 0 } else { mark_count.ceil_div(marks_across) }
+  marks_height = if mark_count == 0 {
+    0
+  } else {
+    mark_count.ceil_div(marks_across) * mark_height + 4
+  }
 
   Tile {
     members,
     label,
+    last_label,
     column,
     row: survey.rows[first],
-    width: max(max(lettering.width(label, name_size) + 20, 52), marks_across * mark_width + 8),
-    height: name_height + if mark_lines == 0 { 0 } else { mark_lines * mark_height + 4 },
+    width: max(max(label_width + 16, 52), marks_across * mark_width + 8),
+    height: name_height + if fold.count > 1 { second_line_height } else { marks_height },
     marks_across,
     mark_width,
     lowest_support_row: members.map(id => lowest_support_row(survey, id)).max()

@@ -31,7 +31,9 @@ test "that holds for folded spans too" { expect_tidy(viaduct(12, [each("P0", "P5
 test "a fold's tiles and heading name its first and last" {
   layout = arrange(Survey(listing.parse(viaduct(6))))
   expect layout.columns.map(column => column.heading) == ["Span 1", "Spans 2 to 5", "Span 6"]
-  expect layout.tiles.filter(tile => tile.column == 1).map(tile => tile.label)
+  expect layout.tiles
+      .filter(tile => tile.column == 1)
+      .map(tile => "{tile.label} {tile.last_label else ""}")
     == ["D2 … D5", "G2 … G5", "L2 … L5", "R2 … R5", "P2 … P5"]
 }
 

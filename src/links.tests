@@ -25,8 +25,8 @@ test "a line's tone says whether it leads to the defect or around it" {
 test "a fold is joined to its neighbors as each of its spans is" {
   expect lines(viaduct(6)).filter(line => line.starts_with("L")) == [
     "L1 > P0 plain",
-    "L2 … L5 > P1 plain",
-    "L6 > P2 … P5 plain",
+    "L2 > P1 plain",
+    "L6 > P2 plain",
   ]
 }
 

@@ -45,7 +45,8 @@ test "each member is drawn once, in the color for its dependence" (seeds: Seeds)
     expect names_shaded(picture, shade.name) == expected.sorted()
     for line in picture.lines() {
       if line.contains("member {shade.name}\"") {
-        expect line.contains("height=\"28\" rx=\"3\" fill=\"{shade.fill}\"")
+        // The box behind the name is the last shape before the first text.
+        expect line.cut_text("<text").0.cut_last('<').1?.contains("fill=\"{shade.fill}\"") == true
       }
     }
   }
