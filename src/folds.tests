@@ -53,3 +53,51 @@ test "neighbors fold exactly when they have one design and no finding" (
 
   expect counts(list) == expected
 }
+
+// In the next test, each span has six members: two beams, two bearings and two piers. A Joint rests
+// a beam or a bearing on a member of the next kind, which may be in a neighboring span.
+data Joint { from: Upper, spans_away: Reach, side: Side }
+type Upper = Int where 0 <= it <= 3
+type Reach = Int where -1 <= it <= 1
+type Side = Int where 0 <= it <= 1
+type SpanNumber = Int where 0 <= it <= 7
+
+// Returns (span, member, support's span, support) for the usual joints and for the extra ones.
+fn connections(usual: [Joint], extra: [(SpanNumber, Joint)]) -> Set<(Int, Int, Int, Int)> {
+  var found = Set<(Int, Int, Int, Int)>()
+  for span in 0..8 {
+    for joint in usual + extra.filter(each => each.0 == span).map(each => each.1) {
+      other = span + joint.spans_away
+      if 0 <= other < 8 {
+        found.add((span, joint.from, other, joint.from / 2 * 2 + 2 + joint.side))
+      }
+    }
+  }
+
+  found
+}
+
+test "neighbors fold exactly when their connections are the same, moved along by one span" (
+  usual: List<Joint>,
+  extra: List<(SpanNumber, Joint)>,
+) {
+  all = connections(usual, extra)
+  var list = "", expected = List<Int>(), previous: Set<(Int, Int, Int, Int)>? = none
+  for span in 0..8 {
+    list.add("span {span}\n")
+    for at in 0..6 {
+      supports = all.filter(c => c.0 == span and c.1 == at).map(c => "M{c.2}.{c.3}")
+      list.add(
+        "{["beam", "bearing", "pier"][at / 2]} M{span}.{at} on ground {supports.join(" ")}\n"
+      )
+    }
+
+    own = Set.of(
+      all.filter(c => c.0 == span or c.2 == span).map(c => (c.0 - span, c.1, c.2 - span, c.3))
+    )
+    if previous == own { expected[expected.size - 1] += 1 } else { expected.push(1) }
+    previous = own
+  }
+
+  expect counts(list) == expected
+}

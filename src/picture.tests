@@ -122,3 +122,15 @@ test "each defect lists the panels that depend on it, and shows them on a strip"
 test "a bridge with no findings says so" {
   expect drawn(viaduct(2)).contains(">No findings are listed.<")
 }
+
+test "a member shows its own number, and the number and shade of each defect below it" {
+  picture = drawn(viaduct(2, ["L1", "P0", "P1"]))
+  tile = picture.lines().first_where(line => line.contains("<title>L1 on")) else panic("it's drawn")
+  expect tile.contains("stroke-width=\"3\"") and tile.contains(">1</text>")
+  expect tile.contains(">2</text>") and not tile.contains(">3</text>")
+  expect tile.count("rx=\"8\" fill=\"{ink.Shade.sole.fill}\"") == 1
+
+  beam = picture.lines().first_where(line => line.contains("<title>G1 on")) else panic("it's drawn")
+  expect not beam.contains("stroke-width=\"3\"")
+  expect beam.count("rx=\"8\" fill=\"{ink.Shade.other_routes_damaged.fill}\"") == 3
+}
