@@ -20,7 +20,17 @@ expect_text() {
 
 printf 'span 1\npanel D on P\npier P on ground\nfinding P: scour\n' > list
 expect_exit 0 "$PROGRAM" list
-expect_text out '<svg'
+expect_text out 'Solely dependent (1 panel): D'
+mv out printed.svg
+expect_exit 0 "$PROGRAM" list --out saved.svg
+cmp printed.svg saved.svg
+
+expect_exit 2 "$PROGRAM" list --out list
+expect_text list 'finding P: scour'
+
+printf 'span 1\npanel D on Q\n' > mistaken
+expect_exit 1 "$PROGRAM" mistaken
+expect_text err 'line 2: no member is named Q'
 
 expect_exit 2 "$PROGRAM" missing
 expect_text err 'no such file or folder'

@@ -1,0 +1,42 @@
+#!/bin/sh
+# Runs the built program, $PROGRAM, on lists that are far larger than any real bridge's.
+set -eu
+
+# Lists $1 spans that share their piers, with a finding on every $2th pier.
+viaduct() {
+  awk -v count="$1" -v step="$2" 'BEGIN {
+    for (n = 1; n <= count; n++) {
+      print "span " n
+      print "panel D" n " on G" n
+      print "beam G" n " on L" n " R" n
+      print "bearing L" n " on P" (n - 1)
+      print "bearing R" n " on P" n
+      if (n == 1) print "pier P0 on ground"
+      print "pier P" n " on ground"
+      if (n % step == 0) print "finding P" n ": scour"
+    }
+  }'
+}
+
+expect_lines() {
+  found=$(grep -cF -- "$2" out.svg || true)
+  [ "$found" = "$1" ] || { echo "expected $1 lines with '$2', but found $found"; exit 1; }
+}
+
+viaduct 100000 60000 | "$PROGRAM" -o out.svg
+expect_lines 1 '100,000 spans (1 + 59,998 + 1 + 1 + 39,998 + 1): 100,000 deck panels'
+expect_lines 2 'class="member sole"'
+
+# Nothing folds here.
+viaduct 5000 1 | "$PROGRAM" -o out.svg
+expect_lines 5000 'class="column"'
+expect_lines 25001 'class="member '
+
+# One route that's 50,000 members long.
+awk 'BEGIN {
+  print "span 1"
+  for (n = 0; n < 50000; n++) print "beam G" n " on G" (n + 1)
+  print "pier G50000 on ground"
+  print "finding G50000: scour"
+}' | "$PROGRAM" -o out.svg
+expect_lines 50000 'class="member sole"'
