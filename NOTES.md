@@ -13,3 +13,14 @@
 5. The folded counts add up to my full inventory.
 6. Every member is drawn in its own span, above all that it rests on.
 7. A list with a mistake in it is refused, and never drawn as a guess.
+
+## Other rules
+- Two spans match when they have as many members of each kind, and the first beam of one is connected like the first beam of the other, and so on. That covers what a member carries as well as what it rests on, so the end spans of a viaduct with shared piers are drawn by themselves.
+- A connection to another span matches by how many spans away it is. So spans that all rest on one common member don't fold.
+- Matching members have to be in the same row. So a chain of spans that each hang on the one before doesn't fold, and is drawn as a staircase.
+- A fold shows one span's own lines, and the lines that join the fold to its neighbors. The lines between its spans repeat those, and aren't drawn.
+- A damaged member isn't shaded for its own finding, only for defects below it.
+- Defects are numbered in the order that their members are listed. The number isn't a rank.
+- A list is refused at its first mistake, with the line: an unknown or repeated name, a support that's named twice, a member that rests on nothing or on itself, or a span with no members.
+- Supports may be separated by commas as well as spaces.
+- `--out` refuses to replace the file that's named as the list.

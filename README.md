@@ -1,3 +1,63 @@
 # loadpath
 
-Draws what rests on what in a bridge. SPEC.md says what it is for.
+Draws what rests on what in a bridge, as an SVG. It arranges the members from the deck to the ground, folds runs of identical undamaged spans into one with a count, and shows which parts of the deck depend on each damaged member. It follows the routes that you list, and doesn't judge whether any of them is strong enough.
+
+    stet build -o tmp/loadpath
+    tmp/loadpath examples/viaduct.txt --out tmp/viaduct.svg
+
+That example has two bearings with the same crack. One panel depends solely on the second, and none on the first.
+
+Without a file, it reads standard input, and without `--out`, it prints. It exits with 1 for a mistake in the list, with 2 for a wrong option or a list that can't be read, and with 3 if the picture can't be saved.
+
+## The list
+
+    # A line that starts with # is a comment.
+    bridge Orchard Footbridge
+
+    span 1
+      panel D1 on G1
+      beam G1 on B1 B2
+      bearing B1 on West
+      bearing B2 on Middle
+      pier West on ground
+      pier Middle on ground
+
+    span 2
+      panel D2 on G2
+      beam G2 on B3
+      bearing B3 on Middle
+
+    finding B2: cracked
+    finding B3: cracked
+
+- `bridge TITLE` is optional.
+- `span NAME` begins a span. List the spans in order along the bridge.
+- `panel`, `beam`, `bearing` or `pier` lists a member of that span, and what it rests `on`: `ground`, or other members, in any span and of any kind. List a shared pier once, and list an abutment, a cap or a footing as a pier.
+- A member's name is one word with no comma or colon, and is used once in the whole bridge. Capitals matter.
+- Members of one kind are drawn from left to right as they're listed. For spans to fold, list them in the same order in each.
+- `finding NAME: TEXT` can go anywhere, and makes that member a defect. A member may have several.
+
+## The picture
+
+A defect has a heavy frame and a number, and everything above it is shaded:
+
+| Shade | Meaning |
+|-|-|
+| Red | Solely dependent: every listed route to the ground passes through the defect. |
+| Orange | It has other listed routes, but each of them meets another defect. |
+| Yellow | It has another listed route, which meets no defect. |
+
+The numbers under a member's name are the defects that it's above, each in its own shade, and the member takes the worst of those. Below the diagram, each defect has its findings and the panels that depend on it. In a browser, point at a member or a fold to see each name and what it rests on.
+
+## How far it's checked
+
+**Proved,** for any bridge once its list has been read:
+- A member is marked as above a defect exactly when one of its routes passes through it, and as solely dependent exactly when they all do. Its overall mark is the worst of its marks.
+- A member above a defect gets the yellow mark exactly when it has a route that meets no defect.
+- Every member's row is above the rows of all that it rests on.
+- Each span is in exactly one fold. Spans that are folded together have equal descriptions, no finding, and nothing that's above a defect.
+- The folded counts add up to the number of spans, and to the number of members of each kind.
+
+**Checked on every run:** every member rests on something, and no route goes in a circle.
+
+**Only tested:** reading the list; that a span's description captures its members and connections; that matching spans do fold; and turning the marks, rows and counts into the SVG, with its layout, lines and words. The marks are also compared with a walk of every route, and the folds with a plain model, on generated bridges. A script runs a list of 500,000 members.
