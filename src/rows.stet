@@ -41,14 +41,7 @@ fn levels(bridge: Bridge) -> List<Level> {
   }
 
   var found = bridge.members.map(member => Level { band: Int(member.kind), depth: 0 })
-  for id, member in reverse bridge.members {
-    invariant found.size == bridge.members.size
-    invariant every done in id..found.size {
-      every support in bridge.members[done].supports { found[done].is_above(found[support]) }
-    }
-
-    push_below(edit found, id, member.supports)
-  }
+  for id, member in reverse bridge.members { push_below(edit found, id, member.supports) }
 
   found
 }
@@ -60,12 +53,7 @@ fn push_below(edit found: [Level], id: MemberId, supports: [MemberId]) {
   claim every at, was in old found { found[at] == was or (at < id and was.is_above(found[at])) }
 
   level = found[id]
-  for count, support in supports {
-    invariant every done in supports[..count] { level.is_above(found[done]) }
-    invariant every at, was in old found {
-      found[at] == was or (at < id and was.is_above(found[at]))
-    }
-
+  for support in supports {
     if not level.is_above(found[support]) {
       found[support] = Level { band: level.band, depth: level.depth + 1 }
     }

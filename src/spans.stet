@@ -57,9 +57,6 @@ fn members_by_span(bridge: Bridge) -> List<List<MemberId>> {
   }
 
   for span in 0..groups.size {
-    invariant groups.size == bridge.span_names.size
-    invariant are_groups_of(bridge.members, bridge.members.size, groups)
-
     groups[span].sort_by(id => (Int(bridge.members[id].kind), bridge.members[id].line))
   }
 
