@@ -21,6 +21,7 @@
 - A fold shows one span's own lines, and the lines that join the fold to its neighbors. The lines between its spans repeat those, and aren't drawn.
 - A damaged member isn't shaded for its own finding, only for defects below it.
 - Defects are numbered in the order that their members are listed. The number isn't a rank.
-- A list is refused at its first mistake, with the line: an unknown or repeated name, a support that's named twice, a member that rests on nothing or on itself, or a span with no members.
+- A list is refused at its first mistake, with the line: an unknown or repeated name, a support that's named twice, a member that rests on nothing or on itself, or a span with no members. The first is the one on the earliest line, and a circle of members counts at its earliest.
+- A faulty line that may have been meant as a member, such as `girder G on P`, is blamed itself. Earlier lines aren't blamed for naming G, nor its span for being empty.
 - Supports may be separated by commas as well as spaces.
 - `--out` refuses to replace the file that's named as the list.

@@ -16,18 +16,35 @@ type Draft {
   members: List<ListedMember> = [],
   indexes: Map<Text, Size> = Map(),  // Where each name is in `members`.
   findings: List<ListedFinding> = [],
+
+  // These count a faulty line that may have been meant as a member, so that an earlier line isn't
+  // blamed for its absence.
+  filled_spans: Set<Int> = Set(),
+  refused_names: Set<Text> = Set(),
 }
 
 type ListedMember { name: Text, kind: Kind, span: Size, line: Size, rests_on: List<Text> }
 type ListedFinding { member: Text, text: Text, line: Size }
 
-// Fails with the first Mistake that it finds.
+// Fails with the Mistake that's on the earliest line. Whether a line is wrong can depend on those
+// after it, so every check runs before one is chosen.
 pub fn parse(text: Str) -> Bridge {
-  var draft = Draft {}
-  for index, line in text.trim_prefix("\u{feff}").lines() { draft.read_line(index + 1, line) }
-  draft.check_spans()
+  var draft = Draft {}, mistakes = List<Mistake>()
+  for index, line in text.trim_prefix("\u{feff}").lines() {
+    draft.read_line(index + 1, line) catch mistake {
+      if mistakes.is_empty() { mistakes.push(mistake) }
+    }
+  }
 
-  members = sorted_ground_up(draft.linked_members())
+  draft.check_spans(edit mistakes)
+  members = sorted_ground_up(draft.linked_members(edit mistakes)) catch circle {
+    mistakes.push(circle)
+    []
+  }
+
+  if mistakes.min_by(mistake => mistake.line else 0) is some(first) { fail first }
+  if draft.span_lines.is_empty() { fail Mistake { line: none, message: "no spans are listed" } }
+
   Bridge { title: draft.title, span_names: draft.span_lines.keys(), members }
 }
 
@@ -42,12 +59,11 @@ fn Draft.read_line(edit self, line: Size, text: Str) {
     "span" => @read_span(line, rest)
     "finding" => @read_finding(line, rest)
     else => {
-      kind = Kind.from_name(keyword) else fail Mistake {
-        line,
-        message: "expected bridge, span, panel, beam, bearing, pier or finding, but found {keyword}",
+      @filled_spans.add(@span_lines.size - 1)
+      @read_member(line, keyword, words[1..]) catch mistake {
+        if words.get(1) is some(name) { @refused_names.add(name) }
+        fail mistake
       }
-
-      @read_member(line, kind, words[1..])
     }
   }
 }
@@ -81,7 +97,12 @@ fn Draft.read_finding(edit self, line: Size, rest: Str) {
   @findings.push(ListedFinding { member, text, line })
 }
 
-fn Draft.read_member(edit self, line: Size, kind: Kind, words: [Str]) {
+fn Draft.read_member(edit self, line: Size, keyword: Str, words: [Str]) {
+  kind = Kind.from_name(keyword) else fail Mistake {
+    line,
+    message: "expected bridge, span, panel, beam, bearing, pier or finding, but found {keyword}",
+  }
+
   malformed = Mistake { line, message: "expected {kind.name} NAME on SUPPORT..." }
   [name, "on", ..] = words else fail malformed
   rests_on: List<Text> = unicode.words(words[2..].join(" ").replace(",", " ")).map(word => "{word}")
@@ -98,13 +119,15 @@ fn Draft.read_member(edit self, line: Size, kind: Kind, words: [Str]) {
     fail Mistake { line, message: "{name} is already listed on line {@members[earlier].line}" }
   }
 
-  // A repeat is probably a slip for another support, whose route would then be missed.
-  if first_repeat(rests_on) is some(repeat) {
-    fail Mistake { line, message: "{name} rests on {repeat} twice" }
-  }
-
+  repeat = first_repeat(rests_on)
   @indexes[name] = @members.size
   @members.push(ListedMember { name, kind, span, line, rests_on })
+
+  // A repeat is probably a slip for another support, whose route would then be missed. The member
+  // is kept, since it may close a circle that begins on an earlier line.
+  if repeat is some(support) {
+    fail Mistake { line, message: "{name} rests on {support} twice" }
+  }
 }
 
 fn first_repeat(names: [Text]) -> Text? {
@@ -117,19 +140,17 @@ fn first_repeat(names: [Text]) -> Text? {
   none
 }
 
-fn Draft.check_spans(self) {
-  if @span_lines.is_empty() { fail Mistake { line: none, message: "no spans are listed" } }
-
-  used = Set.of(@members.map(member => member.span))
+fn Draft.check_spans(self, edit mistakes: List<Mistake>) {
   for span, entry in @span_lines.entry_list() {
-    if not used.has(span) {
-      fail Mistake { line: entry.value, message: "span {entry.key} has no members" }
+    if not @filled_spans.has(span) {
+      mistakes.push(Mistake { line: entry.value, message: "span {entry.key} has no members" })
     }
   }
 }
 
 // Returns the members in the list's order, with their findings, and supports that index that order.
-fn Draft.linked_members(self) -> List<Member> {
+// A name that isn't known is left out.
+fn Draft.linked_members(self, edit mistakes: List<Mistake>) -> List<Member> {
   var members = List<Member>()
   for listed in @members {
     members.push(Member {
@@ -139,21 +160,27 @@ fn Draft.linked_members(self) -> List<Member> {
       line: listed.line,
       supports: listed.rests_on
         .filter(name => name != ground)
-        .map(name => @find(name, listed.line)),
+        .filter_map(name => @find(name, listed.line, edit mistakes)),
       is_on_ground: listed.rests_on.has(ground),
       findings: [],
     })
   }
 
   for finding in @findings {
-    members[@find(finding.member, finding.line)].findings.push(finding.text)
+    index = @find(finding.member, finding.line, edit mistakes) else continue
+    members[index].findings.push(finding.text)
   }
 
   members
 }
 
-fn Draft.find(self, name: Str, line: Size) -> Size {
-  @indexes.get(name) else fail Mistake { line, message: "no member is named {name}" }
+fn Draft.find(self, name: Str, line: Size, edit mistakes: List<Mistake>) -> Size? {
+  index = @indexes.get(name)
+  if index is none and not @refused_names.has(name) {
+    mistakes.push(Mistake { line, message: "no member is named {name}" })
+  }
+
+  index
 }
 
 // Puts each member after all that it rests on, and renumbers the supports to match.
@@ -162,11 +189,7 @@ fn sorted_ground_up(members: [Member]) -> List<Member> {
     for support in member.supports { edges.add(support) }
   })
 
-  order = rests_on.reverse_toposort() catch cycle {
-    first = members[cycle.nodes[0]]
-    names = cycle.nodes.map(index => members[index].name).join(" on ")
-    fail Mistake { line: first.line, message: "a member rests on itself: {names} on {first.name}" }
-  }
+  order = rests_on.reverse_toposort() catch _ { fail first_circle(members, rests_on) }
 
   var ids = List<MemberId>.filled(members.size, 0)
   for id, index in order { ids[index] = id }
@@ -175,4 +198,13 @@ fn sorted_ground_up(members: [Member]) -> List<Member> {
     member = members[index]
     Member { ..member, supports: member.supports.map(support => ids[support]) }
   })
+}
+
+// Blames the earliest member that's on any circle, which needn't be the one that the sort met.
+fn first_circle(members: [Member], rests_on: graph.Graph) -> Mistake {
+  first =
+    rests_on.cycles().find_where(circle => circle is not none) else panic("the sort met a circle")
+  circle = rests_on.shortest_path(first, index => index == first) else panic("it's on a circle")
+  names = circle.map(index => members[index].name).join(" on ")
+  Mistake { line: members[first].line, message: "a member rests on itself: {names}" }
 }

@@ -67,6 +67,121 @@ test "refuses a list with a mistake, and says where it is" {
   expect refusal("{start}beam G on P H\nbeam H on G") == "3: a member rests on itself: G on H on G"
 }
 
+// The lines are separated by semicolons.
+fn refusal_of(lines: Str) -> Text { refusal(lines.replace("; ", "\n")) }
+
+test "of several mistakes, the one on the earliest line is reported" {
+  expect refusal_of("span 1; panel a on ground; finding zz: x; panel b on q")
+    == "3: no member is named zz"
+  expect refusal_of("span 1; panel a on q; {each("bridge", "span 2", "pier b on b", "pier")}")
+    == "2: no member is named q"
+  expect refusal_of("span 1; span 2; pier") == "1: span 1 has no members"
+  expect refusal_of("span 1; pier a on a; pier b on q") == "2: a member rests on itself: a on a"
+}
+
+test "a circle is reported at its earliest member" {
+  expect refusal_of("span 1; beam a on c; beam b on c; beam c on b")
+    == "3: a member rests on itself: b on c on b"
+  expect refusal_of("span 1; beam a on c; beam b on b; beam c on c")
+    == "3: a member rests on itself: b on b"
+}
+
+test "a faulty member is blamed, and not the lines that count on it" {
+  faulty = each("girder G on ground", "beam G ground", "beam G on")
+  expect refusal_of("finding G: bent; span 1; panel D on G; span 2; {faulty}")
+    .starts_with("5: expected")
+}
+
+// The next test's lists draw on so few names that most have several mistakes, of different kinds.
+type Name = a | b | c | d
+type Supports = List<Name?> where 1 <= it.size <= 2  // None is the ground.
+type Line = span(Name) | member(Name, Supports) | misspelled(Name) | finding(Name) | blank
+type Lines = List<Line> where it.size <= 8
+
+fn Line.written(self) -> Text {
+  match self {
+    :span(name) => "span {name}"
+    :member(name, supports) =>
+      "beam {name} on {supports.map(support => support?.name else "ground").join(" ")}"
+    :misspelled(name) => "baem {name} on ground"
+    :finding(name) => "finding {name}: bent"
+    :blank => ""
+  }
+}
+
+fn Line.member_name(self) -> Name? {
+  match self {
+    :member(name, _) | :misspelled(name) => name
+    else => none
+  }
+}
+
+// Whether going down from a member leads to `goal`, in at most this many steps.
+fn leads_to(lines: [Line], from: Name?, goal: Name, steps: Int) -> Bool {
+  first_span = lines.find_where(line => line is :span(_)) else return false
+  lines[first_span..].first_where(line => line is :member(name, _) and from == name)
+      is some(:member(_, supports))
+    and steps > 0
+    and supports.any(support => support == goal or leads_to(lines, support, goal, steps - 1))
+}
+
+// Judges one line by itself, against the whole list.
+fn is_wrong(lines: [Line], at: Int) -> Bool {
+  names = lines.filter_map(line => line.member_name())
+  earlier = lines[..at]
+  match lines[at] {
+    :span(_) => {
+      next = lines[at + 1..].first_where(line => {
+        line.member_name() is not none or (line is :span(_) and not lines[..=at].has(line))
+      })
+
+      earlier.has(lines[at]) or next?.member_name() is none
+    }
+    :member(name, supports) => not earlier.any(line => line is :span(_))
+      or earlier.any(line => line.member_name() == name)
+      or Set.of(supports).size < supports.size
+      or supports.any(support => support is some(below) and not names.has(below))
+      or leads_to(lines, name, name, Name.all.size)
+    :misspelled(_) => true
+    :finding(name) => not names.has(name)
+    :blank => false
+  }
+}
+
+fn expect_first_mistake(lines: [Line]) {
+  outcome = refusal(lines.map(line => line.written()).join("\n"))
+  if List.filled_by(lines.size, at => is_wrong(lines, at)).find(true) is some(at) {
+    expect outcome.cut(':').0 == "{at + 1}"
+  } else if lines.any(line => line is :span(_)) {
+    expect outcome == "accepted"
+  } else {
+    expect outcome == "0: no spans are listed"
+  }
+}
+
+test "a list is refused at its first wrong line, and accepted if it has none" (lines: Lines) {
+  expect_first_mistake(each(List<Line>(), [:span(:a), :member(:a, [none])]) + lines)
+}
+
+test "that holds for every order of a few lines" {
+  choices: List<Line> = [
+    :span(:a),
+    :span(:b),
+    :member(:a, [none]),
+    :member(:a, [some(:b)]),
+    :member(:b, [some(:a)]),
+    :member(:b, [some(:a), some(:a)]),
+    :member(:c, [some(:b), none]),
+    :misspelled(:b),
+    :finding(:c),
+  ]
+  for code in 0..choices.size.pow(4) {
+    expect_first_mistake(
+      List.filled_by(4, at => choices[code / choices.size.pow(at) % choices.size])
+    )
+  }
+}
+
 test "a damaged list is read or refused, and never crashes" (position: u16, new_byte: u8?) {
   var input = copy sample.bytes
   index = Int(position) % input.size
