@@ -20,8 +20,7 @@ pub data Exposure {
 
 // Returns each member's Exposure, by its id.
 pub fn exposures(bridge: Bridge) -> List<Exposure> {
-  claim are_exposures(bridge.members, result)
-  claim result.size == bridge.members.size
+  claim are_exposures_of(bridge, result)
 
   var found = List<Exposure>()
   for id, member in bridge.members {

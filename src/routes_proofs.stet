@@ -43,6 +43,16 @@ pub proof fn overall_mark_is_the_worst(bridge: Bridge, start: MemberId) {
   }
 }
 
+// The first three rules in one, for a module that keeps the exposures.
+pub proof fn marks_follow_routes(bridge: Bridge, found: [Exposure], start: MemberId) {
+  require are_exposures_of(bridge, found), start < bridge.members.size
+  claim every defect: MemberId {
+    found[start].dependence_on(defect) == dependence_by_routes(bridge.members, start, defect)
+  } by {
+    matches_routes(bridge.members, found, start, defect)
+  }
+}
+
 // ## Their terms
 // A route from `start` lists the members below it, down to one that stands on the ground. It's
 // empty if `start` stands there itself.
@@ -70,6 +80,13 @@ pub spec fn has_clear_route(members: [Member], start: Int) -> Bool {
   any route: List<MemberId> {
     is_route(members, start, route) and every id in route { not is_defect(members, id) }
   }
+}
+
+// The mark that a member should have for one defect, going only by its routes.
+pub spec fn dependence_by_routes(members: [Member], start: Int, defect: MemberId) -> Dependence? {
+  if not (is_defect(members, defect) and has_route_through(members, start, defect)) { return none }
+  if not has_route_around(members, start, defect) { return :sole }
+  if has_clear_route(members, start) { :other_route } else { :other_routes_damaged }
 }
 
 pub spec fn is_worst_mark(exposure: Exposure) -> Bool {
@@ -119,6 +136,10 @@ pub spec fn are_exposures(members: [Member], found: [Exposure]) -> Bool {
   found.size <= members.size and every id in 0..found.size {
     follows_from_supports(found[id], members[id], members, found)
   }
+}
+
+pub spec fn are_exposures_of(bridge: Bridge, found: [Exposure]) -> Bool {
+  found.size == bridge.members.size and are_exposures(bridge.members, found)
 }
 
 // Whatever holds of all routes, holds of this one.

@@ -15,20 +15,15 @@ pub type Survey {
   pub readonly defects: List<MemberId>,  // These are in the order that the members were listed.
   numbers: Map<MemberId, Int>,
 }
+  claim routes.are_exposures_of(@bridge, @exposures)
+  claim are_defects_of(@bridge, @defects) and are_numbers_of(@defects, @numbers)
 
 pub fn Survey.new(take bridge: Bridge) -> Survey {
   exposures = routes.exposures(bridge)
   member_rows = rows.assign(bridge)
   all_spans = spans.describe(bridge, member_rows)
   all_folds = folds.fold(bridge, exposures, all_spans)
-
-  var defects = List<MemberId>(), numbers = Map<MemberId, Int>()
-  for id, member in bridge.members {
-    if member.is_damaged() { defects.push(id) }
-  }
-
-  defects.sort_by(id => bridge.members[id].line)
-  for at, defect in defects { numbers[defect] = at + 1 }
+  defects = listed_defects(bridge)
 
   Survey {
     bridge,
@@ -38,18 +33,75 @@ pub fn Survey.new(take bridge: Bridge) -> Survey {
     spans: all_spans,
     folds: all_folds,
     defects,
-    numbers,
+    numbers: numbers_of(defects),
   }
 }
 
+fn listed_defects(bridge: Bridge) -> List<MemberId> {
+  claim are_defects_of(bridge, result)
+
+  var defects = List<MemberId>()
+  for id, member in bridge.members {
+    invariant defects.all_distinct(defect => defect)
+    invariant every defect: MemberId {
+      defects.has(defect) == (defect < id and routes.is_defect(bridge.members, defect))
+    }
+
+    if member.is_damaged() { defects.push(id) }
+  }
+
+  defects.sort_by(id => bridge.members[id].line)
+  defects
+}
+
+fn numbers_of(defects: [MemberId]) -> Map<MemberId, Int> {
+  proved require defects.all_distinct(defect => defect)
+  claim are_numbers_of(defects, result)
+
+  var numbers = Map<MemberId, Int>()
+  for at, defect in defects {
+    invariant are_numbers_of(defects[..at], numbers)
+
+    numbers[defect] = at + 1
+  }
+
+  numbers
+}
+
 // The number that a defect has in the picture, from 1. It's none for a member with no finding.
-pub fn Survey.defect_number(self, id: MemberId) -> Int? { @numbers.get(id) }
+pub fn Survey.defect_number(self, id: MemberId) -> Int? {
+  claim (result is not none) == routes.is_defect(@bridge.members, id)
+  claim if result is some(number) { 1 <= number <= @defects.size and @defects[number - 1] == id }
+
+  @numbers.get(id)
+}
 
 // How a member depends on the defect with this number.
 pub data Mark { number: Int, dependence: Dependence }
 
 // Returns a Mark for each defect that the member is above, in order of their numbers.
 pub fn Survey.marks(self, id: MemberId) -> List<Mark> {
+  require id < @bridge.members.size
+
+  // Each mark is the right one for the defect that has its number.
+  claim every mark in result {
+    1 <= mark.number <= @defects.size
+      and routes.dependence_by_routes(@bridge.members, id, @defects[mark.number - 1])
+        == mark.dependence
+  }
+
+  // None is missing or repeated.
+  claim every at, defect in @defects {
+    if routes.has_route_through(@bridge.members, id, defect) {
+      any mark in result { mark.number == at + 1 }
+    }
+  }
+
+  claim every later, mark in result {
+    every earlier in result[..later] { earlier.number < mark.number }
+  }
+
+  proof routes.marks_follow_routes(@bridge, @exposures, id)
   exposure = @exposures[id]
   exposure.on_some_route
     .map(defect => Mark {
@@ -61,3 +113,22 @@ pub fn Survey.marks(self, id: MemberId) -> List<Mark> {
 
 // How many members of a kind the folds stand for.
 pub fn Survey.total(self, kind: Kind) -> Int { @folds.sum(fold => fold.total(@spans, kind)) }
+
+// ## The claims' terms
+// Whether these are the members that have a finding, once each, in the order of their lines.
+spec fn are_defects_of(bridge: Bridge, defects: [MemberId]) -> Bool {
+  (every id in defects { routes.is_defect(bridge.members, id) })
+    and (every id, member in bridge.members {
+      if member.findings.size > 0 { defects.has(id) }
+    })
+    and defects.all_distinct(id => id)
+    and every at in 1..defects.size {
+      bridge.members[defects[at - 1]].line <= bridge.members[defects[at]].line
+    }
+}
+
+spec fn are_numbers_of(defects: [MemberId], numbers: Map<MemberId, Int>) -> Bool {
+  (every at, id in defects { numbers.get(id) == at + 1 }) and every id: MemberId {
+    if numbers.get(id) is some(number) { 1 <= number <= defects.size and defects[number - 1] == id }
+  }
+}
