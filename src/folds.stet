@@ -85,14 +85,14 @@ pub fn Fold.total(self, all_spans: [Span], kind: Kind) -> Int {
 }
 
 // ## The claims' terms
-spec fn are_in_a_row(folds: [Fold], end: Int) -> Bool {
+pub spec fn are_in_a_row(folds: [Fold], end: Int) -> Bool {
   if folds.size == 0 { return end == 0 }
   folds[0].first == 0
     and (every at in 1..folds.size { folds[at].first == folds[at - 1].first + folds[at - 1].count })
     and folds[folds.size - 1].first + folds[folds.size - 1].count == end
 }
 
-spec fn is_uniform(each: Fold, all_spans: [Span]) -> Bool {
+pub spec fn is_uniform(each: Fold, all_spans: [Span]) -> Bool {
   each.first + each.count <= all_spans.size and every at in each.first..each.first + each.count {
     all_spans[at].pattern == all_spans[each.first].pattern
   }
@@ -103,7 +103,7 @@ spec fn fold_total(each: Fold, all_spans: [Span], kind: Kind) -> Int {
   each.count * all_spans[each.first].pattern.count(role => role.kind == kind)
 }
 
-spec fn folded_total(folds: [Fold], all_spans: [Span], kind: Kind) -> Int {
+pub spec fn folded_total(folds: [Fold], all_spans: [Span], kind: Kind) -> Int {
   folds.sum(each => fold_total(each, all_spans, kind))
 }
 

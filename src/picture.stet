@@ -50,7 +50,7 @@ pub fn svg(survey: Survey) -> Text {
 // The counts come from the folds, and not from the list, so they say what the picture stands for.
 fn inventory(survey: Survey) -> Text {
   counts = survey.folds.map(fold => fold.count)
-  var spans = counts.sum().with_noun("span", "spans")
+  var spans = survey.span_total().with_noun("span", "spans")
   if counts.any(count => count > 1) {
     spans.add(" ({counts.map(count => count.with_commas()).join(" + ")})")
   }

@@ -17,6 +17,13 @@ pub type Survey {
 }
   claim routes.are_exposures_of(@bridge, @exposures)
   claim are_defects_of(@bridge, @defects) and are_numbers_of(@defects, @numbers)
+  claim spans.are_spans_of(@bridge, @spans)
+  claim folds.are_in_a_row(@folds, @spans.size)
+  claim every fold in @folds { folds.is_uniform(fold, @spans) }
+  claim @folds.sum(fold => fold.count) == @bridge.span_names.size
+  claim every kind: Kind {
+    folds.folded_total(@folds, @spans, kind) == @bridge.members.count(member => member.kind == kind)
+  }
 
 pub fn Survey.new(take bridge: Bridge) -> Survey {
   exposures = routes.exposures(bridge)
@@ -112,7 +119,18 @@ pub fn Survey.marks(self, id: MemberId) -> List<Mark> {
 }
 
 // How many members of a kind the folds stand for.
-pub fn Survey.total(self, kind: Kind) -> Int { @folds.sum(fold => fold.total(@spans, kind)) }
+pub fn Survey.total(self, kind: Kind) -> Int {
+  claim result == @bridge.members.count(member => member.kind == kind)
+
+  @folds.sum(fold => fold.total(@spans, kind))
+}
+
+// How many spans the folds stand for.
+pub fn Survey.span_total(self) -> Int {
+  claim result == @bridge.span_names.size
+
+  @folds.sum(fold => fold.count)
+}
 
 // ## The claims' terms
 // Whether these are the members that have a finding, once each, in the order of their lines.
