@@ -1,6 +1,8 @@
 // Describes each span without its members' names, so that two spans can be compared.
 import ./bridge { Bridge, Kind, Member, MemberId }
 
+part spans_proofs
+
 pub data Span {
   members: List<MemberId>,  // These are in order of kind, and then as they were listed.
   pattern: List<Role>,      // This has a Role for each of `members`.
@@ -48,19 +50,36 @@ pub spec fn are_spans_of(bridge: Bridge, spans: [Span]) -> Bool {
 fn members_by_span(bridge: Bridge) -> List<List<MemberId>> {
   claim result.size == bridge.span_names.size
   claim are_groups_of(bridge.members, bridge.members.size, result)
+  claim every span, group in result { is_group_of(bridge.members, span, group) }
 
   var groups = List<List<MemberId>>.filled(bridge.span_names.size, [])
   for id, member in bridge.members {
     invariant groups.size == bridge.span_names.size and are_groups_of(bridge.members, id, groups)
+    invariant every span, group in groups { group == ids_in_span(bridge.members, span, id) }
 
     groups[member.span].push(id)
   }
 
   for span in 0..groups.size {
-    groups[span].sort_by(id => (Int(bridge.members[id].kind), bridge.members[id].line))
+    invariant groups.size == bridge.span_names.size
+      and are_groups_of(bridge.members, bridge.members.size, groups)
+    invariant every done in 0..span { is_group_of(bridge.members, done, groups[done]) }
+    invariant every left in span..groups.size {
+      groups[left] == ids_in_span(bridge.members, left, bridge.members.size)
+    }
+
+    sort_group(bridge, span, edit groups[span])
   }
 
   groups
+}
+
+fn sort_group(bridge: Bridge, span: Size, edit group: [MemberId]) {
+  proved require group == ids_in_span(bridge.members, span, bridge.members.size)
+  claim is_permutation(group, old group)
+  claim is_group_of(bridge.members, span, group)
+
+  group.sort_by(id => (Int(bridge.members[id].kind), bridge.members[id].line, id))
 }
 
 // Whether the groups hold the first `count` members, each in its own span.
@@ -83,13 +102,65 @@ spec fn is_kind(members: [Member], id: MemberId, kind: Kind) -> Bool {
 }
 
 fn positions(bridge: Bridge, groups: [List<MemberId>]) -> List<Position> {
+  proved require groups.size == bridge.span_names.size
+  proved require every span, group in groups { is_group_of(bridge.members, span, group) }
+  claim result.size == bridge.members.size
+  claim every id, position in result { is_position_of(bridge.members, id, position) }
+
   var found = List.filled(bridge.members.size, Position {})
-  for group in groups {
-    for alike in group.chunks_by(id => bridge.members[id].kind) {
-      for at, id in alike {
-        found[id] = Position { from_first: at, from_last: alike.size - 1 - at }
-      }
+  for span, group in groups {
+    invariant found.size == bridge.members.size and every id, member in bridge.members {
+      if member.span < span { is_position_of(bridge.members, id, found[id]) }
     }
+
+    proof counts_in_group(bridge.members, span, group)
+    for at, position in positions_in(bridge, group) {
+      invariant found.size == bridge.members.size and every id, member in bridge.members {
+        if member.span < span or group[..at].has(id) {
+          is_position_of(bridge.members, id, found[id])
+        }
+      }
+
+      found[group[at]] = position
+    }
+  }
+
+  found
+}
+
+fn positions_in(bridge: Bridge, group: [MemberId]) -> List<Position> {
+  proved require every id in group { id < bridge.members.size }
+  claim result.size == group.size
+  claim every at, position in result {
+    position.from_first == kind_count(bridge.members, group[..at], bridge.members[group[at]].kind)
+      and position.from_last
+        == kind_count(bridge.members, group[at + 1..], bridge.members[group[at]].kind)
+  }
+
+  var totals = [0; 4], seen = [0; 4], found = List<Position>()
+  for at, id in group {
+    invariant every kind: Kind {
+      totals[Int(kind)] == kind_count(bridge.members, group[..at], kind)
+    }
+
+    totals[Int(bridge.members[id].kind)] += 1
+  }
+
+  for at, id in group {
+    invariant every kind: Kind {
+      seen[Int(kind)] == kind_count(bridge.members, group[..at], kind)
+    }
+
+    invariant found.size == at and every done, position in found {
+      position.from_first
+          == kind_count(bridge.members, group[..done], bridge.members[group[done]].kind)
+        and position.from_last
+          == kind_count(bridge.members, group[done + 1..], bridge.members[group[done]].kind)
+    }
+
+    kind = Int(bridge.members[id].kind)
+    found.push(Position { from_first: seen[kind], from_last: totals[kind] - seen[kind] - 1 })
+    seen[kind] += 1
   }
 
   found

@@ -1,0 +1,116 @@
+// What a span's description means, in terms of the bridge alone.
+part of spans
+
+// ## The terms
+// Whether `a` comes before `b` in a span: by kind, and then as they were listed.
+spec fn precedes(members: [Member], a: Int, b: Int) -> Bool {
+  0 <= a < members.size
+    and 0 <= b < members.size
+    and (Int(members[a].kind) < Int(members[b].kind)
+      or (members[a].kind == members[b].kind
+        and (members[a].line < members[b].line or (members[a].line == members[b].line and a < b))))
+}
+
+// Whether these are of one kind and in one span, and `a` is listed first.
+spec fn is_listed_before(members: [Member], a: Int, b: Int) -> Bool {
+  precedes(members, a, b)
+    and members[a].span == members[b].span
+    and members[a].kind == members[b].kind
+}
+
+pub spec fn count_before(members: [Member], id: Int) -> Int {
+  range_list(0, members.size).count(other => is_listed_before(members, other, id))
+}
+
+pub spec fn count_after(members: [Member], id: Int) -> Int {
+  range_list(0, members.size).count(other => is_listed_before(members, id, other))
+}
+
+// ## The proof
+spec fn is_position_of(members: [Member], id: Int, position: Position) -> Bool {
+  position.from_first == count_before(members, id)
+    and position.from_last == count_after(members, id)
+}
+
+spec fn kind_count(members: [Member], ids: [MemberId], kind: Kind) -> Int {
+  ids.count(id => is_kind(members, id, kind))
+}
+
+// Which of the first `count` members are in this span.
+spec fn ids_in_span(members: [Member], span: Int, count: Int) -> [MemberId] {
+  decreases count
+  claim every id in result {
+    id < count and id < members.size and members[id].span == span
+  }
+
+  claim every id in 0..min(count, members.size) {
+    if members[id].span == span and count <= members.size <= 1 << 48 { result.has(id) }
+  }
+
+  claim result.all_distinct(id => id)
+
+  if not (0 < count <= members.size <= 1 << 48) { return [] }
+  earlier = ids_in_span(members, span, count - 1)
+  if members[count - 1].span == span { earlier + [count - 1] } else { earlier }
+}
+
+// Whether the group has just this span's members, once each, and in order.
+spec fn is_group_of(members: [Member], span: Int, group: [MemberId]) -> Bool {
+  is_permutation(group, ids_in_span(members, span, members.size))
+    and (every id in group { id < members.size and members[id].span == span })
+    and (every id, member in members {
+      if member.span == span { group.has(id) }
+    })
+    and every later in 0..group.size {
+      every earlier in 0..later { precedes(members, group[earlier], group[later]) }
+    }
+}
+
+// Counting within a sorted group gives the same answers as counting through the whole bridge.
+proof fn counts_in_group(members: [Member], span: Int, group: [MemberId]) {
+  require is_group_of(members, span, group), members.size <= 1 << 48
+  claim every at, id in group {
+    count_before(members, id) == kind_count(members, group[..at], members[id].kind)
+      and count_after(members, id) == kind_count(members, group[at + 1..], members[id].kind)
+  } by {
+    counts_at(members, span, group, at)
+  }
+}
+
+proof fn counts_at(members: [Member], span: Int, group: [MemberId], at: Int) {
+  require is_group_of(members, span, group), members.size <= 1 << 48, 0 <= at < group.size
+  claim count_before(members, group[at])
+    == kind_count(members, group[..at], members[group[at]].kind)
+  claim count_after(members, group[at])
+    == kind_count(members, group[at + 1..], members[group[at]].kind)
+
+  id = group[at]
+  counts_in_span(members, id, members.size)
+  prove count_before(members, id) == group.count(other => is_listed_before(members, other, id))
+  prove count_after(members, id) == group.count(other => is_listed_before(members, id, other))
+  prove group[at..].count(other => is_listed_before(members, other, id)) == 0
+  prove group[..at + 1].count(other => is_listed_before(members, id, other)) == 0
+  count_same(
+    group[..at],
+    other => is_listed_before(members, other, id),
+    other => is_kind(members, other, members[id].kind),
+  )
+  count_same(
+    group[at + 1..],
+    other => is_listed_before(members, id, other),
+    other => is_kind(members, other, members[id].kind),
+  )
+}
+
+proof fn counts_in_span(members: [Member], id: Int, count: Int) {
+  require 0 <= id < members.size, 0 <= count <= members.size <= 1 << 48
+  decreases count
+  claim range_list(0, count).count(other => is_listed_before(members, other, id))
+    == ids_in_span(members, members[id].span, count)
+      .count(other => is_listed_before(members, other, id))
+  claim range_list(0, count).count(other => is_listed_before(members, id, other))
+    == ids_in_span(members, members[id].span, count)
+      .count(other => is_listed_before(members, id, other))
+
+  if count > 0 { counts_in_span(members, id, count - 1) }
+}
