@@ -30,6 +30,7 @@ type Position { from_first: Size = 0, from_last: Size = 0 }
 pub fn describe(bridge: Bridge, rows: [Size]) -> List<Span> {
   require rows.size == bridge.members.size
   claim are_spans_of(bridge, result)
+  claim are_described(bridge, rows, result)
 
   groups = members_by_span(bridge)
   found = roles(bridge, rows, positions(bridge, groups))
@@ -104,8 +105,7 @@ spec fn is_kind(members: [Member], id: MemberId, kind: Kind) -> Bool {
 fn positions(bridge: Bridge, groups: [List<MemberId>]) -> List<Position> {
   proved require groups.size == bridge.span_names.size
   proved require every span, group in groups { is_group_of(bridge.members, span, group) }
-  claim result.size == bridge.members.size
-  claim every id, position in result { is_position_of(bridge.members, id, position) }
+  claim are_positions(bridge, result)
 
   var found = List.filled(bridge.members.size, Position {})
   for span, group in groups {
@@ -167,13 +167,34 @@ fn positions_in(bridge: Bridge, group: [MemberId]) -> List<Position> {
 }
 
 fn roles(bridge: Bridge, rows: [Size], member_positions: [Position]) -> List<Role> {
+  proved require rows.size == bridge.members.size, are_positions(bridge, member_positions)
   claim result.size == bridge.members.size
   claim every id, role in result { role.kind == bridge.members[id].kind }
+  claim every id, role in result { is_role_of(bridge, rows, id, role) }
 
   var found = List<Role>()
   for id, member in bridge.members {
+    invariant found.size == id and every done, role in found {
+      has_own_part(bridge, rows, done, role) and are_loads(bridge, done, id, role.carries)
+    }
+
     var rests_on = Set<Place>()
-    for support in member.supports {
+    for at, support in member.supports {
+      invariant every each: Place {
+        rests_on.has(each)
+          == any done in member.supports[..at] { place_of(bridge, done, id) == each }
+      }
+
+      invariant found.size == id and every done, role in found {
+        has_own_part(bridge, rows, done, role)
+          and are_loads(
+            bridge,
+            done,
+            if member.supports[..at].has(done) { id + 1 } else { id },
+            role.carries,
+          )
+      }
+
       rests_on.add(place(bridge, member_positions, support, seen_from: id))
       found[support].carries.add(place(bridge, member_positions, id, seen_from: support))
     }
@@ -191,6 +212,9 @@ fn roles(bridge: Bridge, rows: [Size], member_positions: [Position]) -> List<Rol
 }
 
 fn place(bridge: Bridge, member_positions: [Position], id: MemberId, seen_from: MemberId) -> Place {
+  proved require are_positions(bridge, member_positions)
+  claim result == place_of(bridge, id, seen_from)
+
   spans_away = bridge.members[id].span - bridge.members[seen_from].span
   position = member_positions[id]
   Place {

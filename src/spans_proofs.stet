@@ -2,6 +2,64 @@
 part of spans
 
 // ## The terms
+// Whether each span has just its own members, in order, and a true Role for each.
+pub spec fn are_described(bridge: Bridge, rows: [Size], spans: [Span]) -> Bool {
+  every index, span in spans {
+    is_group_of(bridge.members, index, span.members)
+      and span.pattern.size == span.members.size
+      and every at, id in span.members { is_role_of(bridge, rows, id, span.pattern[at]) }
+  }
+}
+
+spec fn is_role_of(bridge: Bridge, rows: [Size], id: MemberId, role: Role) -> Bool {
+  has_own_part(bridge, rows, id, role) and are_loads(bridge, id, bridge.members.size, role.carries)
+}
+
+// Whether the Role is right in all but what it carries, which depends on later members.
+spec fn has_own_part(bridge: Bridge, rows: [Size], id: MemberId, role: Role) -> Bool {
+  id < bridge.members.size == rows.size
+    and role.kind == bridge.members[id].kind
+    and role.row == rows[id]
+    and role.is_on_ground == bridge.members[id].is_on_ground
+    and every place: Place {
+      role.rests_on.has(place) == rests_on_place(bridge, id, place)
+    }
+}
+
+// Whether these are the Places of what a member carries, among the first `count` members.
+spec fn are_loads(bridge: Bridge, id: MemberId, count: Int, carries: Set<Place>) -> Bool {
+  count <= bridge.members.size and every place: Place {
+    carries.has(place) == any load in 0..count {
+      bridge.members[load].supports.has(id) and place_of(bridge, load, id) == place
+    }
+  }
+}
+
+spec fn rests_on_place(bridge: Bridge, id: MemberId, place: Place) -> Bool {
+  id < bridge.members.size
+    and any support in bridge.members[id].supports { place_of(bridge, support, id) == place }
+}
+
+// Where one member is, as seen from another. It's none only if there's no such member.
+pub spec fn place_of(bridge: Bridge, id: Int, seen_from: Int) -> Place? {
+  opaque
+
+  claim (result is not none)
+    == (0 <= id < bridge.members.size and 0 <= seen_from < bridge.members.size)
+
+  if not (0 <= id < bridge.members.size and 0 <= seen_from < bridge.members.size) { return none }
+  spans_away = bridge.members[id].span - bridge.members[seen_from].span
+  Place {
+    spans_away,
+    kind: bridge.members[id].kind,
+    position: if spans_away < 0 {
+      count_after(bridge.members, id)
+    } else {
+      count_before(bridge.members, id)
+    },
+  }
+}
+
 // Whether `a` comes before `b` in a span: by kind, and then as they were listed.
 spec fn precedes(members: [Member], a: Int, b: Int) -> Bool {
   0 <= a < members.size
@@ -27,6 +85,11 @@ pub spec fn count_after(members: [Member], id: Int) -> Int {
 }
 
 // ## The proof
+spec fn are_positions(bridge: Bridge, found: [Position]) -> Bool {
+  found.size == bridge.members.size
+    and every id, position in found { is_position_of(bridge.members, id, position) }
+}
+
 spec fn is_position_of(members: [Member], id: Int, position: Position) -> Bool {
   position.from_first == count_before(members, id)
     and position.from_last == count_after(members, id)
