@@ -19,13 +19,7 @@ pub fn fold(bridge: Bridge, exposures: [Exposure], all_spans: [Span]) -> List<Fo
   claim every each in result { is_uniform(each, all_spans) }
 
   // A fold never hides a finding, or anything that's above one.
-  claim every each in result {
-    every id, member in bridge.members {
-      if each.count > 1 and each.first <= member.span < each.first + each.count {
-        member.findings.size == 0 and exposures[id].dependence() is none
-      }
-    }
-  }
+  claim every each in result { hides_nothing(each, bridge, exposures) }
 
   // The folded counts add up to the full inventory.
   claim every kind: Kind {
@@ -95,6 +89,14 @@ pub spec fn are_in_a_row(folds: [Fold], end: Int) -> Bool {
 pub spec fn is_uniform(each: Fold, all_spans: [Span]) -> Bool {
   each.first + each.count <= all_spans.size and every at in each.first..each.first + each.count {
     all_spans[at].pattern == all_spans[each.first].pattern
+  }
+}
+
+pub spec fn hides_nothing(each: Fold, bridge: Bridge, exposures: [Exposure]) -> Bool {
+  exposures.size == bridge.members.size and every id, member in bridge.members {
+    if each.count > 1 and each.first <= member.span < each.first + each.count {
+      member.findings.size == 0 and exposures[id].dependence() is none
+    }
   }
 }
 

@@ -1,7 +1,77 @@
 // What a span's description means, in terms of the bridge alone.
 part of spans
 
-// ## The terms
+// ## The rules
+// Spans that have equal descriptions are alike in the bridge itself, member for member.
+pub proof fn equal_patterns_match(bridge: Bridge, rows: [Size], spans: [Span], a: Size, b: Size) {
+  require are_described(bridge, rows, spans), a < spans.size, b < spans.size
+  require spans[a].pattern == spans[b].pattern
+  claim spans[a].members.size == spans[b].members.size
+  claim every at, id in spans[a].members {
+    are_counterparts(bridge, id, spans[b].members[at]) and rows[id] == rows[spans[b].members[at]]
+  } by {
+    spec other = spans[b].members[at]
+    prove is_role_of(bridge, rows, id, spans[a].pattern[at])
+    prove is_role_of(bridge, rows, other, spans[b].pattern[at])
+    equal_roles_connect_alike(bridge, rows, id, other, spans[a].pattern[at], spans[b].pattern[at])
+    equal_roles_connect_alike(bridge, rows, other, id, spans[b].pattern[at], spans[a].pattern[at])
+    counts_at(bridge.members, a, spans[a].members, at)
+    counts_at(bridge.members, b, spans[b].members, at)
+    same_kinds_count_alike(
+      bridge.members,
+      spans[a].members[..at],
+      spans[b].members[..at],
+      bridge.members[id].kind,
+    )
+  }
+}
+
+// One support is never mistaken for another: seen from anywhere, each member has a Place of its
+// own.
+pub proof fn places_tell_members_apart(
+  bridge: Bridge,
+  a: MemberId,
+  b: MemberId,
+  seen_from: MemberId,
+) {
+  require a < bridge.members.size, b < bridge.members.size, seen_from < bridge.members.size
+  claim if a != b {
+    place_of(bridge, a, seen_from) != place_of(bridge, b, seen_from)
+  }
+
+  counts_differ(bridge.members, a, b, bridge.members.size)
+  counts_differ(bridge.members, b, a, bridge.members.size)
+}
+
+// ## Their terms
+// Whether two members play the same part in their spans, as the second beam of each might.
+pub spec fn are_counterparts(bridge: Bridge, a: MemberId, b: MemberId) -> Bool {
+  is_connected_like(bridge, a, b)
+    and is_connected_like(bridge, b, a)
+    and bridge.members[a].kind == bridge.members[b].kind
+    and count_before(bridge.members, a) == count_before(bridge.members, b)
+    and bridge.members[a].is_on_ground == bridge.members[b].is_on_ground
+}
+
+// Whether for each member that `a` rests on or carries, `b` has one in the same Place.
+spec fn is_connected_like(bridge: Bridge, a: MemberId, b: MemberId) -> Bool {
+  a < bridge.members.size
+    and b < bridge.members.size
+    and (every support in bridge.members[a].supports {
+      any other in bridge.members[b].supports {
+        place_of(bridge, support, a) == place_of(bridge, other, b)
+      }
+    })
+    and every load in 0..bridge.members.size {
+      if bridge.members[load].supports.has(a) {
+        any other in 0..bridge.members.size {
+          bridge.members[other].supports.has(b)
+            and place_of(bridge, load, a) == place_of(bridge, other, b)
+        }
+      }
+    }
+}
+
 // Whether each span has just its own members, in order, and a true Role for each.
 pub spec fn are_described(bridge: Bridge, rows: [Size], spans: [Span]) -> Bool {
   every index, span in spans {
@@ -176,4 +246,54 @@ proof fn counts_in_span(members: [Member], id: Int, count: Int) {
       .count(other => is_listed_before(members, id, other))
 
   if count > 0 { counts_in_span(members, id, count - 1) }
+}
+
+proof fn equal_roles_connect_alike(
+  bridge: Bridge,
+  rows: [Size],
+  a: MemberId,
+  b: MemberId,
+  role_a: Role,
+  role_b: Role,
+) {
+  require is_role_of(bridge, rows, a, role_a), is_role_of(bridge, rows, b, role_b), role_a == role_b
+  claim is_connected_like(bridge, a, b)
+
+  prove every support in bridge.members[a].supports {
+    place_of(bridge, support, a) is some(place)
+      and role_a.rests_on.has(place)
+      and role_b.rests_on.has(place)
+  }
+
+  prove every load in 0..bridge.members.size {
+    if bridge.members[load].supports.has(a) {
+      place_of(bridge, load, a) is some(place)
+        and role_a.carries.has(place)
+        and role_b.carries.has(place)
+    }
+  }
+}
+
+proof fn same_kinds_count_alike(members: [Member], a: [MemberId], b: [MemberId], kind: Kind) {
+  require a.size == b.size,
+    every at, id in a { is_kind(members, id, kind) == is_kind(members, b[at], kind) }
+  decreases a.size
+  claim kind_count(members, a, kind) == kind_count(members, b, kind)
+
+  if a.size > 0 {
+    same_kinds_count_alike(members, a[..a.size - 1], b[..b.size - 1], kind)
+  }
+}
+
+// Among the first `count` members, more come before `b` than before `a`, and fewer after it.
+proof fn counts_differ(members: [Member], a: MemberId, b: MemberId, count: Size) {
+  decreases count
+  claim if is_listed_before(members, a, b) {
+    range_list(0, count).count(other => is_listed_before(members, other, a)) + Int(a < count)
+        <= range_list(0, count).count(other => is_listed_before(members, other, b))
+      and range_list(0, count).count(other => is_listed_before(members, b, other)) + Int(b < count)
+        <= range_list(0, count).count(other => is_listed_before(members, a, other))
+  }
+
+  if count > 0 { counts_differ(members, a, b, count - 1) }
 }

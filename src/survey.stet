@@ -17,9 +17,10 @@ pub type Survey {
 }
   claim routes.are_exposures_of(@bridge, @exposures)
   claim are_defects_of(@bridge, @defects) and are_numbers_of(@defects, @numbers)
-  claim spans.are_spans_of(@bridge, @spans)
+  claim spans.are_spans_of(@bridge, @spans) and spans.are_described(@bridge, @rows, @spans)
   claim folds.are_in_a_row(@folds, @spans.size)
   claim every fold in @folds { folds.is_uniform(fold, @spans) }
+  claim every fold in @folds { folds.hides_nothing(fold, @bridge, @exposures) }
   claim @folds.sum(fold => fold.count) == @bridge.span_names.size
   claim every kind: Kind {
     folds.folded_total(@folds, @spans, kind) == @bridge.members.count(member => member.kind == kind)
@@ -130,6 +131,31 @@ pub fn Survey.span_total(self) -> Int {
   claim result == @bridge.span_names.size
 
   @folds.sum(fold => fold.count)
+}
+
+// ## What a fold stands for
+// Any two spans of a fold have the same members and connections.
+pub proof fn folded_spans_match(survey: Survey, fold: Fold, a: Size, b: Size) {
+  require survey.folds.has(fold),
+    fold.first <= a < fold.first + fold.count,
+    fold.first <= b < fold.first + fold.count
+  claim survey.spans[a].members.size == survey.spans[b].members.size
+  claim every at, id in survey.spans[a].members {
+    spans.are_counterparts(survey.bridge, id, survey.spans[b].members[at])
+      and survey.rows[id] == survey.rows[survey.spans[b].members[at]]
+  }
+
+  spans.equal_patterns_match(survey.bridge, survey.rows, survey.spans, a, b)
+}
+
+// No route from a folded member meets a finding, and it has none itself.
+pub proof fn folded_members_are_clear(survey: Survey, fold: Fold, id: MemberId, defect: MemberId) {
+  require survey.folds.has(fold), fold.count > 1, id < survey.bridge.members.size
+  require fold.first <= survey.bridge.members[id].span < fold.first + fold.count
+  claim not routes.is_defect(survey.bridge.members, id)
+  claim routes.dependence_by_routes(survey.bridge.members, id, defect) is none
+
+  routes.marks_follow_routes(survey.bridge, survey.exposures, id)
 }
 
 // ## The claims' terms
