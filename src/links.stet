@@ -1,6 +1,7 @@
 // Finds a path for the line from each tile to each thing that it rests on.
-import ./bridge { MemberId }
+import ./bridge { Member, MemberId }
 import ./layout { Layout, Tile, row_gap }
+import ./routes { has_route_by }
 import ./survey { Survey }
 
 // What following a line down leads to. Later tones are drawn over earlier ones.
@@ -46,9 +47,16 @@ pub fn connect(survey: Survey, grid: Layout) -> List<Link> {
 }
 
 fn tone(survey: Survey, id: MemberId, support: MemberId?) -> Tone {
+  proved require is_listed(survey.bridge.members, id, support)
+  claim is_tone_of(survey.bridge.members, id, support, result)
+
+  proof routes.overall_mark_follows_routes(survey.bridge, survey.exposures, id)
+  prove if support is none { routes.is_route(survey.bridge.members, id, []) }
   if survey.exposures[id].dependence() is none { return :plain }
 
   below = support else return :way_around
+  proof routes.overall_mark_follows_routes(survey.bridge, survey.exposures, below)
+  proof routes.routes_by_support(survey.bridge, id, below)
   if survey.bridge.members[below].is_damaged() { return :to_defect }
   match survey.exposures[below].dependence() {
     none => :way_around
@@ -83,4 +91,26 @@ fn cross_gap(edit points: List<Point>, end: Point) {
   }
 
   points.push(end)
+}
+
+// ## The claims' terms
+// Whether the list says that a member rests on this support, which is none for the ground.
+spec fn is_listed(members: [Member], id: MemberId, support: MemberId?) -> Bool {
+  id < members.size and match support {
+    some(below) => members[id].supports.has(below)
+    none => members[id].is_on_ground
+  }
+}
+
+// Whether what the key says of this tone is true of the routes from a member by way of a support.
+spec fn is_tone_of(members: [Member], id: MemberId, support: MemberId?, line_tone: Tone) -> Bool {
+  is_above_defect = routes.has_damaged_route(members, id)
+  some_meet_defect = has_route_by(members, id, support, meets_defect: true)
+  some_are_clear = has_route_by(members, id, support, meets_defect: false)
+  match line_tone {
+    :plain => not is_above_defect
+    :to_defect => is_above_defect and some_meet_defect and not some_are_clear
+    :both => is_above_defect and some_meet_defect and some_are_clear
+    :way_around => is_above_defect and not some_meet_defect and some_are_clear
+  }
 }

@@ -53,6 +53,54 @@ pub proof fn marks_follow_routes(bridge: Bridge, found: [Exposure], start: Membe
   }
 }
 
+// A member's overall mark says whether it has a route that meets a defect, and one that meets none.
+pub proof fn overall_mark_follows_routes(bridge: Bridge, found: [Exposure], start: MemberId) {
+  require are_exposures_of(bridge, found), start < bridge.members.size
+  claim has_damaged_route(bridge.members, start) == (found[start].dependence() is not none)
+  claim has_clear_route(bridge.members, start)
+    == (found[start].dependence() is none | some(:other_route))
+
+  prove every defect: MemberId {
+    found[start].on_some_route.has(defect)
+        == (is_defect(bridge.members, defect) and has_route_through(bridge.members, start, defect))
+      and (if found[start].on_every_route.has(defect) {
+        found[start].on_some_route.has(defect) and not found[start].has_clear_route
+      })
+  } by {
+    matches_routes(bridge.members, found, start, defect)
+    every_implies_some(bridge.members, found, start, defect)
+  }
+
+  matches_routes(bridge.members, found, start, 0)
+  prove is_route(bridge.members, start, route_around(bridge.members, found, start, 0))
+}
+
+// The routes by way of a support are that support's own routes, with it in front.
+pub proof fn routes_by_support(bridge: Bridge, start: MemberId, support: MemberId) {
+  require start < bridge.members.size, bridge.members[start].supports.has(support)
+  claim has_route_by(bridge.members, start, support, meets_defect: false)
+    == (not is_defect(bridge.members, support) and has_clear_route(bridge.members, support))
+  claim has_route_by(bridge.members, start, support, meets_defect: true)
+    == (has_damaged_route(bridge.members, support)
+      or (is_defect(bridge.members, support) and has_clear_route(bridge.members, support)))
+
+  prove every route: List<MemberId> {
+    if is_route(bridge.members, support, route) {
+      has_route_by(
+        bridge.members,
+        start,
+        support,
+        is_defect(bridge.members, support) or is_damaged_route(bridge.members, route),
+      )
+    }
+  } by {
+    route_is_short(bridge, support, route)
+    prove is_route(bridge.members, start, [support] + route)
+    prove is_damaged_route(bridge.members, [support] + route)
+      == (is_defect(bridge.members, support) or is_damaged_route(bridge.members, route))
+  }
+}
+
 // ## Their terms
 // A route from `start` lists the members below it, down to one that stands on the ground. It's
 // empty if `start` stands there itself.
@@ -79,6 +127,30 @@ pub spec fn has_route_around(members: [Member], start: Int, id: MemberId) -> Boo
 pub spec fn has_clear_route(members: [Member], start: Int) -> Bool {
   any route: List<MemberId> {
     is_route(members, start, route) and every id in route { not is_defect(members, id) }
+  }
+}
+
+pub spec fn is_damaged_route(members: [Member], route: [MemberId]) -> Bool {
+  any id in route { is_defect(members, id) }
+}
+
+pub spec fn has_damaged_route(members: [Member], start: Int) -> Bool {
+  any route: List<MemberId> {
+    is_route(members, start, route) and is_damaged_route(members, route)
+  }
+}
+
+// Whether there's a route of this sort that begins with `first`, which is none for the ground.
+pub spec fn has_route_by(
+  members: [Member],
+  start: Int,
+  first: MemberId?,
+  meets_defect: Bool,
+) -> Bool {
+  any route: List<MemberId> {
+    is_route(members, start, route)
+      and route.first() == first
+      and is_damaged_route(members, route) == meets_defect
   }
 }
 
@@ -284,4 +356,12 @@ proof fn every_implies_some(
   if members[start].supports.first() is some(next) {
     every_implies_some(members, found, next, defect)
   }
+}
+
+proof fn route_is_short(bridge: Bridge, start: MemberId, route: [MemberId]) {
+  require is_route(bridge.members, start, route)
+  decreases route.size
+  claim route.size <= start
+
+  if route.size > 0 { route_is_short(bridge, route[0], route[1..]) }
 }
