@@ -3,7 +3,7 @@ import ./bridge { Kind, MemberId }
 import ./folds { Fold }
 import ./lettering
 import ./spans { Role }
-import ./survey { Survey }
+import ./survey { Survey, folded_spans_match }
 
 pub const name_size = 13
 pub const name_height = 28  // The part of a tile that has its name. Its marks go below that.
@@ -59,8 +59,29 @@ pub fn Layout.ground_y(self) -> Int {
 }
 
 pub fn arrange(survey: Survey) -> Layout {
+  claim is_layout_of(survey, result)
+
+  // A tile ends higher on the page than any tile that it rests on begins.
+  claim every upper in result.tiles {
+    every lower in result.tiles {
+      if any id in upper.members {
+        any support in survey.bridge.members[id].supports { lower.members.has(support) }
+      } {
+        result.rows[upper.row].y + upper.height < result.rows[lower.row].y
+      }
+    }
+  }
+
   var columns = List<Column>(), tiles = List<Tile>(), deck = Map<MemberId, Cell>(), x = 0
   for index, fold in survey.folds {
+    invariant columns.map(column => column.fold) == survey.folds[..index]
+    invariant every tile in tiles { is_tile_of(survey, tile) }
+    invariant every id, member in survey.bridge.members {
+      if member.span < spans_before(survey, index) {
+        any tile in tiles { tile.members.has(id) }
+      }
+    }
+
     pattern = survey.spans[fold.first].pattern
     var own = List.filled_by(pattern.size, at => new_tile(survey, index, at))
     heading = heading_of(survey.bridge.span_names, fold)
@@ -74,6 +95,16 @@ pub fn arrange(survey: Survey) -> Layout {
     cells =
       share_out(panels.map(tile => tile.width), x + column_padding, width - 2 * column_padding)
     for at, panel in panels { deck[panel.members[0]] = cells[at] }
+
+    prove every at, tile in own { stands_for(survey, index, at, tile) }
+    prove every id, member in survey.bridge.members {
+      if fold.first <= member.span < fold.first + fold.count {
+        any tile in own { tile.members.has(id) }
+      }
+    } by {
+      spec at = survey.spans[member.span].members.find(id) else 0
+      prove own[at].members[member.span - fold.first] == id
+    }
 
     columns.push(Column { fold, heading, x, width })
     tiles.append(own)
@@ -90,8 +121,17 @@ fn heading_of(span_names: [Text], fold: Fold) -> Text {
 
 // Makes the tile for the member that's at this position in each of the column's spans.
 fn new_tile(survey: Survey, column: Size, at: Size) -> Tile {
+  claim stands_for(survey, column, at, result) and is_tile_of(survey, result)
+
   fold = survey.folds[column]
   members = survey.spans[fold.first..=fold.last()].map(span => span.members[at])
+  prove every offset, id in members {
+    spans.are_counterparts(survey.bridge, members[0], id)
+      and survey.rows[id] == survey.rows[members[0]]
+  } by {
+    folded_spans_match(survey, fold, fold.first, fold.first + offset)
+  }
+
   first = members[0]
   label = survey.bridge.members[first].name
   last = survey.bridge.members[members[fold.count - 1]]
@@ -137,6 +177,8 @@ type Slot { tile: Size, is_lane: Bool, width: Int, across: F64 }
 
 // Spreads each row's tiles across a column that starts at `left`, and returns the column's width.
 fn place_across(edit tiles: [Tile], pattern: [Role], left: Int, least_width: Int) -> Int {
+  claim are_only_moved(old tiles, tiles)
+
   rows = slots_by_row(tiles)
   var inner = max(min_column_width, least_width)
   for _, slots in rows { inner = max(inner, slots.sum(slot => slot.width + tile_gap)) }
@@ -211,18 +253,81 @@ fn Tile.settle_in(edit self, cell: Cell, role: Role) {
 }
 
 fn stack_rows(survey: Survey, tiles: [Tile]) -> List<Row> {
+  claim every tile in tiles {
+    tile.row < result.size and tile.height <= result[tile.row].height
+  }
+
+  claim are_stacked(result)
+
   var rows = List.filled(survey.row_count, Row { kinds: [], y: 0, height: 0 })
-  for tile in tiles {
+  for at, tile in tiles {
+    invariant every row in rows { row.height >= 0 }
+    invariant every done in tiles[..at] {
+      done.row < rows.size and done.height <= rows[done.row].height
+    }
+
     edit row = rows[tile.row]
     row.kinds.push_unique(survey.bridge.members[tile.members[0]].kind)
     row.height = max(row.height, tile.height)
   }
 
   var y = 0
-  for edit row in rows {
+  for at, edit row in rows {
+    invariant are_stacked(rows[..at]) and every done in rows[..at] { done.y + done.height < y }
+
     row.y = y
     y += row.height + row_gap
   }
 
   rows
+}
+
+// ## The claims' terms
+// Whether there's a column for each fold, and each member has a tile in its own column and row.
+pub spec fn is_layout_of(survey: Survey, grid: Layout) -> Bool {
+  grid.columns.map(column => column.fold) == survey.folds
+    and (every tile in grid.tiles { is_tile_of(survey, tile) })
+    and every id in 0..survey.bridge.members.size {
+      any tile in grid.tiles { tile.members.has(id) }
+    }
+}
+
+// Whether a tile has one member from each span of its column, and is in the row of them all.
+spec fn is_tile_of(survey: Survey, tile: Tile) -> Bool {
+  tile.column < survey.folds.size
+    and tile.members.size == survey.folds[tile.column].count
+    and every offset, id in tile.members {
+      id < survey.bridge.members.size == survey.rows.size
+        and survey.bridge.members[id].span == survey.folds[tile.column].first + offset
+        and survey.rows[id] == tile.row
+        and spans.are_counterparts(survey.bridge, tile.members[0], id)
+    }
+}
+
+spec fn are_stacked(rows: [Row]) -> Bool {
+  every at, lower in rows {
+    every upper in rows[..at] { upper.y + upper.height < lower.y }
+  }
+}
+
+spec fn stands_for(survey: Survey, column: Size, at: Int, tile: Tile) -> Bool {
+  column < survey.folds.size
+    and tile.column == column
+    and tile.members.size == survey.folds[column].count
+    and every offset, id in tile.members {
+      survey.spans.get(survey.folds[column].first + offset) is some(span)
+        and span.members.get(at) == id
+    }
+}
+
+spec fn spans_before(survey: Survey, column: Int) -> Int {
+  if survey.folds.get(column - 1) is some(fold) { fold.first + fold.count } else { 0 }
+}
+
+spec fn are_only_moved(before: [Tile], after: [Tile]) -> Bool {
+  before.size == after.size and every at, tile in after {
+    tile.members == before[at].members
+      and tile.column == before[at].column
+      and tile.row == before[at].row
+  }
 }

@@ -17,6 +17,9 @@ pub type Survey {
 }
   claim routes.are_exposures_of(@bridge, @exposures)
   claim are_defects_of(@bridge, @defects) and are_numbers_of(@defects, @numbers)
+  claim @rows.size == @bridge.members.size and every id, member in @bridge.members {
+    every support in member.supports { @rows[id] < @rows[support] }
+  }
   claim spans.are_spans_of(@bridge, @spans) and spans.are_described(@bridge, @rows, @spans)
   claim folds.are_in_a_row(@folds, @spans.size)
   claim every fold in @folds { folds.is_uniform(fold, @spans) }
