@@ -16,6 +16,8 @@ const ground_height = 24
 pub fn height(grid: Layout) -> Int { heading_height + grid.ground_y() + ground_height }
 
 pub fn draw(survey: Survey, grid: Layout) -> Html {
+  proved require layout.is_layout_of(survey, grid)
+
   var parts = List<Html>()
   for column in grid.columns { parts.push(draw_column(column, grid.ground_y())) }
   for row in grid.rows { parts.push(draw_row_name(row)) }

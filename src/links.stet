@@ -18,32 +18,117 @@ pub data Point { x: Int, y: Int }
 pub data Link { from: Size, to: Size?, tone: Tone, path: List<Point> }
 
 pub fn connect(survey: Survey, grid: Layout) -> List<Link> {
-  members = survey.bridge.members
-  var tile_of = List<Size>.filled(members.size, 0)
-  for at, tile in grid.tiles {
-    for id in tile.members { tile_of[id] = at }
+  proved require layout.is_layout_of(survey, grid)
+
+  // Each line is a listed connection, in the tone for its routes.
+  claim every link in result { is_true_line(survey, grid, link.from, link.to, link.tone) }
+
+  // Each listed connection has a line, unless it's between two spans of one fold.
+  claim every from in 0..grid.tiles.size { has_its_lines(survey, grid, from, result) }
+
+  // A dashed line never leads to a damaged member, or to one that's above a defect.
+  claim every link in result {
+    if link.tone is :way_around and link.to is some(to) {
+      every id in grid.tiles[to].members { is_clear(survey.bridge.members, id) }
+    }
+  } by {
+    if link.tone is :way_around and link.to is some(to) {
+      dashed_line_ends_clear(survey, grid, link.from, to)
+    }
   }
 
+  tile_of = tile_of_each(survey, grid)
   var links = List<Link>()
   for from, tile in grid.tiles {
-    var targets = Map<Size?, Tone>()
-    for id in tile.members {
-      if members[id].is_on_ground { targets[none] = tone(survey, id, none) }
-      for support in members[id].supports {
-        // Between two spans of one fold, the lines at the fold's edge stand for this one. Drawn
-        // inside the column, it would look like a support in the member's own span.
-        is_repeat = members[support].span != members[id].span
-          and grid.tiles[tile_of[support]].column == tile.column
-        if not is_repeat { targets[tile_of[support]] = tone(survey, id, support) }
-      }
+    invariant every link in links { is_true_line(survey, grid, link.from, link.to, link.tone) }
+    invariant every done in 0..from { has_its_lines(survey, grid, done, links) }
+
+    targets = targets_of(survey, grid, tile_of, from)
+    own = targets.map((to, line_tone) => Link {
+      from,
+      to,
+      tone: line_tone,
+      path: path(grid, tile, to),
+    })
+
+    prove every to, _ in targets {
+      any link in own { link.from == from and link.to == to }
     }
 
-    for to, line_tone in targets {
-      links.push(Link { from, to, tone: line_tone, path: path(grid, tile, to) })
+    prove has_its_lines(survey, grid, from, own)
+    prove every done in 0..=from { has_its_lines(survey, grid, done, links + own) } by {
+      more_links_keep_lines(survey, grid, done, links, own)
     }
+
+    links.append(own)
   }
 
   links
+}
+
+// Returns the index of each member's tile, by its id.
+fn tile_of_each(survey: Survey, grid: Layout) -> List<Size> {
+  proved require layout.is_layout_of(survey, grid)
+  claim are_tiles_of_each(survey, grid, result)
+
+  var tile_of = List<Size>.filled(survey.bridge.members.size, 0)
+  for at, tile in grid.tiles {
+    invariant tile_of.size == survey.bridge.members.size and every done in grid.tiles[..at] {
+      every id in done.members { is_end(grid, tile_of[id], id) }
+    }
+
+    for offset, id in tile.members {
+      invariant tile_of.size == survey.bridge.members.size and every done in grid.tiles[..at] {
+        every other in done.members { is_end(grid, tile_of[other], other) }
+      }
+
+      invariant every other in tile.members[..offset] { is_end(grid, tile_of[other], other) }
+
+      tile_of[id] = at
+    }
+  }
+
+  tile_of
+}
+
+// Returns the tiles that one tile has a line to, and each line's tone.
+fn targets_of(survey: Survey, grid: Layout, tile_of: [Size], from: Size) -> Map<Size?, Tone> {
+  proved require layout.is_layout_of(survey, grid),
+    are_tiles_of_each(survey, grid, tile_of),
+    from < grid.tiles.size
+  claim every to, line_tone in result { is_true_line(survey, grid, from, to, line_tone) }
+  claim every id in grid.tiles[from].members { are_targets_for(survey, tile_of, id, result) }
+
+  members = survey.bridge.members
+  tile = grid.tiles[from]
+  var targets = Map<Size?, Tone>()
+  for offset, id in tile.members {
+    invariant every to, line_tone in targets { is_true_line(survey, grid, from, to, line_tone) }
+    invariant every done in tile.members[..offset] {
+      are_targets_for(survey, tile_of, done, targets)
+    }
+
+    if members[id].is_on_ground { targets[none] = tone(survey, id, none) }
+    for at, support in members[id].supports {
+      invariant every to, line_tone in targets { is_true_line(survey, grid, from, to, line_tone) }
+      invariant every done in tile.members[..offset] {
+        are_targets_for(survey, tile_of, done, targets)
+      }
+
+      invariant if members[id].is_on_ground { targets.has(none) }
+      invariant every done in members[id].supports[..at] {
+        targets.has(tile_of[done]) or is_within_fold(survey, id, done)
+      }
+
+      // Between two spans of one fold, the lines at the fold's edge stand for this one. Drawn
+      // inside the column, it would look like a support in the member's own span.
+      is_repeat = members[support].span != members[id].span
+        and grid.tiles[tile_of[support]].column == tile.column
+      if not is_repeat { targets[tile_of[support]] = tone(survey, id, support) }
+    }
+  }
+
+  targets
 }
 
 fn tone(survey: Survey, id: MemberId, support: MemberId?) -> Tone {
@@ -113,4 +198,91 @@ spec fn is_tone_of(members: [Member], id: MemberId, support: MemberId?, line_ton
     :both => is_above_defect and some_meet_defect and some_are_clear
     :way_around => is_above_defect and not some_meet_defect and some_are_clear
   }
+}
+
+// Whether a line that ends at this tile stands for this member. Both are none for the ground.
+spec fn is_end(grid: Layout, tile: Size?, member: MemberId?) -> Bool {
+  match (tile, member) {
+    (some(at), some(id)) => at < grid.tiles.size and grid.tiles[at].members.has(id)
+    (none, none) => true
+    else => false
+  }
+}
+
+spec fn is_true_line(survey: Survey, grid: Layout, from: Size, to: Size?, line_tone: Tone) -> Bool {
+  from < grid.tiles.size and any id in grid.tiles[from].members {
+    any support: MemberId? {
+      is_listed(survey.bridge.members, id, support)
+        and is_end(grid, to, support)
+        and is_tone_of(survey.bridge.members, id, support, line_tone)
+    }
+  }
+}
+
+spec fn has_its_lines(survey: Survey, grid: Layout, from: Int, links: [Link]) -> Bool {
+  0 <= from < grid.tiles.size and every id in grid.tiles[from].members {
+    id < survey.bridge.members.size
+      and (if survey.bridge.members[id].is_on_ground {
+        any link in links { link.from == from and link.to is none }
+      })
+      and every support in survey.bridge.members[id].supports {
+        is_within_fold(survey, id, support)
+          or any link in links { link.from == from and is_end(grid, link.to, support) }
+      }
+  }
+}
+
+// Whether these members are in different spans of one fold.
+spec fn is_within_fold(survey: Survey, a: MemberId, b: MemberId) -> Bool {
+  members = survey.bridge.members
+  a < members.size
+    and b < members.size
+    and members[a].span != members[b].span
+    and any fold in survey.folds {
+      fold.first <= members[a].span < fold.first + fold.count
+        and fold.first <= members[b].span < fold.first + fold.count
+    }
+}
+
+spec fn is_clear(members: [Member], id: MemberId) -> Bool {
+  not routes.is_defect(members, id) and not routes.has_damaged_route(members, id)
+}
+
+// ## The proof
+spec fn are_tiles_of_each(survey: Survey, grid: Layout, tile_of: [Size]) -> Bool {
+  tile_of.size == survey.bridge.members.size and every id, at in tile_of { is_end(grid, at, id) }
+}
+
+spec fn are_targets_for(
+  survey: Survey,
+  tile_of: [Size],
+  id: MemberId,
+  targets: Map<Size?, Tone>,
+) -> Bool {
+  id < survey.bridge.members.size == tile_of.size
+    and (if survey.bridge.members[id].is_on_ground { targets.has(none) })
+    and every support in survey.bridge.members[id].supports {
+      targets.has(tile_of[support]) or is_within_fold(survey, id, support)
+    }
+}
+
+proof fn dashed_line_ends_clear(survey: Survey, grid: Layout, from: Size, to: Size) {
+  require layout.is_layout_of(survey, grid), is_true_line(survey, grid, from, to, :way_around)
+  claim to < grid.tiles.size
+  claim every id in grid.tiles[to].members { is_clear(survey.bridge.members, id) } by {
+    routes.overall_mark_follows_routes(survey.bridge, survey.exposures, id)
+    prove every upper in grid.tiles[from].members {
+      if survey.bridge.members[upper].supports.has(id)
+          and is_tone_of(survey.bridge.members, upper, id, :way_around) {
+        is_clear(survey.bridge.members, id)
+      }
+    } by {
+      routes.routes_by_support(survey.bridge, upper, id)
+    }
+  }
+}
+
+proof fn more_links_keep_lines(survey: Survey, grid: Layout, from: Int, a: [Link], b: [Link]) {
+  require has_its_lines(survey, grid, from, a) or has_its_lines(survey, grid, from, b)
+  claim has_its_lines(survey, grid, from, a + b)
 }
