@@ -41,17 +41,79 @@ pub fn add_to(edit page: Page, survey: Survey, grid: Layout) {
 
 // Returns the panels above each of the survey's defects, in order along the bridge.
 fn dependents_by_defect(survey: Survey) -> List<List<Dependent>> {
-  var found = List<List<Dependent>>.filled(survey.defects.size, [])
-  for span in survey.spans {
-    for panel in span.members {
-      if survey.bridge.members[panel].kind is not :panel { continue }
-      for mark in survey.marks(panel) {
-        found[mark.number - 1].push(Dependent { panel, dependence: mark.dependence })
-      }
+  claim result.size == survey.defects.size
+
+  // A panel is listed under a defect exactly when a route of its own passes through that one, and
+  // its dependence there is the right one.
+  claim every at, defect in survey.defects {
+    every each: Dependent {
+      result[at].has(each) == (is_panel(survey, each.panel) and depends_as(survey, each, defect))
     }
   }
 
+  // No panel is counted twice.
+  claim every dependents in result { dependents.all_distinct(each => each.panel) }
+
+  panels = panels_along(survey)
+  var found = List<List<Dependent>>.filled(survey.defects.size, [])
+  for done, panel in panels {
+    invariant found.size == survey.defects.size and every at, defect in survey.defects {
+      found[at].all_distinct(each => each.panel) and every each: Dependent {
+        found[at].has(each) == (panels[..done].has(each.panel) and depends_as(survey, each, defect))
+      }
+    }
+
+    add_dependent(edit found, survey, panel)
+  }
+
   found
+}
+
+// Adds a panel to the list of each defect that it's above.
+fn add_dependent(edit found: [List<Dependent>], survey: Survey, panel: MemberId) {
+  proved require found.size == survey.defects.size
+  claim every at, defect in survey.defects {
+    found[at] == with_panel(survey, (old found)[at], panel, defect)
+  }
+
+  marks = survey.marks(panel)
+  for done, mark in marks {
+    invariant every at, defect in survey.defects {
+      found[at]
+        == if any earlier in marks[..done] { earlier.number == at + 1 } {
+          with_panel(survey, (old found)[at], panel, defect)
+        } else {
+          (old found)[at]
+        }
+    }
+
+    found[mark.number - 1].push(Dependent { panel, dependence: mark.dependence })
+  }
+}
+
+// Returns the deck's panels, in order along the bridge.
+fn panels_along(survey: Survey) -> List<MemberId> {
+  claim every id: MemberId { result.has(id) == is_panel(survey, id) }
+  claim result.all_distinct(id => id)
+
+  var panels = List<MemberId>()
+  for index, span in survey.spans {
+    invariant panels.all_distinct(id => id) and every id: MemberId {
+      panels.has(id) == (is_panel(survey, id) and survey.bridge.members[id].span < index)
+    }
+
+    for at, member in span.members {
+      invariant panels.all_distinct(id => id) and every id: MemberId {
+        panels.has(id)
+          == (is_panel(survey, id)
+            and (survey.bridge.members[id].span < index or span.members[..at].has(id)))
+      }
+
+      if survey.bridge.members[member].kind is :panel { panels.push(member) }
+    }
+  }
+
+  panels
 }
 
 fn add_defect(edit page: Page, survey: Survey, at: Size) {
@@ -87,4 +149,23 @@ fn draw_strip(survey: Survey, grid: Layout, dependents: [Dependent]) -> Html {
   }
 
   "<g class=\"deck\">{parts}</g>\n"
+}
+
+// ## The claims' terms
+spec fn is_panel(survey: Survey, id: MemberId) -> Bool {
+  id < survey.bridge.members.size and survey.bridge.members[id].kind is :panel
+}
+
+spec fn depends_as(survey: Survey, each: Dependent, defect: MemberId) -> Bool {
+  routes.dependence_by_routes(survey.bridge.members, each.panel, defect) == each.dependence
+}
+
+spec fn with_panel(
+  survey: Survey,
+  listed: [Dependent],
+  panel: MemberId,
+  defect: MemberId,
+) -> [Dependent] {
+  dependence = routes.dependence_by_routes(survey.bridge.members, panel, defect) else return listed
+  listed + [Dependent { panel, dependence }]
 }
