@@ -1,4 +1,6 @@
 import ./listing
+import ./model { Model, Plan, Verdict }
+import ./reading { Seen, read_back }
 import ./samples { Seeds, tangle, viaduct }
 
 fn drawn(list: Str) -> Text { svg(Survey(listing.parse(list))) }
@@ -133,4 +135,95 @@ test "a member shows its own number, and the number and shade of each defect bel
   beam = picture.lines().first_where(line => line.contains("<title>G1 on")) else panic("it's drawn")
   expect not beam.contains("stroke-width=\"3\"")
   expect beam.count("rx=\"8\" fill=\"{ink.Shade.other_routes_damaged.fill}\"") == 3
+}
+
+// ## The whole picture, read back and compared with the model
+fn tile_of(seen: Seen, name: Str) -> Int {
+  expect seen.tiles.sum(tile => tile.names.count(each => each == name)) == 1
+  seen.tiles.find_where(tile => tile.names.has(name)) else panic("it was just counted")
+}
+
+fn column_of(seen: Seen, tile: Int) -> Int {
+  area = seen.tiles[tile].area
+  seen.columns.find_where(
+    column => column.area.left <= area.left and area.right <= column.area.right
+  ) else panic("the tile is in no column")
+}
+
+// The spans that each column stands for, going by the counts that are shown.
+fn spans_by_column(seen: Seen) -> List<List<Int>> {
+  var found = List<List<Int>>(), first = 0
+  for column in seen.columns {
+    count = (column.count else "× 1 alike").split(' ').get(1)?.to_int() else panic("it's a count")
+    found.push(List.filled_by(count, offset => first + offset))
+    first += count
+  }
+
+  found
+}
+
+fn expect_true_counts(bridge: Model, seen: Seen) {
+  spans = spans_by_column(seen)
+  expect spans.sum(each => each.size) == bridge.span_count()
+  for at, column in seen.columns {
+    (first, last) = (spans[at][0], spans[at][spans[at].size - 1])
+    expect column.heading
+      == if first == last { "Span S{first}" } else { "Spans S{first} to S{last}" }
+  }
+
+  sum = if spans.size == bridge.span_count() {
+    ""
+  } else {
+    " ({spans.map(each => "{each.size}").join(" + ")})"
+  }
+
+  totals = Kind.all.map(
+    kind => bridge.pieces.count(piece => piece.kind == kind).with_noun(kind.singular, kind.plural)
+  )
+  expect seen.inventory
+    == "{bridge.span_count().with_noun("span", "spans")}{sum}: {totals.join(", ")}."
+}
+
+fn expect_true_tiles(bridge: Model, seen: Seen) {
+  expect seen.tiles.sum(tile => tile.names.size) == bridge.pieces.size
+  spans = spans_by_column(seen)
+  for at, piece in bridge.pieces {
+    index = tile_of(seen, piece.name)
+    tile = seen.tiles[index]
+    own_spans = spans[column_of(seen, index)]
+    expect tile.names.size == own_spans.size
+    expect own_spans.find(piece.span) == tile.names.find(piece.name)
+    expect tile.face.label == tile.names[0]
+    expect tile.last_label == tile.names[1..].last().map(name => "… {name}")
+    for below in piece.supports.filter_map(support => support) {
+      expect tile.area.bottom < seen.tiles[tile_of(seen, bridge.name_of(below))].area.top
+    }
+
+    expect tile.has_frame == piece.is_damaged
+    expect tile.number == bridge.defects().find(at).map(position => "{position + 1}")
+    expect tile.face.meaning == bridge.worst_verdict(at).in_key
+
+    var marks = List<Text>()
+    for position, defect in bridge.defects() {
+      verdict = bridge.verdict(at, defect)
+      if verdict is not :not_above { marks.push("{position + 1} {verdict.in_key}") }
+    }
+
+    expect tile.marks.map(mark => "{mark.label} {mark.meaning}") == marks
+    expect tile.marks.all(mark => mark.area.bottom <= tile.area.bottom)
+  }
+}
+
+fn expect_true_picture(bridge: Model) {
+  seen = read_back(drawn(bridge.list()))
+  expect_true_counts(bridge, seen)
+  expect_true_tiles(bridge, seen)
+}
+
+test "all that the picture says of a bridge with repeated spans is true" (plan: Plan) {
+  expect_true_picture(model.of_plan(plan))
+}
+
+test "all that the picture says of a tangled bridge is true" (seeds: Seeds) {
+  expect_true_picture(model.of_seeds(seeds))
 }

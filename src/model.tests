@@ -1,0 +1,126 @@
+// A slow, plain model of a bridge for the picture's tests. It walks every route, and shares no
+// logic with the program.
+import ./bridge { Kind }
+import ./samples { Seeds, seed_supports }
+
+// The supports are indexes in the model's pieces, and none is the ground.
+pub data Piece { name: Text, kind: Kind, span: Int, supports: List<Int?>, is_damaged: Bool }
+
+// The pieces are listed by span, and in this order within each.
+pub data Model { pieces: List<Piece> }
+
+// One design that's repeated along a bridge, so that spans fold, with a few exceptions.
+pub data Plan { design: Design, span_count: SpanCount, damage: Spots, extra: ExtraJoints }
+pub data Part { kind: Kind, joints: Joints }
+
+// A joint leads to an earlier part of the design, or else to the ground, so it makes no circle.
+pub data Joint { spans_away: Reach, part: u8 }
+pub type Design = List<Part> where 1 <= it.size <= 5
+pub type Joints = List<Joint> where 1 <= it.size <= 2
+pub type Reach = Int where -2 <= it <= 2
+pub type SpanCount = Int where 1 <= it <= 12
+pub type Spots = List<u8> where it.size <= 3
+pub type ExtraJoints = List<(u8, Joint)> where it.size <= 2
+
+pub fn of_plan(plan: Plan) -> Model {
+  per_span = plan.design.size
+  total = per_span * plan.span_count
+  pieces = List.filled_by(total, at => {
+    (span, part) = (at / per_span, at % per_span)
+    extra = plan.extra.filter(each => Int(each.0) % total == at).map(each => each.1)
+    supports: List<Int?> = (plan.design[part].joints + extra).map(joint => {
+      (other_span, other_part) = (span + joint.spans_away, Int(joint.part) % (part + 1))
+      if other_part < part and 0 <= other_span < plan.span_count {
+        some(other_span * per_span + other_part)
+      } else {
+        none
+      }
+    })
+
+    Piece {
+      name: "M{at}",
+      kind: plan.design[part].kind,
+      span,
+      supports: Set.of(supports).keys(),
+      is_damaged: plan.damage.any(spot => Int(spot) % total == at),
+    }
+  })
+
+  Model { pieces }
+}
+
+// These seldom fold, but have more defects and longer routes.
+pub fn of_seeds(seeds: Seeds) -> Model {
+  spans = Set.of(seeds.map(seed => seed.span)).keys()
+  var pieces = List<Piece>()
+  for at, seed in seeds {
+    pieces.push(Piece {
+      name: "M{at}",
+      kind: seed.kind,
+      span: spans.count(span => span < seed.span),
+      supports: seed_supports(seeds, at).map(below => if below < 0 { none } else { some(below) }),
+      is_damaged: seed.is_damaged,
+    })
+  }
+
+  Model { pieces }
+}
+
+pub fn Model.span_count(self) -> Int { Set.of(@pieces.map(piece => piece.span)).size }
+
+// The pieces' indexes, in the order of the list.
+pub fn Model.listed(self) -> List<Int> {
+  List.filled_by(@pieces.size, at => at).sorted_by(at => @pieces[at].span)
+}
+
+// The findings come first and backward, so that their order can't pass for the members'.
+pub fn Model.list(self) -> Text {
+  var list = ""
+  for at in @defects().reversed() { list.add("finding {@pieces[at].name}: crack {at}\n") }
+  for span in 0..@span_count() {
+    list.add("span S{span}\n")
+    for piece in @pieces.filter(piece => piece.span == span) {
+      supports = piece.supports.map(support => @name_of(support))
+      list.add("{piece.kind.name} {piece.name} on {supports.join(" ")}\n")
+    }
+  }
+
+  list
+}
+
+pub fn Model.name_of(self, support: Int?) -> Text {
+  if support is some(at) { @pieces[at].name } else { "ground" }
+}
+
+pub fn Model.defects(self) -> List<Int> { @listed().filter(at => @pieces[at].is_damaged) }
+
+// Every route down from a piece, without the piece itself.
+fn Model.routes(self, start: Int) -> List<List<Int>> {
+  @pieces[start].supports.flat_map(support => @routes_by(support))
+}
+
+fn Model.routes_by(self, support: Int?) -> List<List<Int>> {
+  below = support else return [[]]
+  @routes(below).map(route => route + [below])
+}
+
+fn Model.meets_defect(self, route: [Int]) -> Bool { route.any(at => @pieces[at].is_damaged) }
+
+// What the key should say of each shade, and what the list under a defect should, from the worst.
+pub table Verdict | in_key: Str            | in_list: Str {
+  sole            | "Solely dependent: every listed route passes through the defect" | "Solely dependent"
+  all_damaged     | "Has other listed routes, but each meets another defect" | "Other listed routes all meet another defect"
+  has_clear       | "Above a defect, with another listed route that meets none" | "Another listed route meets no defect"
+  not_above       | "Not above any defect" | ""
+}
+
+pub fn Model.verdict(self, start: Int, defect: Int) -> Verdict {
+  routes = @routes(start)
+  if not routes.any(route => route.has(defect)) { return :not_above }
+  if routes.all(route => route.has(defect)) { return :sole }
+  if routes.all(route => @meets_defect(route)) { :all_damaged } else { :has_clear }
+}
+
+pub fn Model.worst_verdict(self, start: Int) -> Verdict {
+  @defects().map(defect => @verdict(start, defect)).min_by(verdict => Int(verdict)) else :not_above
+}

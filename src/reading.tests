@@ -1,0 +1,122 @@
+// Reads an SVG back as a person would: by its shapes, its words and its key.
+
+// A tag with its attributes, and the text that follows it.
+data Element { tag: Text, text: Text }
+
+fn elements(source: Str) -> List<Element> {
+  source.split('<').filter_map(piece => {
+    (tag, text) = piece.cut('>')
+    Element { tag, text: (try text).trim() }
+  })
+}
+
+fn Element.has_name(self, name: Str) -> Bool { @tag.cut(' ').0 == name }
+
+fn Element.get(self, attribute: Str) -> Text {
+  (_, some(rest)) = @tag.cut_text(" {attribute}=\"") else return ""
+  rest.cut('"').0
+}
+
+fn Element.number(self, attribute: Str) -> Int {
+  @get(attribute).to_int() else panic("{attribute} isn't a number in {@tag}")
+}
+
+pub data Area { left: Int, top: Int, right: Int, bottom: Int }
+
+fn Element.area(self) -> Area {
+  (left, top) = (@number("x"), @number("y"))
+  Area { left, top, right: left + @number("width"), bottom: top + @number("height") }
+}
+
+// A shaded box with a word in it. `meaning` is what the key says of its color.
+pub data Chip { area: Area, label: Text, meaning: Text }
+
+pub data SeenColumn { area: Area, heading: Text, count: Text? }
+
+pub data SeenTile {
+  names: List<Text>,  // These are from its tooltip.
+  area: Area,
+  face: Chip,
+  last_label: Text?,
+  marks: List<Chip>,
+  has_frame: Bool,
+  number: Text?,
+}
+
+pub data Seen { inventory: Text, columns: List<SeenColumn>, tiles: List<SeenTile> }
+
+pub fn read_back(svg: Str) -> Seen {
+  (head, some(rest)) = svg.cut_text("<g class=\"column\">") else panic("there's no column")
+  key = read_key(rest)
+  Seen {
+    inventory: texts(head)[1..].join(" "),
+    columns: groups(svg, "column").map(source => read_column(source)),
+    tiles: groups(svg, "member").map(source => read_tile(source, key)),
+  }
+}
+
+// Each group of a class is on a line of its own.
+fn groups(svg: Str, class: Str) -> List<Text> {
+  svg.lines().filter(line => line.starts_with("<g class=\"{class}")).map(line => "{line}")
+}
+
+fn texts(source: Str) -> List<Text> {
+  elements(source).filter(each => each.has_name("text")).map(each => each.text)
+}
+
+// The words beside each of the key's samples, by the sample's look.
+type Key = Map<Text, Text>
+
+fn Element.look(self) -> Text { @get("fill") }
+
+fn read_key(svg: Str) -> Key {
+  source = svg.lines().first_where(line => line.contains("Not above any defect"))
+    else panic("there's no key")
+  all = elements(source)
+  var key = Key()
+  for at, sample in all {
+    if not sample.has_name("rect") { continue }
+    expect not key.has(sample.look())
+    key[sample.look()] = all[at + 1].text
+  }
+
+  key
+}
+
+// Returns each box that has a word on it.
+fn chips(source: Str, key: Key) -> List<Chip> {
+  all = elements(source)
+  var found = List<Chip>()
+  for at in 1..all.size {
+    (box, word) = (all[at - 1], all[at])
+    if box.has_name("rect") and word.has_name("text") {
+      found.push(Chip { area: box.area(), label: word.text, meaning: key[box.look()] })
+    }
+  }
+
+  found
+}
+
+fn first_area(source: Str) -> Area {
+  (elements(source).first_where(each => each.has_name("rect")) else panic("it has no box")).area()
+}
+
+fn read_column(source: Str) -> SeenColumn {
+  words = texts(source)
+  SeenColumn { area: first_area(source), heading: words[0], count: words.get(1) }
+}
+
+fn read_tile(source: Str, key: Key) -> SeenTile {
+  (body, frame) = source.cut_text("<g stroke-width=\"3\">")
+  all = chips(body, key)
+  SeenTile {
+    names: elements(body)[1].text.split(';').map(entry => "{entry.trim().cut(' ').0}"),
+    // A fold's face is on top of a stack of boxes, and any other tile's marks hang below its face.
+    area: Area { ..all[0].area, bottom: max(all[0].area.bottom, first_area(body).bottom) },
+    face: all[0],
+    last_label: texts(body).first_where(text => text.starts_with("…")),
+    marks: all[1..],
+    has_frame: frame is not none,
+    number: texts(frame else "").first(),
+  }
+}
