@@ -124,3 +124,16 @@ pub fn Model.verdict(self, start: Int, defect: Int) -> Verdict {
 pub fn Model.worst_verdict(self, start: Int) -> Verdict {
   @defects().map(defect => @verdict(start, defect)).min_by(verdict => Int(verdict)) else :not_above
 }
+
+// What the key should say of the line from a piece to one of its supports.
+pub fn Model.line_meaning(self, start: Int, support: Int?) -> Text {
+  if @worst_verdict(start) is :not_above {
+    return "Rests on, from a member that isn't above a defect"
+  }
+
+  routes = @routes_by(support)
+  damaged = routes.count(route => @meets_defect(route))
+  if damaged == 0 { return "Rests on: no route this way meets a defect" }
+  if damaged < routes.size { return "Rests on: some routes this way meet a defect" }
+  "Rests on: every route this way meets a defect"
+}

@@ -214,10 +214,54 @@ fn expect_true_tiles(bridge: Model, seen: Seen) {
   }
 }
 
+// There's one line for each pair of tiles with a connection, unless it's between a fold's spans.
+fn expect_true_lines(bridge: Model, seen: Seen) {
+  var expected = Set<(Int, Int?, Text)>()
+  for at, piece in bridge.pieces {
+    from = tile_of(seen, piece.name)
+    column = column_of(seen, from)
+    for support in piece.supports {
+      to = support.map(below => tile_of(seen, bridge.name_of(below)))
+      spans_away = support.map(below => bridge.pieces[below].span - piece.span) else 0
+      if to is some(lower) and column_of(seen, lower) == column and spans_away != 0 {
+        // The fold's edges show this one: it leaves on one side, and comes in on the other.
+        expect seen.lines.any(
+          line => line.from == from
+            and line.to is some(end)
+            and (column_of(seen, end) - column) * spans_away > 0
+        )
+        expect seen.lines.any(
+          line => line.to == lower and (column - column_of(seen, line.from)) * spans_away > 0
+        )
+      } else {
+        expected.add((from, to, bridge.line_meaning(at, support)))
+      }
+    }
+  }
+
+  expect Set.of(seen.lines.map(line => (line.from, line.to, line.meaning))) == expected
+  expect seen.lines.size == expected.size
+  expect seen.lines.all(line => line.is_dashed == line.meaning.contains("no route this way"))
+}
+
+// A line within a column, or to the ground, is true of each span that the column stands for.
+fn expect_lines_in_every_span(bridge: Model, seen: Seen) {
+  pieces = Map.of(bridge.pieces, piece => (piece.name, piece))
+  for line in seen.lines {
+    if line.to is some(to) and column_of(seen, to) != column_of(seen, line.from) { continue }
+    for offset, name in seen.tiles[line.from].names {
+      lower: Text = if line.to is some(to) { seen.tiles[to].names[offset] } else { "ground" }
+      expect pieces[name].supports.any(support => bridge.name_of(support) == lower)
+    }
+  }
+}
+
 fn expect_true_picture(bridge: Model) {
   seen = read_back(drawn(bridge.list()))
   expect_true_counts(bridge, seen)
   expect_true_tiles(bridge, seen)
+  expect_true_lines(bridge, seen)
+  expect_lines_in_every_span(bridge, seen)
 }
 
 test "all that the picture says of a bridge with repeated spans is true" (plan: Plan) {

@@ -6,7 +6,7 @@ data Element { tag: Text, text: Text }
 fn elements(source: Str) -> List<Element> {
   source.split('<').filter_map(piece => {
     (tag, text) = piece.cut('>')
-    Element { tag, text: (try text).trim() }
+    Element { tag, text: (try text).trim().replace("&#39;", "'") }
   })
 }
 
@@ -43,21 +43,38 @@ pub data SeenTile {
   number: Text?,
 }
 
-pub data Seen { inventory: Text, columns: List<SeenColumn>, tiles: List<SeenTile> }
+// `from` and `to` are the tiles that a line touches, and `to` is none for the ground.
+pub data SeenLine { from: Int, to: Int?, meaning: Text, is_dashed: Bool }
+
+pub data Seen {
+  inventory: Text,
+  columns: List<SeenColumn>,
+  tiles: List<SeenTile>,
+  lines: List<SeenLine>,
+}
 
 pub fn read_back(svg: Str) -> Seen {
   (head, some(rest)) = svg.cut_text("<g class=\"column\">") else panic("there's no column")
   key = read_key(rest)
+  tiles = groups(svg, "member").map(source => read_tile(source, key))
+  ground = first_area(line_with(svg, ">GROUND<")).top
   Seen {
     inventory: texts(head)[1..].join(" "),
     columns: groups(svg, "column").map(source => read_column(source)),
-    tiles: groups(svg, "member").map(source => read_tile(source, key)),
+    tiles,
+    lines: svg.lines()
+      .filter(line => line.starts_with("<path"))
+      .map(source => read_line(source, key, tiles, ground)),
   }
 }
 
 // Each group of a class is on a line of its own.
 fn groups(svg: Str, class: Str) -> List<Text> {
   svg.lines().filter(line => line.starts_with("<g class=\"{class}")).map(line => "{line}")
+}
+
+fn line_with(svg: Str, words: Str) -> Text {
+  svg.lines().first_where(line => line.contains(words)) else panic("no line has {words}")
 }
 
 fn texts(source: Str) -> List<Text> {
@@ -67,15 +84,15 @@ fn texts(source: Str) -> List<Text> {
 // The words beside each of the key's samples, by the sample's look.
 type Key = Map<Text, Text>
 
-fn Element.look(self) -> Text { @get("fill") }
+fn Element.look(self) -> Text {
+  if @has_name("path") { "{@get("stroke")} {@get("stroke-dasharray")}" } else { @get("fill") }
+}
 
 fn read_key(svg: Str) -> Key {
-  source = svg.lines().first_where(line => line.contains("Not above any defect"))
-    else panic("there's no key")
-  all = elements(source)
+  all = elements(line_with(svg, "Not above any defect"))
   var key = Key()
   for at, sample in all {
-    if not sample.has_name("rect") { continue }
+    if not (sample.has_name("rect") or sample.has_name("path")) { continue }
     expect not key.has(sample.look())
     key[sample.look()] = all[at + 1].text
   }
@@ -118,5 +135,30 @@ fn read_tile(source: Str, key: Key) -> SeenTile {
     marks: all[1..],
     has_frame: frame is not none,
     number: texts(frame else "").first(),
+  }
+}
+
+fn read_line(source: Str, key: Key, tiles: [SeenTile], ground: Int) -> SeenLine {
+  path = elements(source)[0]
+
+  // A V step has only a y, and each other step ends with its x and y.
+  var points = List<(Int, Int)>()
+  for step in path.get("d").replace("V", ";").replace("C", ";").trim_prefix("M").split(';') {
+    numbers = step.split(' ').map(word => word.to_int() else panic("{word} isn't a number"))
+    x = numbers.get(numbers.size - 2) else points[points.size - 1].0
+    points.push((x, numbers[numbers.size - 1]))
+  }
+
+  ((from_x, from_y), (to_x, to_y)) = (points[0], points[points.size - 1])
+  from = tiles.find_where(
+    tile => tile.area.bottom == from_y and tile.area.left < from_x < tile.area.right
+  ) else panic("a line begins at no tile")
+  to = tiles.find_where(tile => tile.area.top == to_y and tile.area.left < to_x < tile.area.right)
+  expect to is not none or to_y == ground
+  SeenLine {
+    from,
+    to,
+    meaning: key[path.look()],
+    is_dashed: path.get("stroke-dasharray") != "none",
   }
 }
