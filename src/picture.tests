@@ -256,12 +256,64 @@ fn expect_lines_in_every_span(bridge: Model, seen: Seen) {
   }
 }
 
+fn panels_above(bridge: Model, defect: Int) -> List<Int> {
+  bridge.listed()
+    .filter(at => bridge.pieces[at].kind is :panel and bridge.verdict(at, defect) is not :not_above)
+}
+
+fn expect_true_findings(bridge: Model, seen: Seen) {
+  var words = if bridge.defects().is_empty() {
+    "No findings are listed."
+  } else {
+    "What the deck depends on"
+  }
+
+  for position, defect in bridge.defects() {
+    piece = bridge.pieces[defect]
+    words.add(
+      " {position + 1} Span S{piece.span}, {piece.kind.singular} {piece.name}: crack {defect}"
+    )
+    panels = panels_above(bridge, defect)
+    if panels.is_empty() { words.add(" No deck panel is above it.") }
+    for verdict in Verdict.all {
+      names =
+        panels.filter(at => bridge.verdict(at, defect) == verdict).map(at => bridge.name_of(at))
+      if names.is_empty() { continue }
+      words.add(
+        " {verdict.in_list} ({names.size.with_noun("panel", "panels")}): {names.join(", ")}"
+      )
+    }
+  }
+
+  expect seen.findings == "{words} {caution}"
+}
+
+// Each panel on a strip has its shade for that defect, is under its own span, and covers no other.
+fn expect_true_strips(bridge: Model, seen: Seen) {
+  defects = bridge.defects().filter(defect => not panels_above(bridge, defect).is_empty())
+  expect seen.strips.size == defects.size
+  for position, strip in seen.strips {
+    defect = defects[position]
+    expect strip.map(chip => "{chip.label} {chip.meaning}") == panels_above(bridge, defect)
+      .map(at => "{bridge.name_of(at)} {bridge.verdict(at, defect).in_key}")
+
+    for at, chip in strip {
+      column = seen.columns[column_of(seen, tile_of(seen, chip.label))].area
+      expect column.left <= chip.area.left - diagram.gutter
+        and chip.area.right - diagram.gutter <= column.right
+      expect at == 0 or strip[at - 1].area.right < chip.area.left
+    }
+  }
+}
+
 fn expect_true_picture(bridge: Model) {
   seen = read_back(drawn(bridge.list()))
   expect_true_counts(bridge, seen)
   expect_true_tiles(bridge, seen)
   expect_true_lines(bridge, seen)
   expect_lines_in_every_span(bridge, seen)
+  expect_true_findings(bridge, seen)
+  expect_true_strips(bridge, seen)
 }
 
 test "all that the picture says of a bridge with repeated spans is true" (plan: Plan) {

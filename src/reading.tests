@@ -51,6 +51,8 @@ pub data Seen {
   columns: List<SeenColumn>,
   tiles: List<SeenTile>,
   lines: List<SeenLine>,
+  findings: Text,  // All the words from that section's heading down, except on the strips.
+  strips: List<List<Chip>>,
 }
 
 pub fn read_back(svg: Str) -> Seen {
@@ -58,6 +60,8 @@ pub fn read_back(svg: Str) -> Seen {
   key = read_key(rest)
   tiles = groups(svg, "member").map(source => read_tile(source, key))
   ground = first_area(line_with(svg, ">GROUND<")).top
+  (_, some(from_key)) = svg.cut_text("Not above any defect") else panic("there's no key")
+  (_, some(foot)) = from_key.cut_text("<g font-weight=\"bold\">") else panic("no heading follows")
   Seen {
     inventory: texts(head)[1..].join(" "),
     columns: groups(svg, "column").map(source => read_column(source)),
@@ -65,6 +69,11 @@ pub fn read_back(svg: Str) -> Seen {
     lines: svg.lines()
       .filter(line => line.starts_with("<path"))
       .map(source => read_line(source, key, tiles, ground)),
+    findings: foot.lines()
+      .filter(line => not line.starts_with("<g class=\"deck"))
+      .flat_map(line => texts(line))
+      .join(" "),
+    strips: groups(svg, "deck").map(source => chips(source, key)),
   }
 }
 
