@@ -8,6 +8,19 @@ pub data Mistake { line: Size?, message: Text }
 
 const ground = "ground"
 
+// An editor or a word processor may show any of these as the end of a line. If one counted as a
+// space, a finding after it would be lost in the comment or the finding before. CR LF comes before
+// CR, so that it counts once.
+const other_line_breaks: List<Text> = [
+  "\r\n",
+  "\r",
+  "\u{b}",
+  "\u{c}",
+  "\u{85}",
+  "\u{2028}",
+  "\u{2029}",
+]
+
 // A list whose lines have been read, but whose names haven't been looked up, since a line may name
 // a member that comes later.
 type Draft {
@@ -30,7 +43,7 @@ type ListedFinding { member: Text, text: Text, line: Size }
 // after it, so every check runs before one is chosen.
 pub fn parse(text: Str) -> Bridge {
   var draft = Draft {}, mistakes = List<Mistake>()
-  for index, line in text.trim_prefix("\u{feff}").lines() {
+  for index, line in with_plain_breaks(text.trim_prefix("\u{feff}")).lines() {
     draft.read_line(index + 1, line) catch mistake {
       if mistakes.is_empty() { mistakes.push(mistake) }
     }
@@ -46,6 +59,12 @@ pub fn parse(text: Str) -> Bridge {
   if draft.span_lines.is_empty() { fail Mistake { line: none, message: "no spans are listed" } }
 
   Bridge { title: draft.title, span_names: draft.span_lines.keys(), members }
+}
+
+fn with_plain_breaks(text: Str) -> Text {
+  var plain: Text = text
+  for line_break in other_line_breaks { plain = plain.replace(line_break, "\n") }
+  plain
 }
 
 fn Draft.read_line(edit self, line: Size, text: Str) {

@@ -42,6 +42,14 @@ test "reads a list from Windows or a word processor" {
   expect summary("\u{feff}span\t1\r\npier\u{a0}Pé on ground\r\n") == ["1/pier Pé: ground ()"]
 }
 
+test "no finding is lost behind an unusual line break" {
+  end = each("\r\n", "\r", "\u{b}", "\u{c}", "\u{85}", "\u{2028}", "\u{2029}")
+  start = "span 1\nbeam G on P\npier P on ground\n"
+  expect summary("{start}# Found today{end}finding G: bent{end}finding P: scour")
+    == ["1/beam G: P (bent)", "1/pier P: ground (scour)"]
+  expect refusal("{start}finding G: bent{end}badly").starts_with("5: expected")
+}
+
 test "refuses a list with a mistake, and says where it is" {
   start = "span 1\npier P on ground\n"
   bad_name = "3: a member's name can't be ground, or have a comma or a colon"
