@@ -137,6 +137,14 @@ test "a member shows its own number, and the number and shade of each defect bel
   expect beam.count("rx=\"8\" fill=\"{ink.Shade.other_routes_damaged.fill}\"") == 3
 }
 
+test "the rows are named for their kinds, from the top down" {
+  picture = drawn("span 1\npanel D on J\nbearing J on G\nbeam G on P\npier P on ground")
+  names = picture.lines()
+    .filter(line => line.contains("x=\"-{diagram.gutter}\""))
+    .map(line => "{line.cut_text("</text>").0.cut_last('>').1 else ""}")
+  expect names == ["DECK PANELS", "BEARINGS", "BEAMS", "PIERS", "GROUND"]
+}
+
 // ## The whole picture, read back and compared with the model
 fn tile_of(seen: Seen, name: Str) -> Int {
   expect seen.tiles.sum(tile => tile.names.count(each => each == name)) == 1
@@ -199,6 +207,12 @@ fn expect_true_tiles(bridge: Model, seen: Seen) {
       expect tile.area.bottom < seen.tiles[tile_of(seen, bridge.name_of(below))].area.top
     }
 
+    (on_members, on_ground) =
+      (piece.supports.filter(each => each is not none), piece.supports.filter(each => each is none))
+    supports = (on_members + on_ground).map(support => bridge.name_of(support))
+    expect tile.tooltip.split(';')
+      .any(entry => entry.trim() == "{piece.name} on {supports.join(", ")}")
+
     expect tile.has_frame == piece.is_damaged
     expect tile.number == bridge.defects().find(at).map(position => "{position + 1}")
     expect tile.face.meaning == bridge.worst_verdict(at).in_key
@@ -242,6 +256,9 @@ fn expect_true_lines(bridge: Model, seen: Seen) {
   expect Set.of(seen.lines.map(line => (line.from, line.to, line.meaning))) == expected
   expect seen.lines.size == expected.size
   expect seen.lines.all(line => line.is_dashed == line.meaning.contains("no route this way"))
+
+  // Dashed lines are drawn last, so that a solid one on the same path shows through them.
+  expect seen.lines.map(line => line.is_dashed).is_sorted()
 }
 
 // A line within a column, or to the ground, is true of each span that the column stands for.

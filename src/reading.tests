@@ -34,7 +34,8 @@ pub data Chip { area: Area, label: Text, meaning: Text }
 pub data SeenColumn { area: Area, heading: Text, count: Text? }
 
 pub data SeenTile {
-  names: List<Text>,  // These are from its tooltip.
+  tooltip: Text,
+  names: List<Text>,  // These are from the tooltip.
   area: Area,
   face: Chip,
   last_label: Text?,
@@ -135,8 +136,10 @@ fn read_column(source: Str) -> SeenColumn {
 fn read_tile(source: Str, key: Key) -> SeenTile {
   (body, frame) = source.cut_text("<g stroke-width=\"3\">")
   all = chips(body, key)
+  tooltip = elements(body)[1].text
   SeenTile {
-    names: elements(body)[1].text.split(';').map(entry => "{entry.trim().cut(' ').0}"),
+    tooltip,
+    names: tooltip.split(';').map(entry => "{entry.trim().cut(' ').0}"),
     // A fold's face is on top of a stack of boxes, and any other tile's marks hang below its face.
     area: Area { ..all[0].area, bottom: max(all[0].area.bottom, first_area(body).bottom) },
     face: all[0],
