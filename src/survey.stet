@@ -16,6 +16,7 @@ pub type Survey {
   numbers: Map<MemberId, Int>,
 }
   claim routes.are_exposures_of(@bridge, @exposures)
+  claim every exposure in @exposures { routes.is_worst_mark(exposure) }
   claim are_defects_of(@bridge, @defects) and are_numbers_of(@defects, @numbers)
   claim @rows.size == @bridge.members.size and every id, member in @bridge.members {
     every support in member.supports { @rows[id] < @rows[support] }
@@ -31,6 +32,10 @@ pub type Survey {
 
 pub fn Survey.new(take bridge: Bridge) -> Survey {
   exposures = routes.exposures(bridge)
+  prove every id, exposure in exposures { routes.is_worst_mark(exposure) } by {
+    routes.overall_mark_is_the_worst(bridge, id)
+  }
+
   member_rows = rows.assign(bridge)
   all_spans = spans.describe(bridge, member_rows)
   all_folds = folds.fold(bridge, exposures, all_spans)
