@@ -52,12 +52,22 @@ The numbers under a member's name are the defects that it's above, each in its o
 ## How far it's checked
 
 **Proved,** for any bridge once its list has been read:
-- A member is marked as above a defect exactly when one of its routes passes through it, and as solely dependent exactly when they all do. Its overall mark is the worst of its marks.
-- A member above a defect gets the yellow mark exactly when it has a route that meets no defect.
-- Every member's row is above the rows of all that it rests on.
-- Each span is in exactly one fold. Spans that are folded together have equal descriptions, no finding, and nothing that's above a defect.
-- The folded counts add up to the number of spans, and to the number of members of each kind.
+- **Shades.** A member is marked as above a defect exactly when one of its routes passes through it, and as solely dependent exactly when they all do. One that's above a defect gets the yellow mark exactly when it has a route that meets no defect. Its overall mark is the worst of its marks.
+- **Numbers.** Just the members that have a finding are numbered, from 1, in the order of the list. A member has one mark for each defect that it's above, with that defect's number.
+- **Panels under a defect.** They are exactly the panels above it, once each, and each with its mark for that defect.
+- **Lines.** Each line is a listed connection, and what the key says of its tone is true of the routes that way. A dashed line never ends at a member that's damaged or above a defect. Every listed connection has a line, unless it's between two spans of one fold.
+- **Folds.** Each span is in exactly one fold. Spans that are folded together match member for member: in kind, in listed order, in standing on the ground, and in what each rests on and carries. Two connections match when their other ends are as many spans away, of one kind, and as far along among that kind, counting from the last in an earlier span. No folded member has a finding or is above one.
+- **Counts.** The totals that the folds give for the heading are the number of spans listed, and the number of members of each kind.
+- **Boxes.** Every member has a box, which is assigned to its own span's column, and ends higher on the page than the boxes that it rests on begin. A fold's box stands for the matching member of each of its spans.
 
-**Checked on every run:** every member rests on something, and no route goes in a circle.
+The proofs begin after the list is read, and stop at the marks, boxes, lines and lists that are handed to the drawing code. They don't show that a run finishes without a crash.
 
-**Only tested:** reading the list; that a span's description captures its members and connections; that matching spans do fold; and turning the marks, rows and counts into the SVG, with its layout, lines and words. The marks are also compared with a walk of every route, and the folds with a plain model, on generated bridges. A script runs a list of 500,000 members.
+**Checked on every run:** every member is in a listed span and rests on something, and no route goes in a circle.
+
+**Only tested:**
+- Reading the list. Which line is blamed is compared with a model that judges each line by itself.
+- That matching spans do fold, against plain models.
+- Left-to-right positions, the paths that lines take, and that no box or line is drawn twice.
+- That the lines at a fold's edges show the connections between its spans.
+- Turning all this into the SVG's shapes, colors and words. On generated bridges, with and without folds, the SVG is read back by its own key. Its counts, shades, numbers, lines and lists of panels are compared with a model that walks every route.
+- The command's files and exit codes. A script runs a list of 500,000 members.
