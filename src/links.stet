@@ -73,16 +73,10 @@ fn tile_of_each(survey: Survey, grid: Layout) -> List<Size> {
 
   var tile_of = List<Size>.filled(survey.bridge.members.size, 0)
   for at, tile in grid.tiles {
-    invariant tile_of.size == survey.bridge.members.size and every done in grid.tiles[..at] {
-      every id in done.members { is_end(grid, tile_of[id], id) }
-    }
-
-    for offset, id in tile.members {
+    for id in tile.members {
       invariant tile_of.size == survey.bridge.members.size and every done in grid.tiles[..at] {
         every other in done.members { is_end(grid, tile_of[other], other) }
       }
-
-      invariant every other in tile.members[..offset] { is_end(grid, tile_of[other], other) }
 
       tile_of[id] = at
     }
@@ -103,14 +97,12 @@ fn targets_of(survey: Survey, grid: Layout, tile_of: [Size], from: Size) -> Map<
   tile = grid.tiles[from]
   var targets = Map<Size?, Tone>()
   for offset, id in tile.members {
-    invariant every to, line_tone in targets { is_true_line(survey, grid, from, to, line_tone) }
     invariant every done in tile.members[..offset] {
       are_targets_for(survey, tile_of, done, targets)
     }
 
     if members[id].is_on_ground { targets[none] = tone(survey, id, none) }
     for at, support in members[id].supports {
-      invariant every to, line_tone in targets { is_true_line(survey, grid, from, to, line_tone) }
       invariant every done in tile.members[..offset] {
         are_targets_for(survey, tile_of, done, targets)
       }

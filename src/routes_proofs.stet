@@ -96,8 +96,6 @@ pub proof fn routes_by_support(bridge: Bridge, start: MemberId, support: MemberI
   } by {
     route_is_short(bridge, support, route)
     prove is_route(bridge.members, start, [support] + route)
-    prove is_damaged_route(bridge.members, [support] + route)
-      == (is_defect(bridge.members, support) or is_damaged_route(bridge.members, route))
   }
 }
 

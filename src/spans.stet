@@ -62,12 +62,7 @@ fn members_by_span(bridge: Bridge) -> List<List<MemberId>> {
   }
 
   for span in 0..groups.size {
-    invariant groups.size == bridge.span_names.size
-      and are_groups_of(bridge.members, bridge.members.size, groups)
     invariant every done in 0..span { is_group_of(bridge.members, done, groups[done]) }
-    invariant every left in span..groups.size {
-      groups[left] == ids_in_span(bridge.members, left, bridge.members.size)
-    }
 
     sort_group(bridge, span, edit groups[span])
   }
@@ -109,10 +104,6 @@ fn positions(bridge: Bridge, groups: [List<MemberId>]) -> List<Position> {
 
   var found = List.filled(bridge.members.size, Position {})
   for span, group in groups {
-    invariant found.size == bridge.members.size and every id, member in bridge.members {
-      if member.span < span { is_position_of(bridge.members, id, found[id]) }
-    }
-
     proof counts_in_group(bridge.members, span, group)
     for at, position in positions_in(bridge, group) {
       invariant found.size == bridge.members.size and every id, member in bridge.members {
@@ -174,10 +165,6 @@ fn roles(bridge: Bridge, rows: [Size], member_positions: [Position]) -> List<Rol
 
   var found = List<Role>()
   for id, member in bridge.members {
-    invariant found.size == id and every done, role in found {
-      has_own_part(bridge, rows, done, role) and are_loads(bridge, done, id, role.carries)
-    }
-
     var rests_on = Set<Place>()
     for at, support in member.supports {
       invariant every each: Place {

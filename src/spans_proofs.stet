@@ -11,8 +11,6 @@ pub proof fn equal_patterns_match(bridge: Bridge, rows: [Size], spans: [Span], a
     are_counterparts(bridge, id, spans[b].members[at]) and rows[id] == rows[spans[b].members[at]]
   } by {
     spec other = spans[b].members[at]
-    prove is_role_of(bridge, rows, id, spans[a].pattern[at])
-    prove is_role_of(bridge, rows, other, spans[b].pattern[at])
     equal_roles_connect_alike(bridge, rows, id, other, spans[a].pattern[at], spans[b].pattern[at])
     equal_roles_connect_alike(bridge, rows, other, id, spans[b].pattern[at], spans[a].pattern[at])
     counts_at(bridge.members, a, spans[a].members, at)

@@ -75,11 +75,7 @@ fn numbers_of(defects: [MemberId]) -> Map<MemberId, Int> {
   claim are_numbers_of(defects, result)
 
   var numbers = Map<MemberId, Int>()
-  for at, defect in defects {
-    invariant are_numbers_of(defects[..at], numbers)
-
-    numbers[defect] = at + 1
-  }
+  for at, defect in defects { numbers[defect] = at + 1 }
 
   numbers
 }
