@@ -34,7 +34,17 @@ pub fn describe(bridge: Bridge, rows: [Size]) -> List<Span> {
 
   groups = members_by_span(bridge)
   found = roles(bridge, rows, positions(bridge, groups))
-  groups.map(members => Span { members, pattern: members.map(id => found[id]) })
+  described = groups.map(members => Span { members, pattern: members.map(id => found[id]) })
+
+  // Without this step, the counts need the prover's longer search.
+  prove every kind: Kind {
+    described.sum(span => span.pattern.count(role => role.kind == kind))
+      == groups.sum(group => group.count(id => is_kind(bridge.members, id, kind)))
+  } by {
+    patterns_count_alike(bridge.members, groups, described, kind)
+  }
+
+  described
 }
 
 // Whether each member is in its own span, and the spans' patterns hold as many members of each kind

@@ -283,6 +283,37 @@ proof fn same_kinds_count_alike(members: [Member], a: [MemberId], b: [MemberId],
   }
 }
 
+proof fn patterns_count_alike(
+  members: [Member],
+  groups: [List<MemberId>],
+  spans: [Span],
+  kind: Kind,
+) {
+  require spans.size == groups.size,
+    every index, span in spans {
+      span.pattern.size == groups[index].size and every at, role in span.pattern {
+        (role.kind == kind) == is_kind(members, groups[index][at], kind)
+      }
+    }
+
+  decreases spans.size
+  claim spans.sum(span => span.pattern.count(role => role.kind == kind))
+    == groups.sum(group => group.count(id => is_kind(members, id, kind)))
+
+  if spans.size > 0 {
+    last = spans.size - 1
+    patterns_count_alike(members, groups[..last], spans[..last], kind)
+    prove spans[last].pattern.count(role => role.kind == kind)
+      == groups[last].count(id => is_kind(members, id, kind))
+  }
+}
+
+// Equality of patterns goes through their Sets, which is slow to prove in a larger context.
+pub proof fn equal_to_the_same(a: List<Role>, b: List<Role>, first: List<Role>) {
+  require a == first, b == first
+  claim a == b
+}
+
 // Among the first `count` members, more come before `b` than before `a`, and fewer after it.
 proof fn counts_differ(members: [Member], a: MemberId, b: MemberId, count: Size) {
   decreases count

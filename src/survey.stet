@@ -149,6 +149,12 @@ pub proof fn folded_spans_match(survey: Survey, fold: Fold, a: Size, b: Size) {
       and survey.rows[id] == survey.rows[survey.spans[b].members[at]]
   }
 
+  // This step only makes the proof quicker.
+  spans.equal_to_the_same(
+    survey.spans[a].pattern,
+    survey.spans[b].pattern,
+    survey.spans[fold.first].pattern,
+  )
   spans.equal_patterns_match(survey.bridge, survey.rows, survey.spans, a, b)
 }
 
