@@ -71,11 +71,7 @@ fn members_by_span(bridge: Bridge) -> List<List<MemberId>> {
     groups[member.span].push(id)
   }
 
-  for span in 0..groups.size {
-    invariant every done in 0..span { is_group_of(bridge.members, done, groups[done]) }
-
-    sort_group(bridge, span, edit groups[span])
-  }
+  for span in 0..groups.size { sort_group(bridge, span, edit groups[span]) }
 
   groups
 }

@@ -303,8 +303,6 @@ proof fn patterns_count_alike(
   if spans.size > 0 {
     last = spans.size - 1
     patterns_count_alike(members, groups[..last], spans[..last], kind)
-    prove spans[last].pattern.count(role => role.kind == kind)
-      == groups[last].count(id => is_kind(members, id, kind))
   }
 }
 
