@@ -63,7 +63,10 @@ pub fn parse(text: Str) -> Bridge {
 
 fn with_plain_breaks(text: Str) -> Text {
   var plain: Text = text
-  for line_break in other_line_breaks { plain = plain.replace(line_break, "\n") }
+  for line_break in other_line_breaks {
+    if plain.contains(line_break) { plain = plain.replace(line_break, "\n") }
+  }
+
   plain
 }
 
