@@ -27,6 +27,8 @@ cmp printed.svg saved.svg
 
 expect_exit 2 "$PROGRAM" list --out list
 expect_text list 'finding P: scour'
+expect_exit 2 "$PROGRAM" --out list < list
+expect_text list 'finding P: scour'
 
 printf 'span 1\npanel D on Q\n' > mistaken
 expect_exit 1 "$PROGRAM" mistaken
