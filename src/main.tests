@@ -1,4 +1,5 @@
 // These tests run the real main on a simulated machine.
+import file_details
 import server/scenarios { CommandResult, check_all_or_nothing, read_file, run_command, write_file }
 
 const footbridge = "span 1\npanel D on P\npier P on ground\nfinding P: scour\n"
@@ -27,6 +28,31 @@ test "the list is never replaced, and a mistake leaves the old picture alone" wi
     write_file("a.svg", "old")
     expect run_command("-o a.svg", input: "span 1").exit_code == 1
     expect read_file("a.svg") == "old"
+  })
+}
+
+test "the list is kept, however it comes in and whatever --out calls it" with scenarios {
+  source = each("list", "./list", "soft", "hard", "-", "")
+  out = each("list", "./list", "soft", "hard")
+  with_tool(() => {
+    scenarios.main_host().edit_disk(disk => {
+      with Fs, Disk, FileInfo, FileControl = edit disk {
+        file_details.make_symlink("list", "soft")
+        file_details.make_hard_link("list", "hard")
+      }
+    })
+
+    expect run_command("{source} -o {out}", input: footbridge)
+      == CommandResult { exit_code: 2, stderr: "loadpath: the picture would replace the list\n" }
+    expect read_file("list") == footbridge
+  })
+}
+
+test "a file that's only as long as the list is replaced" with scenarios {
+  with_tool(() => {
+    write_file("a.svg", "x".repeat(footbridge.size))
+    expect run_command("{each("list", "")} -o a.svg", input: footbridge) == CommandResult {}
+    expect read_file("a.svg") == picture.svg(Survey(listing.parse(footbridge)))
   })
 }
 
