@@ -25,4 +25,4 @@
 - A faulty line that may have been meant as a member, such as `girder G on P`, is blamed itself. Earlier lines aren't blamed for naming G, nor its span for being empty.
 - A lone carriage return, a form feed or a word processor's soft line break ends a line too, so a finding's text can't go on past one.
 - Supports may be separated by commas as well as spaces.
-- `--out` refuses to replace the file that's named as the list.
+- `--out` refuses to replace the list's own file, or any file that holds exactly the list, as after `cat list | loadpath -o list`. It replaces any other file.

@@ -30,9 +30,20 @@ fn main() -> u8 {
     return report(1, "line {line}: {mistake.message}")
   }
 
+  if out is some(to) {
+    is_list = has_contents(to, bytes) catch e { return report(3, "{e}") }
+    if is_list { return report(2, "the picture would replace the list") }
+  }
+
   svg = picture.svg(Survey(bridge))
   io.save_or_print(out, add => add(svg)) catch e { return report(3, "{e}") }
   0
+}
+
+// A list that comes through a pipe has no name, so only its contents show which file it's from.
+fn has_contents(path: Path, contents: [u8]) -> Bool {
+  stat = io.stat(path) else return false
+  stat.kind is :file and stat.size == contents.size and io.read(path) == contents
 }
 
 // Prints the message on standard error, with any control characters escaped, and returns the code.
