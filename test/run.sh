@@ -30,6 +30,9 @@ expect_text list 'finding P: scour'
 expect_exit 2 "$PROGRAM" --out list < list
 expect_text list 'finding P: scour'
 
+ln -s loop loop
+expect_exit 3 "$PROGRAM" list --out loop
+
 printf 'span 1\npanel D on Q\n' > mistaken
 expect_exit 1 "$PROGRAM" mistaken
 expect_text err 'line 2: no member is named Q'
