@@ -64,7 +64,25 @@ test "whatever fails, the saved picture is the old one or the new one" with scen
 }
 
 test "a picture that can't be saved exits with 3" with scenarios {
-  with_tool(() => { expect run_command("list -o missing/a.svg").exit_code == 3 })
+  source = each("list", "")
+  out = each("missing/a.svg", "list/a.svg", ".", "forbidden", "loop")
+  with_tool(() => {
+    scenarios.main_host().edit_disk(disk => {
+      with Fs, Disk, FileInfo, FileControl = edit disk { file_details.make_symlink("loop", "loop") }
+      disk.denied = ["forbidden"]
+    })
+
+    expect run_command("{source} -o {out}", input: footbridge).exit_code == 3
+  })
+}
+
+test "a list that can't be read exits with 2, wherever the picture would go" with scenarios {
+  source = each("missing", "list/x", ".", "forbidden")
+  out = each("-", "list", "a.svg", "missing/a.svg")
+  with_tool(() => {
+    scenarios.main_host().edit_disk(disk => { disk.denied = ["forbidden"] })
+    expect run_command("{source} -o {out}").exit_code == 2
+  })
 }
 
 test "a mistake exits with 1, and a list that can't be read with 2" with scenarios {
