@@ -18,11 +18,6 @@ fn main() -> u8 {
   options = cli.read<Options>("loadpath") catch e { return cli.report(e) }
   source = options.list?.path()
   out = options.out?.path()
-  if source is some(from) and out is some(to) {
-    is_same = io.is_same_file(from, to) catch e { return report(2, "{e}") }
-    if is_same { return report(2, "the picture would replace the list") }
-  }
-
   bytes = io.reader_or_stdin(source).read_all() catch e { return report(2, "{e}") }
   text = bytes.utf8() else return report(1, "the list isn't UTF-8 text")
   bridge = listing.parse(text) catch mistake {
@@ -31,7 +26,7 @@ fn main() -> u8 {
   }
 
   if out is some(to) {
-    is_list = has_contents(to, bytes) catch e { return report(3, "{e}") }
+    is_list = holds_list(to, source, bytes) catch e { return report(3, "{e}") }
     if is_list { return report(2, "the picture would replace the list") }
   }
 
@@ -40,10 +35,13 @@ fn main() -> u8 {
   0
 }
 
-// A list that comes through a pipe has no name, so only its contents show which file it's from.
-fn has_contents(path: Path, contents: [u8]) -> Bool {
-  stat = io.stat(path) else return false
-  stat.kind is :file and stat.size == contents.size and io.read(path) == contents
+// Whether this file is the one that the list was read from, or may be. A list that comes through a
+// pipe has no name, so only its contents show that.
+fn holds_list(file: Path, source: Path?, list: [u8]) -> Bool {
+  stat = io.stat(file) else return false
+  if stat.kind is not :file { return false }
+  if source is some(from) and io.is_same_file(from, file) { return true }
+  stat.size == list.size and io.read(file) == list
 }
 
 // Prints the message on standard error, with any control characters escaped, and returns the code.
