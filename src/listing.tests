@@ -100,6 +100,11 @@ test "a faulty member is blamed, and not the lines that count on it" {
     .starts_with("5: expected")
 }
 
+test "so is one whose kind has two words" {
+  expect refusal_of("span 1; beam G on Cap; pier cap Cap on ground")
+    == "3: expected pier NAME on SUPPORT..."
+}
+
 // The next test's lists draw on so few names that most have several mistakes, of different kinds.
 type Name = a | b | c | d
 type Supports = List<Name?> where 1 <= it.size <= 2  // None is the ground.
