@@ -1,3 +1,5 @@
+import ./samples { Seeds, tangle }
+
 // Describes each member by names, in the list's order.
 fn summary(text: Str) -> List<Text> {
   parsed = parse(text)
@@ -103,6 +105,34 @@ test "a faulty member is blamed, and not the lines that count on it" {
 test "so is one whose kind has two words" {
   expect refusal_of("span 1; beam G on Cap; pier cap Cap on ground")
     == "3: expected pier NAME on SUPPORT..."
+}
+
+// The ways to spoil a member's line and leave its name there to be read.
+type Slip = add_word(Place) | drop_kind | drop_on | comma_after(Place) | colon_after(Place)
+type Place = Int where 0 <= it <= 2  // This is the kind, the name or "on".
+
+fn Slip.spoil(self, line: Str) -> Text {
+  var words: List<Text> = line.words().map(word => "{word}")
+  match self {
+    :add_word(at) => words.insert(at, "deck")
+    :drop_kind => _ = words.remove(0)
+    :drop_on => _ = words.remove(2)
+    :comma_after(at) => words[at].add(",")
+    :colon_after(at) => words[at].add(":")
+  }
+
+  words.join(" ")
+}
+
+test "when one member's line is spoiled, that line is blamed" (seeds: Seeds, slip: Slip) {
+  // Each member is named on an earlier line than its own.
+  findings = List.filled_by(seeds.size, at => "finding M{at}: bent\n").join("")
+  lines: List<Text> = (findings + tangle(seeds)).lines().map(line => "{line}")
+  for at, line in lines {
+    if not line.contains(" on ") { continue }
+    spoiled = lines[..at] + [slip.spoil(line)] + lines[at + 1..]
+    expect refusal(spoiled.join("\n")).cut(':').0 == "{at + 1}"
+  }
 }
 
 // The next test's lists draw on so few names that most have several mistakes, of different kinds.
