@@ -83,11 +83,19 @@ fn Draft.read_line(edit self, line: Size, text: Str) {
     else => {
       @filled_spans.add(@span_lines.size - 1)
       @read_member(line, keyword, words[1..]) catch mistake {
-        if words.get(1) is some(name) { @refused_names.add(name) }
+        @refused_names.extend(possible_names(words))
         fail mistake
       }
     }
   }
+}
+
+// The names that a faulty line may have been meant to list. They're its words before "on", apart
+// from a kind at the start.
+fn possible_names(words: [Str]) -> List<Text> {
+  rest = if Kind.from_name(words[0]) is none { words } else { words[1..] }
+  end = rest.find_last_where(word => word == "on") else rest.size
+  rest[..end].join(" ").split_in(ascii_set(" ,:")).map(name => "{name}")
 }
 
 fn Draft.read_title(edit self, line: Size, title: Str) {
