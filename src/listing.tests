@@ -44,6 +44,11 @@ test "reads a list from Windows or a word processor" {
   expect summary("\u{feff}span\t1\r\npier\u{a0}Pé on ground\r\n") == ["1/pier Pé: ground ()"]
 }
 
+test "reads two files from Windows that were joined" {
+  expect summary("\u{feff}span 1\r\npier P on ground\r\n\u{feff}finding P: scour\r\n")
+    == ["1/pier P: ground (scour)"]
+}
+
 test "no finding is lost behind an unusual line break" {
   end = each("\r\n", "\r", "\u{b}", "\u{c}", "\u{85}", "\u{2028}", "\u{2029}")
   start = "span 1\nbeam G on P\npier P on ground\n"
