@@ -49,6 +49,14 @@ test "reads two files from Windows that were joined" {
     == ["1/pier P: ground (scour)"]
 }
 
+test "a list reads the same wherever it was split into files" {
+  lines: List<Text> = sample.lines().map(line => "{line}\r\n")
+  first_cut = each(0..=lines.size)
+  second_cut = each(first_cut..=lines.size)
+  files = [lines[..first_cut], lines[first_cut..second_cut], lines[second_cut..]]
+  expect parse(files.map(file => "\u{feff}{file.join("")}").join("")) == parse(sample)
+}
+
 test "no finding is lost behind an unusual line break" {
   end = each("\r\n", "\r", "\u{b}", "\u{c}", "\u{85}", "\u{2028}", "\u{2029}")
   start = "span 1\nbeam G on P\npier P on ground\n"
