@@ -24,5 +24,6 @@
 - A list is refused at its first mistake, with the line: an unknown or repeated name, a support that's named twice, a member that rests on nothing or on itself, or a span with no members. The first is the one on the earliest line, and a circle of members counts at its earliest.
 - A faulty line that may have been meant as a member, such as `girder G on P` or `pier cap G on P`, is blamed itself. Earlier lines aren't blamed for naming G, or any other word before its `on`, nor its span for being empty.
 - A lone carriage return, a form feed or a word processor's soft line break ends a line too, so a finding's text can't go on past one.
+- A byte-order mark is ignored anywhere, so files from Windows can be joined into one list.
 - Supports may be separated by commas as well as spaces.
 - `--out` refuses to replace the list's own file, or any file that holds exactly the list, as after `cat list | loadpath -o list`. It replaces any other file.

@@ -43,7 +43,7 @@ type ListedFinding { member: Text, text: Text, line: Size }
 // after it, so every check runs before one is chosen.
 pub fn parse(text: Str) -> Bridge {
   var draft = Draft {}, mistakes = List<Mistake>()
-  for index, line in with_plain_breaks(text.trim_prefix("\u{feff}")).lines() {
+  for index, line in plain_text(text).lines() {
     draft.read_line(index + 1, line) catch mistake {
       if mistakes.is_empty() { mistakes.push(mistake) }
     }
@@ -61,8 +61,10 @@ pub fn parse(text: Str) -> Bridge {
   Bridge { title: draft.title, span_names: draft.span_lines.keys(), members }
 }
 
-fn with_plain_breaks(text: Str) -> Text {
-  var plain: Text = text
+// Makes every line break an LF, and drops the byte-order marks. A list that was joined from several
+// files may have one where each began.
+fn plain_text(text: Str) -> Text {
+  var plain = text.replace("\u{feff}", "")
   for line_break in other_line_breaks {
     if plain.contains(line_break) { plain = plain.replace(line_break, "\n") }
   }
