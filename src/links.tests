@@ -1,4 +1,5 @@
 import ./listing
+import ./model { Plan }
 import ./samples { Seeds, seed_supports, tangle, viaduct }
 
 fn lines(list: Str) -> List<Text> {
@@ -42,8 +43,8 @@ test "with nothing folded, the lines are exactly the listed connections" (seeds:
   expect lines(tangle(damaged)).map(line => "{line.cut_last(' ').0}").sorted() == expected.sorted()
 }
 
-test "a line goes down, and never passes behind a tile" (seeds: Seeds) {
-  survey = Survey(listing.parse(tangle(seeds)))
+fn expect_clear_paths(list: Str) {
+  survey = Survey(listing.parse(list))
   grid = layout.arrange(survey)
   for link in connect(survey, grid) {
     for at in 1..link.path.size {
@@ -58,4 +59,23 @@ test "a line goes down, and never passes behind a tile" (seeds: Seeds) {
       }
     }
   }
+}
+
+test "a line goes down, and never passes behind a tile" (seeds: Seeds) {
+  expect_clear_paths(tangle(seeds))
+}
+
+test "that holds for folded spans too" (plan: Plan) {
+  expect_clear_paths(model.of_plan(plan).list())
+}
+
+test "and where a fold's first span rests on a lower row than its others do" {
+  var list = "span 0\npier Wall on Footing\npier Footing on ground\n"
+  for n in 1..=3 {
+    list.add("span {n}\nbeam G{n} on {if n == 1 { "Footing" } else { "P{n - 1}" }}\n")
+    for name in ["Left", "Middle", "P"] { list.add("pier {name}{n} on ground\n") }
+  }
+
+  expect Survey(listing.parse(list)).folds[1].count == 2
+  expect_clear_paths(list)
 }

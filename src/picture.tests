@@ -1,3 +1,4 @@
+import ./lettering
 import ./listing
 import ./model { Model, Plan, Verdict }
 import ./reading { Seen, read_back }
@@ -224,7 +225,7 @@ fn expect_true_tiles(bridge: Model, seen: Seen) {
     }
 
     expect tile.marks.map(mark => "{mark.label} {mark.meaning}") == marks
-    expect tile.marks.all(mark => mark.area.bottom <= tile.area.bottom)
+    expect tile.marks.all(mark => tile.area.encloses(mark.area))
   }
 }
 
@@ -323,8 +324,22 @@ fn expect_true_strips(bridge: Model, seen: Seen) {
   }
 }
 
+// Nothing is cut off at the picture's edge, or drawn over another section or a line of prose.
+fn expect_all_in_view(picture: Str) {
+  (whole, shapes) = reading.read_page(picture)
+  for at, shape in shapes {
+    expect whole.encloses(shape.area)
+    expect shapes[..at].all(other => {
+      (shape.section is not none and other.section == shape.section)
+        or not other.area.overlaps(shape.area)
+    })
+  }
+}
+
 fn expect_true_picture(bridge: Model) {
-  seen = read_back(drawn(bridge.list()))
+  picture = drawn(bridge.list())
+  expect_all_in_view(picture)
+  seen = read_back(picture)
   expect_true_counts(bridge, seen)
   expect_true_tiles(bridge, seen)
   expect_true_lines(bridge, seen)
@@ -339,4 +354,16 @@ test "all that the picture says of a bridge with repeated spans is true" (plan: 
 
 test "all that the picture says of a tangled bridge is true" (seeds: Seeds) {
   expect_true_picture(model.of_seeds(seeds))
+}
+
+test "long names fit their boxes, and long words stay in view" {
+  prose = "a crack along the sole plate ".repeat(20)
+  picture =
+    drawn("bridge {prose}\n{viaduct(9, ["P2"])}finding P2: {prose}".replace("P", "PierWest"))
+  expect_all_in_view(picture)
+  for tile in read_back(picture).tiles {
+    for label in [tile.face.label, tile.last_label else ""] {
+      expect lettering.width(label, layout.name_size) < tile.area.right - tile.area.left
+    }
+  }
 }

@@ -1,4 +1,5 @@
 // Reads an SVG back as a person would: by its shapes, its words and its key.
+import ./lettering
 
 // A tag with its attributes, and the text that follows it.
 data Element { tag: Text, text: Text }
@@ -22,6 +23,14 @@ fn Element.number(self, attribute: Str) -> Int {
 }
 
 pub data Area { left: Int, top: Int, right: Int, bottom: Int }
+
+pub fn Area.encloses(self, other: Area) -> Bool {
+  @left <= other.left and @top <= other.top and other.right <= @right and other.bottom <= @bottom
+}
+
+pub fn Area.overlaps(self, other: Area) -> Bool {
+  @left < other.right and other.left < @right and @top < other.bottom and other.top < @bottom
+}
 
 fn Element.area(self) -> Area {
   (left, top) = (@number("x"), @number("y"))
@@ -76,6 +85,61 @@ pub fn read_back(svg: Str) -> Seen {
       .join(" "),
     strips: groups(svg, "deck").map(source => chips(source, key)),
   }
+}
+
+// Where a box or a line of text is on the page. `section` is the same for all that's in one
+// section's group, and is none for prose.
+pub data Shape { area: Area, section: Int? }
+
+// Returns the area of the whole picture, and each shape on it apart from its background.
+pub fn read_page(svg: Str) -> (Area, List<Shape>) {
+  all = elements(svg)
+  page = Area { left: 0, top: 0, right: all[0].number("width"), bottom: all[0].number("height") }
+
+  // This has the index and the origin of each group that's open. The first has the margin.
+  var open = List<(Int, Int, Int)>(), shapes = List<Shape>()
+  for at, element in all {
+    (_, x, y) = open.last() else (0, 0, 0)
+    if element.has_name("g") {
+      (right, down) = element.shift()
+      open.push((at, x + right, y + down))
+    } else if element.has_name("/g") {
+      _ = open.pop()
+    } else if not open.is_empty() and element.extent() is some(area) {
+      shapes.push(Shape {
+        area: Area {
+          left: area.left + x,
+          top: area.top + y,
+          right: area.right + x,
+          bottom: area.bottom + y,
+        },
+        section: open[1..].map(group => group.0).first_where(index => all[index].is_moved()),
+      })
+    }
+  }
+
+  (page, shapes)
+}
+
+fn Element.is_moved(self) -> Bool { not @get("transform").is_empty() }
+
+fn Element.shift(self) -> (Int, Int) {
+  if not @is_moved() { return (0, 0) }
+  numbers = @get("transform")
+    .trim_prefix("translate(")
+    .trim_suffix(")")
+    .words()
+    .map(word => word.to_int() else panic("{word} isn't a number"))
+  (numbers[0], numbers[1])
+}
+
+fn Element.extent(self) -> Area? {
+  if @has_name("rect") { return @area() }
+  if not @has_name("text") { return none }
+  (size, baseline) = (@number("font-size"), @number("y"))
+  width = lettering.width(@text, size)
+  left = @number("x") - if @get("text-anchor") == "middle" { width / 2 } else { 0 }
+  Area { left, top: baseline - size, right: left + width, bottom: baseline }
 }
 
 // Each group of a class is on a line of its own.
