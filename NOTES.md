@@ -4,6 +4,9 @@
 - **What if a part's other route is damaged too?** The spec has two marks, "solely dependent" and "another listed route". A beam on two cracked bearings is solely dependent on neither, but "another route" alone would sound like good news. So it gets a third mark, which says that its other routes all meet a finding.
 - **May a span fold if it has no finding, but rests on a damaged pier of its neighbor?** The spec allows it, but also wants everything above a defect shaded. Here such a span is always drawn by itself.
 - **Do matching spans fold when others lie between them?** Here they don't, so that the picture keeps the bridge's order.
+- **Should more spans count as matching?** Ten like spans under one continuous beam, or on one common footing, are drawn as ten. So are spans that each hang on the one before, and spans whose members are listed in different orders. The picture is right, but wide. To fold the first two, it would need a way to draw a member that many spans share.
+- **Should a finding be refused if its text seems to hold another?** `finding P: scour finding Q: crack` is one finding, on P, so Q may be shown as a way around the damage. Joining two files does that if the first has no final line break, and a comment can swallow a finding in the same way. Refusing it would also refuse a remark such as `see finding Q: same crack`.
+- **Should `--out` replace only pictures?** It keeps the list that it read, but not another list, or a file that was only part of the input, as in `cat spans findings | loadpath -o findings`.
 
 ## Rules that must always hold
 1. A part is marked solely dependent on a defect when all of its listed routes to the ground pass through that defect, and only then.

@@ -7,7 +7,7 @@ Draws what rests on what in a bridge, as an SVG. It arranges the members from th
 
 That example has two bearings with the same crack. One panel depends solely on the second, and none on the first.
 
-Without a file, it reads standard input, and without `--out`, it prints. It exits with 1 for a mistake in the list, with 2 for a wrong option or a list that can't be read, and with 3 if the picture can't be saved.
+Without a file, it reads standard input, and without `--out`, it prints. It exits with 1 for a mistake in the list, with 2 for a wrong option, a list that can't be read or an `--out` that would replace the list, and with 3 if the picture can't be saved.
 
 ## The list
 
@@ -35,7 +35,7 @@ Without a file, it reads standard input, and without `--out`, it prints. It exit
 - `panel`, `beam`, `bearing` or `pier` lists a member of that span, and what it rests `on`: `ground`, or other members, in any span and of any kind. List a shared pier once, and list an abutment, a cap or a footing as a pier.
 - A member's name is one word with no comma or colon, and is used once in the whole bridge. Capitals matter.
 - Members of one kind are drawn from left to right as they're listed. For spans to fold, list them in the same order in each.
-- `finding NAME: TEXT` can go anywhere, and makes that member a defect. A member may have several.
+- `finding NAME: TEXT` makes that member a defect. It needs a line of its own, anywhere in the list, and its text runs to the end of that line. A member may have several.
 
 ## The picture
 
@@ -55,7 +55,7 @@ The numbers under a member's name are the defects that it's above, each in its o
 - **Shades.** A member is marked as above a defect exactly when one of its routes passes through it, and as solely dependent exactly when they all do. One that's above a defect gets the yellow mark exactly when it has a route that meets no defect. Its overall mark is the worst of its marks.
 - **Numbers.** Just the members that have a finding are numbered, from 1, in the order of the list. A member has one mark for each defect that it's above, with that defect's number.
 - **Panels under a defect.** They are exactly the panels above it, once each, and each with its mark for that defect.
-- **Lines.** Each line is a listed connection, and what the key says of its tone is true of the routes that way. A dashed line never ends at a member that's damaged or above a defect. Every listed connection has a line, unless it's between two spans of one fold.
+- **Lines.** Each line is a listed connection, and what the key says of its tone is true of the routes that way. For a line from a fold, that's proved of at least one of its spans. A dashed line never ends at a member that's damaged or above a defect. Every listed connection has a line, unless it's between two spans of one fold.
 - **Folds.** Each span is in exactly one fold. Spans that are folded together match member for member: in kind, in listed order, in standing on the ground, and in what each rests on and carries. Two connections match when their other ends are as many spans away, of one kind, and as far along among that kind, counting from the last in an earlier span. No folded member has a finding or is above one.
 - **Counts.** The totals that the folds give for the heading are the number of spans listed, and the number of members of each kind.
 - **Boxes.** Every member has a box, which is assigned to its own span's column, and ends higher on the page than the boxes that it rests on begin. A fold's box stands for the matching member of each of its spans.
@@ -68,6 +68,7 @@ The proofs begin after the list is read, and stop at the marks, boxes, lines and
 - Reading the list. Which line is blamed is compared with a model that judges each line by itself.
 - That matching spans do fold, against plain models.
 - Left-to-right positions, the paths that lines take, and that no box or line is drawn twice.
-- That the lines at a fold's edges show the connections between its spans.
+- That a line within a fold is true of each of its spans, and that the lines at its edges show the connections between them.
+- That names fit their boxes, and that no section or text is cut off or runs into another. The width of text is an estimate, for Helvetica or Arial.
 - Turning all this into the SVG's shapes, colors and words. On generated bridges, with and without folds, the SVG is read back by its own key. Its counts, shades, numbers, lines and lists of panels are compared with a model that walks every route.
 - The command's files and exit codes. A script runs a list of 500,000 members.
