@@ -65,6 +65,24 @@ test "no finding is lost behind an unusual line break" {
   expect refusal("{start}finding G: bent{end}badly").starts_with("5: expected")
 }
 
+const two_piers = "span 1\npanel D on P Q\npier P on ground\npier Q on ground\n"
+
+test "a finding that runs on from another line is refused" {
+  before = each("finding P: scour", "# Found in May", "bridge Ash River", "span 2")
+  expect refusal("{two_piers}{before}finding Q: crack\npanel E on Q")
+    == "5: a finding on Q needs a line of its own"
+  expect refusal("{two_piers}# finding P: repaired in Mayfinding Q :crack finding D: rut\n")
+    == "5: a finding on Q needs a line of its own"
+  expect refusal("bridge Ash Riverfinding Q: crack\n{two_piers}beam G on Nowhere\n")
+    == "1: a finding on Q needs a line of its own"
+}
+
+test "a finding may be switched off, or mentioned in a remark" {
+  remark = "see finding Q, and finding 12: same crack, and finding q: none"
+  expect summary("{two_piers}  ## finding Q: repaired\n#finding D: patched\nfinding P: {remark}\n")
+    == ["1/panel D: P+Q ()", "1/pier P: ground ({remark})", "1/pier Q: ground ()"]
+}
+
 test "refuses a list with a mistake, and says where it is" {
   start = "span 1\npier P on ground\n"
   bad_name = "3: a member's name can't be ground, or have a comma or a colon"

@@ -98,3 +98,13 @@ test "a mistake exits with 1, and a list that can't be read with 2" with scenari
       == CommandResult { exit_code: 2, stderr: "loadpath: \"x\": no such file or folder\n" }
   })
 }
+
+test "nothing is drawn from files whose join hides a finding" with scenarios {
+  first = "span 1\npanel D on P Q\npier P on ground\npier Q on ground\nfinding P: scour"
+  with_tool(() => {
+    expect run_command("", input: first + "finding Q: crack\n") == CommandResult {
+      exit_code: 1,
+      stderr: "loadpath: line 5: a finding on Q needs a line of its own\n",
+    }
+  })
+}
