@@ -83,6 +83,83 @@ test "a finding may be switched off, or mentioned in a remark" {
     == ["1/panel D: P+Q ()", "1/pier P: ground ({remark})", "1/pier Q: ground ()"]
 }
 
+test "a finding is read or the list is refused, even if the line break before it is lost" (
+  seeds: Seeds,
+  cut: u8,
+) {
+  name = each("Q", "#2", "finding")
+  finding = each("finding {name}: lost", "\u{feff} finding\t\u{a0}{name} :lost")
+  list = "bridge Ash\n# A note\n## finding M0: mended\n\n{tangle(seeds)}pier {name} on ground"
+  lines: List<Text> = list.lines().map(line => "{line}")
+  for at, line in lines {
+    // A file may also have been cut short in its last line.
+    for before in [line[..], line.first_bytes(Int(cut) % (line.size + 1))] {
+      if before.has('#') and before.replace("#", "").is_blank() { continue }
+      joined = lines[..at] + ["{before}{finding}"] + lines[at + 1..]
+      bridge = parse(joined.join("\n")) catch _ { continue }
+      expect bridge.members.all(member => member.name != name or member.findings == ["lost"])
+    }
+  }
+}
+
+// The next tests make a line from these, in a bridge whose members are P, Q and finding.
+table Scrap       | written: Str {
+  keyword         | "finding "
+  bare_keyword    | "finding"
+  capital_keyword | "Finding "
+  member_colon    | "Q:"
+  member          | "P"
+  stranger        | "q"
+  colon           | ":"
+  space           | "\u{a0}\t"
+  hash            | "#"
+}
+
+type Scraps = List<Scrap> where it.size <= 12
+
+fn after_spaces(text: Str) -> Str { unicode.split_prefix_where(text, c => c.is_space()).1 }
+
+// Tries each member at each place past the line's start, and returns the first that fits the rule.
+fn first_run_on(line: Str) -> Text? {
+  var has_started = false
+  for (at, char) in unicode.char_indices(line) {
+    if has_started and line[at..].strip_prefix("finding") is some(rest) {
+      for name in ["P", "Q", "finding"] {
+        after_name = after_spaces(rest).strip_prefix(name) else continue
+        if after_spaces(rest) != rest and after_spaces(after_name).starts_with(":") { return name }
+      }
+    }
+
+    if char != '#' and not char.is_space() { has_started = true }
+  }
+
+  none
+}
+
+fn expect_run_on_rule(scraps: [Scrap]) {
+  // Nothing else can be wrong with a line that has one of these starts.
+  for start in ["#", " finding P: x", "bridge x"] {
+    line = "{start}{scraps.map(scrap => scrap.written).join("")}"
+    outcome = refusal("span 1\npier P on ground\n{line}\npier Q on ground\npier finding on ground")
+    if first_run_on(line) is some(name) {
+      expect outcome == "3: a finding on {name} needs a line of its own"
+    } else {
+      expect outcome == "accepted"
+    }
+  }
+}
+
+test "a line is refused just when it has a finding past its start" (scraps: Scraps) {
+  expect_run_on_rule(scraps)
+}
+
+test "that holds for every order of a few scraps" {
+  count = Scrap.all.size
+  for code in 0..count.pow(4) {
+    expect_run_on_rule(List.filled_by(4, at => Scrap.all[code / count.pow(at) % count]))
+  }
+}
+
 test "refuses a list with a mistake, and says where it is" {
   start = "span 1\npier P on ground\n"
   bad_name = "3: a member's name can't be ground, or have a comma or a colon"
@@ -169,7 +246,15 @@ test "when one member's line is spoiled, that line is blamed" (seeds: Seeds, sli
 // The next test's lists draw on so few names that most have several mistakes, of different kinds.
 type Name = a | b | c | d
 type Supports = List<Name?> where 1 <= it.size <= 2  // None is the ground.
-type Line = span(Name) | member(Name, Supports) | misspelled(Name) | finding(Name) | blank
+
+type Line =
+  | span(Name)
+  | member(Name, Supports)
+  | misspelled(Name)
+  | finding(Name)
+  | run_on(Name)
+  | blank
+
 type Lines = List<Line> where it.size <= 8
 
 fn Line.written(self) -> Text {
@@ -179,6 +264,7 @@ fn Line.written(self) -> Text {
       "beam {name} on {supports.map(support => support?.name else "ground").join(" ")}"
     :misspelled(name) => "baem {name} on ground"
     :finding(name) => "finding {name}: bent"
+    :run_on(name) => "# Mayfinding {name}: bent"
     :blank => ""
   }
 }
@@ -218,6 +304,8 @@ fn is_wrong(lines: [Line], at: Int) -> Bool {
       or leads_to(lines, name, name, Name.all.size)
     :misspelled(_) => true
     :finding(name) => not names.has(name)
+    :run_on(name) => lines.find_where(line => line is :span(_)) is some(first_span)
+      and lines[first_span..].any(line => line is :member(listed, _) and listed == name)
     :blank => false
   }
 }
@@ -248,6 +336,7 @@ test "that holds for every order of a few lines" {
     :member(:c, [some(:b), none]),
     :misspelled(:b),
     :finding(:c),
+    :run_on(:b),
   ]
   for code in 0..choices.size.pow(4) {
     expect_first_mistake(
