@@ -5,7 +5,6 @@
 - **May a span fold if it has no finding, but rests on a damaged pier of its neighbor?** The spec allows it, but also wants everything above a defect shaded. Here such a span is always drawn by itself.
 - **Do matching spans fold when others lie between them?** Here they don't, so that the picture keeps the bridge's order.
 - **Should more spans count as matching?** Ten like spans under one continuous beam, or on one common footing, are drawn as ten. So are spans that each hang on the one before, and spans whose members are listed in different orders. The picture is right, but wide. To fold the first two, it would need a way to draw a member that many spans share.
-- **Should a finding be refused if its text seems to hold another?** `finding P: scour finding Q: crack` is one finding, on P, so Q may be shown as a way around the damage. Joining two files does that if the first has no final line break, and a comment can swallow a finding in the same way. Refusing it would also refuse a remark such as `see finding Q: same crack`.
 - **Should `--out` replace only pictures?** It keeps the list that it read, but not another list, or a file that was only part of the input, as in `cat spans findings | loadpath -o findings`.
 
 ## Rules that must always hold
@@ -16,6 +15,7 @@
 5. The folded counts add up to my full inventory.
 6. Every member is drawn in its own span, above all that it rests on.
 7. A list with a mistake in it is refused, and never drawn as a guess.
+8. A finding that I wrote for a listed member, and didn't switch off, is either drawn or the list is refused, even if the line break before it is lost. The one exception is after a bare `#`.
 
 ## Other rules
 - Two spans match when they have as many members of each kind, and the first beam of one is connected like the first beam of the other, and so on. That covers what a member carries as well as what it rests on, so the end spans of a viaduct with shared piers are drawn by themselves.
@@ -26,6 +26,7 @@
 - Defects are numbered in the order that their members are listed. The number isn't a rank.
 - A list is refused at its first mistake, with the line: an unknown or repeated name, a support that's named twice, a member that rests on nothing or on itself, or a span with no members. The first is the one on the earliest line, and a circle of members counts at its earliest.
 - A faulty line that may have been meant as a member, such as `girder G on P` or `pier cap G on P`, is blamed itself. Earlier lines aren't blamed for naming G, or any other word before its `on`, nor its span for being empty.
+- A line that holds several run-on findings is refused with the first one's member. A name that only a faulty line lists doesn't count as a member's there, so the faulty line is the one blamed.
 - A lone carriage return, a form feed or a word processor's soft line break ends a line too, so a finding's text can't go on past one.
 - A byte-order mark is ignored anywhere, so files from Windows can be joined into one list.
 - Supports may be separated by commas as well as spaces.

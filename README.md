@@ -35,7 +35,11 @@ Without a file, it reads standard input, and without `--out`, it prints. It exit
 - `panel`, `beam`, `bearing` or `pier` lists a member of that span, and what it rests `on`: `ground`, or other members, in any span and of any kind. List a shared pier once, and list an abutment, a cap or a footing as a pier.
 - A member's name is one word with no comma or colon, and is used once in the whole bridge. Capitals matter.
 - Members of one kind are drawn from left to right as they're listed. For spans to fold, list them in the same order in each.
-- `finding NAME: TEXT` makes that member a defect. It needs a line of its own, anywhere in the list, and its text runs to the end of that line. A member may have several.
+- `finding NAME: TEXT` makes that member a defect. It needs a line of its own, anywhere in the list, and its text runs to the end of that line. A member may have several. To switch one off, put `#` before it.
+
+A finding that runs on from another line would be lost. So a line is a mistake if, anywhere but at its start, it holds the letters `finding`, white space, the name of any listed member and a colon, with or without white space before the colon. Capitals matter, and a comment starts after its leading `#` signs and spaces. `see finding Q: same crack` is refused, but `see finding Q, same crack` is drawn, and so is `see finding 12: same crack` if no member is named 12.
+
+**End each file that you join with a line break.** A span's or a member's line that runs on from another isn't always caught, and a finding that runs on from a bare `#` is switched off.
 
 ## The picture
 
@@ -66,6 +70,7 @@ The proofs begin after the list is read, and stop at the marks, boxes, lines and
 
 **Only tested:**
 - Reading the list. Which line is blamed is compared with a model that judges each line by itself.
+- That a finding is read or the list is refused when the line break before it is lost. That's tried after every line of generated lists, and the lines that are refused for it are compared with a model of the rule.
 - That matching spans do fold, against plain models.
 - Left-to-right positions, the paths that lines take, and that no box or line is drawn twice.
 - That a line within a fold is true of each of its spans, and that the lines at its edges show the connections between them.

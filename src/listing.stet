@@ -29,6 +29,7 @@ type Draft {
   members: List<ListedMember> = [],
   indexes: Map<Text, Size> = Map(),  // Where each name is in `members`.
   findings: List<ListedFinding> = [],
+  run_ons: List<RunOn> = [],
 
   // These count a faulty line that may have been meant as a member, so that an earlier line isn't
   // blamed for its absence.
@@ -38,6 +39,10 @@ type Draft {
 
 type ListedMember { name: Text, kind: Kind, span: Size, line: Size, rests_on: List<Text> }
 type ListedFinding { member: Text, text: Text, line: Size }
+
+// A "finding NAME:" past the start of a line, as when the line break before it was lost. It's only
+// a remark if no member has that name.
+type RunOn { name: Text, line: Size }
 
 // Fails with the Mistake that's on the earliest line. Whether a line is wrong can depend on those
 // after it, so every check runs before one is chosen.
@@ -49,6 +54,7 @@ pub fn parse(text: Str) -> Bridge {
     }
   }
 
+  draft.check_run_ons(edit mistakes)
   draft.check_spans(edit mistakes)
   members = sorted_ground_up(draft.linked_members(edit mistakes)) catch circle {
     mistakes.push(circle)
@@ -73,6 +79,8 @@ fn plain_text(text: Str) -> Text {
 }
 
 fn Draft.read_line(edit self, line: Size, text: Str) {
+  for name in run_on_names(text) { @run_ons.push(RunOn { name, line }) }
+
   words = unicode.words(text)
   keyword = words.first() else return
   if keyword.starts_with("#") { return }
@@ -90,6 +98,20 @@ fn Draft.read_line(edit self, line: Size, text: Str) {
       }
     }
   }
+}
+
+// The name in each "finding NAME:" that isn't at the line's start, in order. A comment starts after
+// its # signs, so that they can switch a finding off.
+fn run_on_names(text: Str) -> List<Text> {
+  (_, from_start) = unicode.split_prefix_where(text, char => char == '#' or char.is_space())
+  rest = from_start.trim_prefix("finding")
+  if not rest.contains("finding") { return [] }
+
+  (before_colons, some(_)) = rest.cut_last(':') else return []
+  before_colons.split(':').filter_map(piece => {
+    [.., before, name] = unicode.words(piece) else return none
+    if before.ends_with("finding") { "{name}" } else { none }
+  })
 }
 
 // The names that a faulty line may have been meant to list. They're its words before "on", apart
@@ -170,6 +192,12 @@ fn first_repeat(names: [Text]) -> Text? {
   }
 
   none
+}
+
+fn Draft.check_run_ons(self, edit mistakes: List<Mistake>) {
+  if @run_ons.first_where(run_on => @indexes.has(run_on.name)) is some(RunOn { name, line }) {
+    mistakes.push(Mistake { line, message: "a finding on {name} needs a line of its own" })
+  }
 }
 
 fn Draft.check_spans(self, edit mistakes: List<Mistake>) {
