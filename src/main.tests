@@ -8,6 +8,13 @@ fn with_tool(scene: fn()) {
   scenarios.run(main, autostart: false, files: [("list", footbridge)], scene)
 }
 
+fn not_a_picture(name: Str) -> CommandResult {
+  CommandResult {
+    exit_code: 2,
+    stderr: "loadpath: {name} isn't a picture, so it wasn't replaced\n",
+  }
+}
+
 test "reads a file or standard input, and prints or saves the picture" with scenarios {
   expected = picture.svg(Survey(listing.parse(footbridge)))
   with_tool(() => {
@@ -45,6 +52,23 @@ test "the list is kept, however it comes in and whatever --out calls it" with sc
     expect run_command("{source} -o {out}", input: footbridge)
       == CommandResult { exit_code: 2, stderr: "loadpath: the picture would replace the list\n" }
     expect read_file("list") == footbridge
+  })
+}
+
+test "a file of findings is kept, and so is another bridge's list" with scenarios {
+  with_tool(() => {
+    write_file("findings.txt", "finding P: scour\n")
+    expect run_command("-o findings.txt", input: footbridge) == not_a_picture("findings.txt")
+    expect read_file("findings.txt") == "finding P: scour\n"
+
+    south = "span A\npanel E on R\npier R on ground\nfinding R: spalled\n"
+    write_file("south.txt", south)
+    expect run_command("list -o south.txt") == not_a_picture("south.txt")
+    expect read_file("south.txt") == south
+
+    expect run_command("south.txt -o bridge.svg") == CommandResult {}
+    expect run_command("list -o bridge.svg") == CommandResult {}
+    expect read_file("bridge.svg") == picture.svg(Survey(listing.parse(footbridge)))
   })
 }
 
