@@ -1,6 +1,8 @@
 // These tests run the real main on a simulated machine.
 import file_details
-import server/scenarios { CommandResult, check_all_or_nothing, read_file, run_command, write_file }
+import server/scenarios {
+  CommandResult, check_all_or_nothing, read_file, read_file_bytes, run_command, write_file,
+}
 
 const footbridge = "span 1\npanel D on P\npier P on ground\nfinding P: scour\n"
 
@@ -69,6 +71,60 @@ test "a file of findings is kept, and so is another bridge's list" with scenario
     expect run_command("south.txt -o bridge.svg") == CommandResult {}
     expect run_command("list -o bridge.svg") == CommandResult {}
     expect read_file("bridge.svg") == picture.svg(Survey(listing.parse(footbridge)))
+  })
+}
+
+// Gives the file "old" these contents, and the other names "soft", "softer" and "hard".
+fn make_old_file(contents: [u8]) {
+  write_file("old", contents)
+  scenarios.main_host().edit_disk(disk => {
+    with Fs, Disk, FileInfo, FileControl = edit disk {
+      file_details.make_symlink("old", "soft")
+      file_details.make_symlink("soft", "softer")
+      file_details.make_hard_link("old", "hard")
+    }
+  })
+}
+
+test "a file is replaced just when it's empty or a picture, whatever --out calls it" (
+  rest: List<u8>,
+) with scenarios {
+  contents = concat([each("", "<sv", "<svg", "<SVG", " <svg", "\u{feff}<svg", "<?xml?><svg"), rest])
+  out = each("old", "softer", "hard")
+  with_tool(() => {
+    make_old_file(contents)
+    outcome = run_command("list -o {out}")
+    if contents.is_empty() or contents.starts_with("<svg") {
+      expect outcome == CommandResult {}
+      expect read_file(out) == picture.svg(Survey(listing.parse(footbridge)))
+    } else {
+      expect outcome == not_a_picture(out)
+      expect read_file_bytes("old") == contents and read_file_bytes(out) == contents
+    }
+  })
+}
+
+test "an empty file is replaced" with scenarios {
+  out = each("old", "soft")
+  with_tool(() => {
+    make_old_file([])
+    expect run_command("list -o {out}") == CommandResult {}
+    expect read_file("old") == picture.svg(Survey(listing.parse(footbridge)))
+  })
+}
+
+test "a file that can be written but not read is kept, and exits with 3" with scenarios {
+  contents = each("<svg/>", "finding P: crack\n")
+  out = each("old", "soft")
+  with_tool(() => {
+    make_old_file(contents)
+    scenarios.main_host().edit_disk(disk => {
+      with Fs, Disk, FileInfo, FileControl = edit disk { file_details.chmod("old", 0o200) }
+    })
+
+    expect run_command("list -o {out}").exit_code == 3
+    scenarios.main_host().edit_disk(disk => { disk.ignores_modes = true })
+    expect read_file("old") == contents
   })
 }
 
