@@ -5,7 +5,7 @@
 - **May a span fold if it has no finding, but rests on a damaged pier of its neighbor?** The spec allows it, but also wants everything above a defect shaded. Here such a span is always drawn by itself.
 - **Do matching spans fold when others lie between them?** Here they don't, so that the picture keeps the bridge's order.
 - **Should more spans count as matching?** Ten like spans under one continuous beam, or on one common footing, are drawn as ten. So are spans that each hang on the one before, and spans whose members are listed in different orders. The picture is right, but wide. To fold the first two, it would need a way to draw a member that many spans share.
-- **Should `--out` replace only pictures?** It keeps the list that it read, but not another list, or a file that was only part of the input, as in `cat spans findings | loadpath -o findings`.
+- **Should `--out /dev/stdout` print when the shell sends that to a file with other things in it?** Standard output is to work as before, but rule 9 forbids changing such a file, and /dev/stdout is a link to it. Here rule 9 wins, so `loadpath list -o /dev/stdout >> log` exits with 2, and likewise for /dev/stderr. With `-o -` or no `--out`, it prints.
 
 ## Rules that must always hold
 1. A part is marked solely dependent on a defect when all of its listed routes to the ground pass through that defect, and only then.
@@ -16,6 +16,7 @@
 6. Every member is drawn in its own span, above all that it rests on.
 7. A list with a mistake in it is refused, and never drawn as a guess.
 8. A finding that I wrote for a listed member, and didn't switch off, is either drawn or the list is refused, even if the line break before it is lost. The one exception is after a bare `#`.
+9. `--out` never changes an ordinary file that has something other than a picture in it.
 
 ## Other rules
 - Two spans match when they have as many members of each kind, and the first beam of one is connected like the first beam of the other, and so on. That covers what a member carries as well as what it rests on, so the end spans of a viaduct with shared piers are drawn by themselves.
@@ -30,4 +31,4 @@
 - A lone carriage return, a form feed or a word processor's soft line break ends a line too, so a finding's text can't go on past one.
 - A byte-order mark is ignored anywhere, so files from Windows can be joined into one list.
 - Supports may be separated by commas as well as spaces.
-- `--out` refuses to replace the list's own file, or any file that holds exactly the list, as after `cat list | loadpath -o list`. It replaces any other file.
+- `--out` knows an empty file by its size, so it replaces one even if it can't be read.

@@ -7,7 +7,9 @@ Draws what rests on what in a bridge, as an SVG. It arranges the members from th
 
 That example has two bearings with the same crack. One panel depends solely on the second, and none on the first.
 
-Without a file, it reads standard input, and without `--out`, it prints. It exits with 1 for a mistake in the list, with 2 for a wrong option, a list that can't be read or an `--out` that would replace the list, and with 3 if the picture can't be saved.
+Without a file, it reads standard input, and without `--out`, it prints. It exits with 1 for a mistake in the list, with 2 for a wrong option, a list that can't be read or an `--out` that isn't a picture, and with 3 if the picture can't be saved.
+
+`--out` replaces an ordinary file only if it's empty or begins with exactly `<svg`, and leaves any other untouched. Through a link, it judges the file that the link leads to. If the file can't be read to tell, it's kept, and the exit code is 3. A mistake in the list is reported first.
 
 ## The list
 
@@ -64,7 +66,9 @@ The numbers under a member's name are the defects that it's above, each in its o
 - **Counts.** The totals that the folds give for the heading are the number of spans listed, and the number of members of each kind.
 - **Boxes.** Every member has a box, which is assigned to its own span's column, and ends higher on the page than the boxes that it rests on begin. A fold's box stands for the matching member of each of its spans.
 
-The proofs begin after the list is read, and stop at the marks, boxes, lines and lists that are handed to the drawing code. They don't show that a run finishes without a crash.
+Those proofs begin after the list is read, and stop at the marks, boxes, lines and lists that are handed to the drawing code. They don't show that a run finishes without a crash.
+
+**Proved of the command:** the picture is saved only after the check of that `--out` has passed, and nothing else changes a file.
 
 **Checked on every run:** every member is in a listed span and rests on something, and no route goes in a circle.
 
@@ -76,4 +80,5 @@ The proofs begin after the list is read, and stop at the marks, boxes, lines and
 - That a line within a fold is true of each of its spans, and that the lines at its edges show the connections between them.
 - That names fit their boxes, and that no section or text is cut off or runs into another. The width of text is an estimate, for Helvetica or Arial.
 - Turning all this into the SVG's shapes, colors and words. On generated bridges, with and without folds, the SVG is read back by its own key. Its counts, shades, numbers, lines and lists of panels are compared with a model that walks every route.
+- That the check of `--out` keeps just the files that aren't pictures, for generated contents and through links. It's made just before the save, and doesn't see what another program writes after that.
 - The command's files and exit codes. A script runs a list of 500,000 members.

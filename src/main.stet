@@ -6,6 +6,8 @@ import ./listing
 import ./picture
 import ./survey { Survey }
 
+const picture_start = "<svg"
+
 // Draws what rests on what in a bridge as an SVG, and shades all that's above each defect.
 data Options {
   list: cli.FileOrDash?,  // the spans, members and findings (default: standard input)
@@ -15,33 +17,42 @@ data Options {
 Options is cli.Cli { list as "LIST", out as "-o --out FILE" }
 
 fn main() -> u8 {
+  // The picture goes to no file that wasn't checked first, and nothing else changes a file.
+  claim before io.save_or_print(saved, _) {
+    if saved is some(file) { last must_keep(file) returned false }
+  }
+
+  claim never uses files except [files.read, io.save_or_print]
+
   options = cli.read<Options>("loadpath") catch e { return cli.report(e) }
-  source = options.list?.path()
   out = options.out?.path()
-  bytes = io.reader_or_stdin(source).read_all() catch e { return report(2, "{e}") }
+  bytes = io.reader_or_stdin(options.list?.path()).read_all() catch e { return report(2, "{e}") }
   text = bytes.utf8() else return report(1, "the list isn't UTF-8 text")
   bridge = listing.parse(text) catch mistake {
     line = mistake.line else return report(1, mistake.message)
     return report(1, "line {line}: {mistake.message}")
   }
 
+  // A large picture takes seconds to draw, so the file is looked at only just before it's replaced.
+  svg = picture.svg(Survey(bridge))
   if out is some(to) {
-    is_list = holds_list(to, source, bytes) catch e { return report(3, "{e}") }
-    if is_list { return report(2, "the picture would replace the list") }
+    is_kept = must_keep(to) catch e { return report(3, "{e}") }
+    if is_kept {
+      return report(2, "{to} isn't a picture, so it wasn't replaced")
+    }
   }
 
-  svg = picture.svg(Survey(bridge))
   io.save_or_print(out, add => add(svg)) catch e { return report(3, "{e}") }
   0
 }
 
-// Whether this file is the one that the list was read from, or may be. A list that comes through a
-// pipe has no name, so only its contents show that.
-fn holds_list(file: Path, source: Path?, list: [u8]) -> Bool {
+// Whether this is, or links to, an ordinary file with something other than a picture in it. That
+// covers the list's own file, since a list that begins like a picture has a mistake.
+fn must_keep(file: Path) -> Bool {
   stat = io.stat(file) else return false
-  if stat.kind is not :file { return false }
-  if source is some(from) and io.is_same_file(from, file) { return true }
-  stat.size == list.size and io.read(file) == list
+  if stat.kind is not :file or stat.size == 0 { return false }
+  start = io.open(file).read_exact(0, picture_start.size) else return true
+  start != picture_start.bytes
 }
 
 // Prints the message on standard error, with any control characters escaped, and returns the code.

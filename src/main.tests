@@ -1,8 +1,6 @@
 // These tests run the real main on a simulated machine.
 import file_details
-import server/scenarios {
-  CommandResult, check_all_or_nothing, read_file, read_file_bytes, run_command, write_file,
-}
+import server/scenarios { CommandResult, check_all_or_nothing, read_file, run_command, write_file }
 
 const footbridge = "span 1\npanel D on P\npier P on ground\nfinding P: scour\n"
 
@@ -28,15 +26,15 @@ test "reads a file or standard input, and prints or saves the picture" with scen
   })
 }
 
-test "the list is never replaced, and a mistake leaves the old picture alone" with scenarios {
+test "the list is never replaced, and a mistake leaves the old file alone" with scenarios {
+  contents = each("<svg/>", "old")
   with_tool(() => {
-    expect run_command("list -o ./list")
-      == CommandResult { exit_code: 2, stderr: "loadpath: the picture would replace the list\n" }
+    expect run_command("list -o ./list") == not_a_picture("./list")
     expect read_file("list") == footbridge
 
-    write_file("a.svg", "old")
+    write_file("a.svg", contents)
     expect run_command("-o a.svg", input: "span 1").exit_code == 1
-    expect read_file("a.svg") == "old"
+    expect read_file("a.svg") == contents
   })
 }
 
@@ -51,8 +49,7 @@ test "the list is kept, however it comes in and whatever --out calls it" with sc
       }
     })
 
-    expect run_command("{source} -o {out}", input: footbridge)
-      == CommandResult { exit_code: 2, stderr: "loadpath: the picture would replace the list\n" }
+    expect run_command("{source} -o {out}", input: footbridge) == not_a_picture(out)
     expect read_file("list") == footbridge
   })
 }
@@ -86,6 +83,19 @@ fn make_old_file(contents: [u8]) {
   })
 }
 
+// Unlike read_file, this finds a file by any of its names.
+fn read_through_links(name: Str) -> List<u8> {
+  var contents = List<u8>()
+  scenarios.main_host().edit_disk(disk => {
+    with Fs, Disk, FileInfo, FileControl = edit disk {
+      file = io.open("./{name}")
+      contents = file.read_exact(0, file.size()) else panic("the file shrank")
+    }
+  })
+
+  contents
+}
+
 test "a file is replaced just when it's empty or a picture, whatever --out calls it" (
   rest: List<u8>,
 ) with scenarios {
@@ -96,10 +106,10 @@ test "a file is replaced just when it's empty or a picture, whatever --out calls
     outcome = run_command("list -o {out}")
     if contents.is_empty() or contents.starts_with("<svg") {
       expect outcome == CommandResult {}
-      expect read_file(out) == picture.svg(Survey(listing.parse(footbridge)))
+      expect read_through_links(out) == picture.svg(Survey(listing.parse(footbridge))).bytes
     } else {
       expect outcome == not_a_picture(out)
-      expect read_file_bytes("old") == contents and read_file_bytes(out) == contents
+      expect read_through_links("old") == contents and read_through_links(out) == contents
     }
   })
 }
@@ -128,9 +138,9 @@ test "a file that can be written but not read is kept, and exits with 3" with sc
   })
 }
 
-test "a file that's only as long as the list is replaced" with scenarios {
+test "a picture that's as long as the list is replaced" with scenarios {
   with_tool(() => {
-    write_file("a.svg", "x".repeat(footbridge.size))
+    write_file("a.svg", "<svg".pad_end(footbridge.size))
     expect run_command("{each("list", "")} -o a.svg", input: footbridge) == CommandResult {}
     expect read_file("a.svg") == picture.svg(Survey(listing.parse(footbridge)))
   })
@@ -138,7 +148,7 @@ test "a file that's only as long as the list is replaced" with scenarios {
 
 test "whatever fails, the saved picture is the old one or the new one" with scenarios {
   with_tool(() => {
-    write_file("a.svg", "old")
+    write_file("a.svg", "<svg/>")
     check_all_or_nothing("list -o a.svg")
   })
 }

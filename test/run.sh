@@ -30,6 +30,30 @@ expect_text list 'finding P: scour'
 expect_exit 2 "$PROGRAM" --out list < list
 expect_text list 'finding P: scour'
 
+printf 'finding D: rut\n' > findings
+ln -s findings link
+cat list findings | expect_exit 2 "$PROGRAM" --out link
+expect_text err "link isn't a picture"
+expect_text findings 'finding D: rut'
+cat list findings | expect_exit 0 "$PROGRAM" --out saved.svg
+expect_text saved.svg 'rut'
+
+# Devices, pipes and standard output are written without being read.
+expect_exit 0 "$PROGRAM" list --out /dev/null
+expect_exit 0 "$PROGRAM" list --out /dev/stdout
+cmp printed.svg out
+"$PROGRAM" list --out /dev/stdout | cmp printed.svg -
+mkfifo pipe
+timeout 60 cat pipe > piped.svg &
+expect_exit 0 "$PROGRAM" list --out pipe
+wait
+cmp printed.svg piped.svg
+
+# /dev/stdout is a link, so a file that it leads to is judged like any other.
+"$PROGRAM" list --out /dev/stdout >> saved.svg
+expect_exit 2 sh -c '"$PROGRAM" list --out /dev/stdout >> findings'
+printf 'finding D: rut\n' | cmp findings -
+
 ln -s loop loop
 expect_exit 3 "$PROGRAM" list --out loop
 
