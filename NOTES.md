@@ -1,10 +1,6 @@
 # Notes
 
 ## Open questions about the spec
-- **What if a part's other route is damaged too?** The spec has two marks, "solely dependent" and "another listed route". A beam on two cracked bearings is solely dependent on neither, but "another route" alone would sound like good news. So it gets a third mark, which says that its other routes all meet a finding.
-- **May a span fold if it has no finding, but rests on a damaged pier of its neighbor?** The spec allows it, but also wants everything above a defect shaded. Here such a span is always drawn by itself.
-- **Do matching spans fold when others lie between them?** Here they don't, so that the picture keeps the bridge's order.
-- **Should more spans count as matching?** Ten like spans under one continuous beam, or on one common footing, are drawn as ten. So are spans that each hang on the one before, and spans whose members are listed in different orders. The picture is right, but wide. To fold the first two, it would need a way to draw a member that many spans share.
 - **Should `--out /dev/stdout` print when the shell sends that to a file with other things in it?** Standard output is to work as before, but rule 9 forbids changing such a file, and /dev/stdout is a link to it. Here rule 9 wins, so `loadpath list -o /dev/stdout >> log` exits with 2, and likewise for /dev/stderr. With `-o -` or no `--out`, it prints.
 
 ## Rules that must always hold
@@ -19,8 +15,11 @@
 9. `--out` never changes an ordinary file that has something other than a picture in it.
 
 ## Other rules
-- Two spans match when they have as many members of each kind, and the first beam of one is connected like the first beam of the other, and so on. That covers what a member carries as well as what it rests on, so the end spans of a viaduct with shared piers are drawn by themselves.
-- A connection to another span matches by how many spans away it is. So spans that all rest on one common member don't fold.
+- A part whose other routes all meet a defect gets the third shade, as a beam on two cracked bearings does. "Another route" alone would sound like good news.
+- A span that's above a neighbor's defect is drawn by itself, even if it has no finding of its own.
+- Only neighboring spans fold, so that the picture keeps the bridge's order.
+- Two spans match when they have as many members of each kind, and the first beam of one is connected like the first beam of the other, and so on. That covers what a member carries as well as what it rests on, so the end spans of a viaduct with shared piers are drawn by themselves. Spans whose members are listed in different orders don't match.
+- A connection to another span matches by how many spans away it is. So spans under one continuous beam, or on one common footing, don't fold.
 - Matching members have to be in the same row. So a chain of spans that each hang on the one before doesn't fold, and is drawn as a staircase.
 - A fold shows one span's own lines, and the lines that join the fold to its neighbors. The lines between its spans repeat those, and aren't drawn.
 - A damaged member isn't shaded for its own finding, only for defects below it.
