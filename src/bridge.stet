@@ -11,11 +11,16 @@ pub table Kind | singular: Str | plural: Str {
 // A member's index in `Bridge.members`.
 pub type MemberId = Size
 
+// Supports that can stand in for each other. A member needs one from each of its groups.
+pub data Group { supports: List<MemberId>, has_ground: Bool }
+
 pub data Member {
   name: Text,
   kind: Kind,
   span: Size,  // This is an index in `Bridge.span_names`.
   line: Size,  // The line that lists the member, which orders it among its neighbors.
+  groups: List<Group>,
+  // These two are all of the groups together, which is what routes go by.
   supports: List<MemberId>,
   is_on_ground: Bool,
   findings: List<Text>,
@@ -25,7 +30,15 @@ pub fn Member.is_damaged(self) -> Bool { not @findings.is_empty() }
 
 // The members are in order from the ground up, so that one pass can follow every route.
 pub data Bridge { title: Text?, span_names: List<Text>, members: List<Member> }
-  where is_ground_up(members) and every member in members { member.span < span_names.size }
+  where is_ground_up(members)
+    and every member in members { member.span < span_names.size and is_grouped(member) }
+
+// Whether a member's groups hold just what it rests on, and none of them is empty.
+pub fn is_grouped(member: Member) -> Bool {
+  member.supports == member.groups.flat_map(group => group.supports)
+    and member.is_on_ground == member.groups.any(group => group.has_ground)
+    and member.groups.all(group => group.has_ground or group.supports.size > 0)
+}
 
 // Whether each member rests on something, and comes after all that it rests on. Then no route goes
 // in a circle, and every one ends at the ground.

@@ -1,12 +1,13 @@
 // Reads an inspector's list, whose format README.md gives.
 import graph
 import unicode
-import ./bridge { Bridge, Kind, Member, MemberId }
+import ./bridge { Bridge, Group, Kind, Member, MemberId }
 
 // The line is none if the mistake is in the list as a whole.
 pub data Mistake { line: Size?, message: Text }
 
 const ground = "ground"
+const group_break = "and"
 
 // An editor or a word processor may show any of these as the end of a line. If one counted as a
 // space, a finding after it would be lost in the comment or the finding before. CR LF comes before
@@ -37,6 +38,7 @@ type Draft {
   refused_names: Set<Text> = Set(),
 }
 
+// `rests_on` has the words after "on", including any "and".
 type ListedMember { name: Text, kind: Kind, span: Size, line: Size, rests_on: List<Text> }
 type ListedFinding { member: Text, text: Text, line: Size }
 
@@ -169,24 +171,40 @@ fn Draft.read_member(edit self, line: Size, keyword: Str, words: [Str]) {
     fail Mistake { line, message: "a member's name can't be ground, or have a comma or a colon" }
   }
 
+  if name == group_break {
+    fail Mistake { line, message: "a member's name can't be and" }
+  }
+
   if @indexes.get(name) is some(earlier) {
     fail Mistake { line, message: "{name} is already listed on line {@members[earlier].line}" }
   }
 
-  repeat = first_repeat(rests_on)
+  fault = fault_in_supports(name, rests_on, has_comma: words[2..].any(word => word.has(',')))
   @indexes[name] = @members.size
   @members.push(ListedMember { name, kind, span, line, rests_on })
 
-  // A repeat is probably a slip for another support, whose route would then be missed. The member
-  // is kept, since it may close a circle that begins on an earlier line.
-  if repeat is some(support) {
-    fail Mistake { line, message: "{name} rests on {support} twice" }
+  // The member is kept, since it may close a circle that begins on an earlier line.
+  if fault is some(message) { fail Mistake { line, message } }
+}
+
+fn fault_in_supports(name: Str, rests_on: [Text], has_comma: Bool) -> Text? {
+  if rests_on.has(group_break) {
+    if rests_on.split_where(word => word == group_break).any(group => group.is_empty()) {
+      return "and needs a support on each side"
+    }
+
+    // "A, B and C" reads as if all three were needed.
+    if has_comma { return "commas can't be mixed with and" }
   }
+
+  // A repeat is probably a slip for another support, whose route would then be missed.
+  "{name} rests on {try first_repeat(rests_on)} twice"
 }
 
 fn first_repeat(names: [Text]) -> Text? {
   var seen = Set<Text>()
   for name in names {
+    if name == group_break { continue }
     if seen.has(name) { return name }
     seen.add(name)
   }
@@ -213,14 +231,23 @@ fn Draft.check_spans(self, edit mistakes: List<Mistake>) {
 fn Draft.linked_members(self, edit mistakes: List<Mistake>) -> List<Member> {
   var members = List<Member>()
   for listed in @members {
+    var groups = List<Group>()
+    for names in listed.rests_on.split_where(word => word == group_break) {
+      groups.push(Group {
+        supports: names
+          .filter(name => name != ground)
+          .filter_map(name => @find(name, listed.line, edit mistakes)),
+        has_ground: names.has(ground),
+      })
+    }
+
     members.push(Member {
       name: listed.name,
       kind: listed.kind,
       span: listed.span,
       line: listed.line,
-      supports: listed.rests_on
-        .filter(name => name != ground)
-        .filter_map(name => @find(name, listed.line, edit mistakes)),
+      supports: groups.flat_map(group => group.supports),
+      groups,
       is_on_ground: listed.rests_on.has(ground),
       findings: [],
     })
@@ -256,7 +283,9 @@ fn sorted_ground_up(members: [Member]) -> List<Member> {
 
   order.map(index => {
     member = members[index]
-    Member { ..member, supports: member.supports.map(support => ids[support]) }
+    groups =
+      member.groups.map(group => Group { ..group, supports: group.supports.map(at => ids[at]) })
+    Member { ..member, groups, supports: member.supports.map(support => ids[support]) }
   })
 }
 

@@ -4,10 +4,14 @@ import ./samples { Seeds, tangle }
 fn summary(text: Str) -> List<Text> {
   parsed = parse(text)
   parsed.members.sorted_by(member => member.line).map(member => {
-    var supports = member.supports.map(id => parsed.members[id].name)
-    if member.is_on_ground { supports.push("ground") }
+    groups = member.groups.map(group => {
+      var supports = group.supports.map(id => parsed.members[id].name)
+      if group.has_ground { supports.push("ground") }
+      supports.join("+")
+    })
+
     span = parsed.span_names[member.span]
-    "{span}/{member.kind.name} {member.name}: {supports.join("+")} ({member.findings.join("; ")})"
+    "{span}/{member.kind.name} {member.name}: {groups.join(" & ")} ({member.findings.join("; ")})"
   })
 }
 
@@ -66,6 +70,26 @@ test "no finding is lost behind an unusual line break" {
 }
 
 const two_piers = "span 1\npanel D on P Q\npier P on ground\npier Q on ground\n"
+
+test "and splits the supports into groups, and the ground may be in any of them" {
+  expect summary("{two_piers}beam G on P Q and D")[3] == "1/beam G: P+Q & D ()"
+  expect summary("{two_piers}beam G on P and ground Q and D")[3] == "1/beam G: P & Q+ground & D ()"
+  expect summary("{two_piers}beam G on ground and P")[3] == "1/beam G: ground & P ()"
+  expect summary("{two_piers}pier And on ground\nbeam G on P And Q")[4] == "1/beam G: P+And+Q ()"
+}
+
+test "a misplaced and is refused" {
+  start = "{two_piers}beam G on"
+  expect refusal("{start} {each("and", "and P", "P and", "P and and Q", "P and ,", "P, Q and")}")
+    == "5: and needs a support on each side"
+  expect refusal("{start} {each("P, Q and D", "P and Q, D", "P, and Q", "P,and,Q", "P and Q,")}")
+    == "5: commas can't be mixed with and"
+  expect refusal("{start} P Q and P") == "5: G rests on P twice"
+  expect refusal("{start} P ground and Q ground") == "5: G rests on ground twice"
+  expect refusal("{start} P and R") == "5: no member is named R"
+  expect refusal("finding and: bent\n{two_piers}pier and on ground")
+    == "6: a member's name can't be and"
+}
 
 test "a finding that runs on from another line is refused" {
   before = each("finding P: scour", "# Found in May", "bridge Ash River", "span 2")
@@ -197,6 +221,15 @@ test "of several mistakes, the one on the earliest line is reported" {
   expect refusal_of("span 1; pier a on a; pier b on q") == "2: a member rests on itself: a on a"
 }
 
+test "a line with a misplaced and is blamed like any other" {
+  expect refusal_of("span 1; panel D on P and and Q; pier P on ground; beam G on Nowhere")
+    == "2: and needs a support on each side"
+  faulty = each("beam G on P and", "beam G on P, ground and D")
+  expect refusal_of("span 1; panel E on G; {faulty}; pier P on ground; pier D on P")
+    .starts_with("3:")
+  expect refusal_of("span 1; pier P on G; {faulty}") == "2: a member rests on itself: P on G on P"
+}
+
 test "a circle is reported at its earliest member" {
   expect refusal_of("span 1; beam a on c; beam b on c; beam c on b")
     == "3: a member rests on itself: b on c on b"
@@ -250,6 +283,7 @@ type Supports = List<Name?> where 1 <= it.size <= 2  // None is the ground.
 type Line =
   | span(Name)
   | member(Name, Supports)
+  | with_and(Name, Supports, Supports?)  // The second group may be missing.
   | misspelled(Name)
   | finding(Name)
   | run_on(Name)
@@ -257,11 +291,16 @@ type Line =
 
 type Lines = List<Line> where it.size <= 8
 
+fn written(supports: [Name?]) -> Text {
+  supports.map(support => support?.name else "ground").join(" ")
+}
+
 fn Line.written(self) -> Text {
   match self {
     :span(name) => "span {name}"
-    :member(name, supports) =>
-      "beam {name} on {supports.map(support => support?.name else "ground").join(" ")}"
+    :member(name, supports) => "beam {name} on {written(supports)}"
+    :with_and(name, first, second) =>
+      "beam {name} on {written(first)} and {second.map(group => written(group)) else ""}"
     :misspelled(name) => "baem {name} on ground"
     :finding(name) => "finding {name}: bent"
     :run_on(name) => "# Mayfinding {name}: bent"
@@ -271,24 +310,37 @@ fn Line.written(self) -> Text {
 
 fn Line.member_name(self) -> Name? {
   match self {
-    :member(name, _) | :misspelled(name) => name
+    :member(name, _) | :with_and(name, _, _) | :misspelled(name) => name
     else => none
   }
 }
 
+// What a member's line says that it rests on. Any other line has nothing.
+fn Line.supports(self) -> List<Name?> {
+  match self {
+    :member(_, supports) => supports
+    :with_and(_, first, some(second)) => first + second
+    :with_and(_, first, none) => first
+    else => []
+  }
+}
+
+fn Line.lists(self, name: Name?) -> Bool { not @supports().is_empty() and @member_name() == name }
+
 // Whether going down from a member leads to `goal`, in at most this many steps.
 fn leads_to(lines: [Line], from: Name?, goal: Name, steps: Int) -> Bool {
   first_span = lines.find_where(line => line is :span(_)) else return false
-  lines[first_span..].first_where(line => line is :member(name, _) and from == name)
-      is some(:member(_, supports))
+  lines[first_span..].first_where(line => line.lists(from)) is some(listed)
     and steps > 0
-    and supports.any(support => support == goal or leads_to(lines, support, goal, steps - 1))
+    and listed.supports()
+      .any(support => support == goal or leads_to(lines, support, goal, steps - 1))
 }
 
 // Judges one line by itself, against the whole list.
 fn is_wrong(lines: [Line], at: Int) -> Bool {
   names = lines.filter_map(line => line.member_name())
   earlier = lines[..at]
+  supports = lines[at].supports()
   match lines[at] {
     :span(_) => {
       next = lines[at + 1..].first_where(line => {
@@ -297,7 +349,8 @@ fn is_wrong(lines: [Line], at: Int) -> Bool {
 
       earlier.has(lines[at]) or next?.member_name() is none
     }
-    :member(name, supports) => not earlier.any(line => line is :span(_))
+    :with_and(_, _, none) => true
+    :member(name, _) | :with_and(name, _, some(_)) => not earlier.any(line => line is :span(_))
       or earlier.any(line => line.member_name() == name)
       or Set.of(supports).size < supports.size
       or supports.any(support => support is some(below) and not names.has(below))
@@ -305,7 +358,7 @@ fn is_wrong(lines: [Line], at: Int) -> Bool {
     :misspelled(_) => true
     :finding(name) => not names.has(name)
     :run_on(name) => lines.find_where(line => line is :span(_)) is some(first_span)
-      and lines[first_span..].any(line => line is :member(listed, _) and listed == name)
+      and lines[first_span..].any(line => line.lists(name))
     :blank => false
   }
 }
@@ -334,6 +387,8 @@ test "that holds for every order of a few lines" {
     :member(:b, [some(:a)]),
     :member(:b, [some(:a), some(:a)]),
     :member(:c, [some(:b), none]),
+    :with_and(:b, [some(:a)], none),
+    :with_and(:c, [some(:a)], [none]),
     :misspelled(:b),
     :finding(:c),
     :run_on(:b),
