@@ -13,6 +13,13 @@ test "the middle of an undamaged viaduct folds" {
   expect counts(viaduct(10)) == [1, 8, 1]
 }
 
+test "so does one whose beams need both ends, apart from a span whose beam doesn't" {
+  list = viaduct(10).replace(" R", " and R").replace("bearing and", "bearing")
+  expect counts(list) == [1, 8, 1]
+  expect counts(list.replace("L5 and R5", "R5 and L5")) == [1, 8, 1]
+  expect counts(list.replace("L5 and R5", "L5 R5")) == [1, 3, 1, 4, 1]
+}
+
 test "a span with a finding splits a fold, even if nothing rests on the damaged member" {
   expect counts(viaduct(10, [each("D5", "R5")])) == [1, 3, 1, 4, 1]
 }
@@ -30,6 +37,7 @@ table Design | members: Str {
   stacked    | "panel D# on G#\nbeam G# on P#\npier P# on ground\n"
   propped    | "panel D# on G# P#\nbeam G# on P#\npier P# on ground\n"
   grounded   | "panel D# on G#\nbeam G# on P# ground\npier P# on ground\n"
+  both_ends  | "panel D# on G#\nbeam G# on P# and ground\npier P# on ground\n"
 }
 
 data Choice { design: Design, is_damaged: Bool }

@@ -1,5 +1,5 @@
 // Describes each span without its members' names, so that two spans can be compared.
-import ./bridge { Bridge, Kind, Member, MemberId }
+import ./bridge { Bridge, Group, Kind, Member, MemberId }
 
 part spans_proofs
 
@@ -15,7 +15,11 @@ pub data Role {
   is_on_ground: Bool,
   rests_on: Set<Place>,
   carries: Set<Place>,
+  groups: Set<PlacedGroup>,  // This is empty if there's only one, since that's all it rests on.
 }
+
+// The places are sorted, so that the order they were listed in makes no difference.
+pub data PlacedGroup { places: List<Place>, has_ground: Bool }
 
 // Where another member is, as seen from a span.
 //
@@ -198,10 +202,35 @@ fn roles(bridge: Bridge, rows: [Size], member_positions: [Position]) -> List<Rol
       is_on_ground: member.is_on_ground,
       rests_on,
       carries: Set(),
+      groups: placed_groups(bridge, member_positions, id),
     })
   }
 
   found
+}
+
+fn placed_groups(bridge: Bridge, member_positions: [Position], id: MemberId) -> Set<PlacedGroup> {
+  proved require are_positions(bridge, member_positions)
+  claim are_placed_groups(bridge, id, result)
+
+  groups = bridge.members[id].groups
+  if groups.size <= 1 { return Set() }
+  Set.of(groups.map(group => placed_group(bridge, member_positions, id, group)))
+}
+
+fn placed_group(
+  bridge: Bridge,
+  member_positions: [Position],
+  id: MemberId,
+  group: Group,
+) -> PlacedGroup {
+  proved require are_positions(bridge, member_positions)
+  claim is_placed_group(bridge, id, group, result)
+
+  var places =
+    group.supports.map(support => place(bridge, member_positions, support, seen_from: id))
+  places.sort_by(each => (each.spans_away, Int(each.kind), each.position))
+  PlacedGroup { places, has_ground: group.has_ground }
 }
 
 fn place(bridge: Bridge, member_positions: [Position], id: MemberId, seen_from: MemberId) -> Place {

@@ -59,3 +59,28 @@ test "it matters which span a support is in, and what else a member carries" {
     "beam G4 on P4; pier P4 on ground",
   ]) == "abca"
 }
+
+test "spans match just when the same supports share a group, in whatever order they're listed" {
+  // Each span puts its four supports in up to three groups, and every other one lists them
+  // backward.
+  choices = List.filled_by(3.pow(4), code => List.filled_by(4, at => code / 3.pow(at) % 3))
+  var list = ""
+  for span, choice in choices {
+    names: List<Text> = ["B{span}", "P{span}", "Q{span}", "ground"]
+    order = if span % 2 == 0 { [0, 1, 2, 3] } else { [3, 2, 1, 0] }
+    groups = [0, 1, 2]
+      .map(group => order.filter(at => choice[at] == group).map(at => names[at]).join(" "))
+      .filter(group => not group.is_empty())
+    list.add("span {span}\nbeam G{span} on {groups.join(" and ")}\nbearing B{span} on ground\n")
+    list.add("pier P{span} on ground\npier Q{span} on ground\n")
+  }
+
+  bridge = listing.parse(list)
+  described = describe(bridge, rows.assign(bridge))
+  sharing = choices.map(choice => choice.flat_map(a => choice.map(b => a == b)))
+  for a in 0..choices.size {
+    for b in 0..a {
+      expect (described[a].pattern == described[b].pattern) == (sharing[a] == sharing[b])
+    }
+  }
+}

@@ -46,6 +46,8 @@ pub proof fn places_tell_members_apart(
 pub spec fn are_counterparts(bridge: Bridge, a: MemberId, b: MemberId) -> Bool {
   is_connected_like(bridge, a, b)
     and is_connected_like(bridge, b, a)
+    and is_grouped_like(bridge, a, b)
+    and is_grouped_like(bridge, b, a)
     and bridge.members[a].kind == bridge.members[b].kind
     and count_before(bridge.members, a) == count_before(bridge.members, b)
     and bridge.members[a].is_on_ground == bridge.members[b].is_on_ground
@@ -70,6 +72,26 @@ spec fn is_connected_like(bridge: Bridge, a: MemberId, b: MemberId) -> Bool {
     }
 }
 
+// Whether, if `a` has several groups, so does `b`, with one in just the same Places for each.
+spec fn is_grouped_like(bridge: Bridge, a: MemberId, b: MemberId) -> Bool {
+  a < bridge.members.size
+    and b < bridge.members.size
+    and if bridge.members[a].groups.size > 1 {
+      bridge.members[b].groups.size > 1 and every group in bridge.members[a].groups {
+        any other in bridge.members[b].groups {
+          group.has_ground == other.has_ground and every place: Place {
+            has_place(bridge, a, group, place) == has_place(bridge, b, other, place)
+          }
+        }
+      }
+    }
+}
+
+// Whether one of a member's groups has a support in this Place.
+spec fn has_place(bridge: Bridge, id: MemberId, group: Group, place: Place) -> Bool {
+  any support in group.supports { place_of(bridge, support, id) == place }
+}
+
 // Whether each span has just its own members, in order, and a true Role for each.
 pub spec fn are_described(bridge: Bridge, rows: [Size], spans: [Span]) -> Bool {
   every index, span in spans {
@@ -89,9 +111,31 @@ spec fn has_own_part(bridge: Bridge, rows: [Size], id: MemberId, role: Role) -> 
     and role.kind == bridge.members[id].kind
     and role.row == rows[id]
     and role.is_on_ground == bridge.members[id].is_on_ground
+    and are_placed_groups(bridge, id, role.groups)
     and every place: Place {
       role.rests_on.has(place) == rests_on_place(bridge, id, place)
     }
+}
+
+spec fn are_placed_groups(bridge: Bridge, id: MemberId, placed: Set<PlacedGroup>) -> Bool {
+  if id >= bridge.members.size { return false }
+  groups = bridge.members[id].groups
+  if groups.size <= 1 {
+    return every each: PlacedGroup { not placed.has(each) }
+  }
+
+  (every group in groups {
+    any each in placed { is_placed_group(bridge, id, group, each) }
+  })
+    and every each in placed {
+      any group in groups { is_placed_group(bridge, id, group, each) }
+    }
+}
+
+spec fn is_placed_group(bridge: Bridge, id: MemberId, group: Group, placed: PlacedGroup) -> Bool {
+  placed.has_ground == group.has_ground and every place: Place {
+    placed.places.has(place) == has_place(bridge, id, group, place)
+  }
 }
 
 // Whether these are the Places of what a member carries, among the first `count` members.
@@ -255,7 +299,7 @@ proof fn equal_roles_connect_alike(
   role_b: Role,
 ) {
   require is_role_of(bridge, rows, a, role_a), is_role_of(bridge, rows, b, role_b), role_a == role_b
-  claim is_connected_like(bridge, a, b)
+  claim is_connected_like(bridge, a, b) and is_grouped_like(bridge, a, b)
 
   prove every support in bridge.members[a].supports {
     place_of(bridge, support, a) is some(place)
