@@ -14,9 +14,10 @@ const strip_height = 22
 type Dependent { panel: MemberId, dependence: Dependence }
 
 table wording(dependence: Dependence) -> Str {
-  :sole                 => "Solely dependent"
-  :other_routes_damaged => "Other listed routes all meet another defect"
-  :other_route          => "Another listed route meets no defect"
+  :sole          => "Solely dependent"
+  :needed        => "Needs it"
+  :no_way_around => "No way around all the defects"
+  :other_route   => "Another listed route meets no defect"
 }
 
 pub fn add_to(edit page: Page, survey: Survey, grid: Layout) {

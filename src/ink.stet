@@ -11,18 +11,20 @@ pub const faint = "#f1f4f7"
 
 // The shades differ in lightness too, so that they survive a gray printer. None is green, since
 // nothing here says that a part is safe.
-pub table Shade        | fill: Str | outline: Str | lettering: Str {
-  unshaded             | "#fff"    | "#7d8a98"    | dark
-  other_route          | "#ffe596" | "#a88514"    | dark
-  other_routes_damaged | "#f2903d" | "#a3540f"    | dark
-  sole                 | "#b3261e" | "#7a1712"    | "#fff"
+pub table Shade | fill: Str | outline: Str | lettering: Str {
+  unshaded      | "#fff"    | "#7d8a98"    | dark
+  other_route   | "#ffe596" | "#a88514"    | dark
+  no_way_around | "#f2903d" | "#a3540f"    | dark
+  needed        | "#b25cb0" | "#6f2f6d"    | "#fff"
+  sole          | "#b3261e" | "#7a1712"    | "#fff"
 }
 
 pub table shade(dependence: Dependence?) -> Shade {
-  none                        => :unshaded
-  some(:other_route)          => :other_route
-  some(:other_routes_damaged) => :other_routes_damaged
-  some(:sole)                 => :sole
+  none                 => :unshaded
+  some(:other_route)   => :other_route
+  some(:no_way_around) => :no_way_around
+  some(:needed)        => :needed
+  some(:sole)          => :sole
 }
 
 pub data Rect { x: Int, y: Int, width: Int, height: Int }

@@ -3,25 +3,26 @@ import markup
 import ./ink { Rect, Shade }
 import ./links { Tone }
 
-pub const width = 900
-pub const height = 4 * line_height
+pub const width = 1000
+pub const height = Shade.all.size * line_height
 
 const line_height = 22
 const size = 12
-const second_column = 460
+const second_column = 480
 
 table shade_meaning(shade: Shade) -> Str {
-  :sole                 => "Solely dependent: every listed route passes through the defect"
-  :other_routes_damaged => "Has other listed routes, but each meets another defect"
-  :other_route          => "Above a defect, with another listed route that meets none"
-  :unshaded             => "Not above any defect"
+  :sole          => "Solely dependent: every listed route passes through the defect"
+  :needed        => "Needs it: not held with that defect alone taken away"
+  :no_way_around => "No way around all the defects: not held with them all taken away"
+  :other_route   => "Another listed route meets no defect: still held with them all taken away"
+  :unshaded      => "Not above any defect"
 }
 
 table tone_meaning(tone: Tone) -> Str {
   :to_defect  => "Rests on: every route this way meets a defect"
   :both       => "Rests on: some routes this way meet a defect"
-  :way_around => "Rests on: no route this way meets a defect"
-  :plain      => "Rests on, from a member that isn't above a defect"
+  :way_around => "Rests on: no route this way meets a defect, from a member with a way around"
+  :plain      => "Rests on: no route this way meets a defect, from any other member"
 }
 
 pub fn draw() -> Html {

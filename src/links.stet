@@ -6,10 +6,10 @@ import ./survey { Survey }
 
 // What following a line down leads to. Later tones are drawn over earlier ones.
 pub type Tone =
-  | plain       // The line is from a member that isn't above a defect.
+  | plain       // No route this way meets a defect, and the member isn't yellow.
   | to_defect   // Every route this way meets a defect.
   | both        // Some routes this way meet a defect, and some don't.
-  | way_around  // No route this way meets a defect.
+  | way_around  // No route this way meets a defect, and the member is yellow.
 
 pub data Point { x: Int, y: Int }
 
@@ -129,17 +129,18 @@ fn tone(survey: Survey, id: MemberId, support: MemberId?) -> Tone {
 
   proof routes.overall_mark_follows_routes(survey.bridge, survey.exposures, id)
   prove if support is none { routes.is_route(survey.bridge.members, id, []) }
-  if survey.exposures[id].dependence() is none { return :plain }
+  clear: Tone = if survey.exposures[id].dependence() is some(:other_route) {
+    :way_around
+  } else {
+    :plain
+  }
 
-  below = support else return :way_around
+  below = support else return clear
   proof routes.overall_mark_follows_routes(survey.bridge, survey.exposures, below)
   proof routes.routes_by_support(survey.bridge, id, below)
   if survey.bridge.members[below].is_damaged() { return :to_defect }
-  match survey.exposures[below].dependence() {
-    none => :way_around
-    some(:other_route) => :both
-    some(:other_routes_damaged | :sole) => :to_defect
-  }
+  if survey.exposures[below].dependence() is none { return clear }
+  if survey.exposures[below].has_clear_route { :both } else { :to_defect }
 }
 
 fn path(grid: Layout, tile: Tile, to: Size?) -> List<Point> {
@@ -182,13 +183,14 @@ spec fn is_listed(members: [Member], id: MemberId, support: MemberId?) -> Bool {
 // Whether what the key says of this tone is true of the routes from a member by way of a support.
 spec fn is_tone_of(members: [Member], id: MemberId, support: MemberId?, line_tone: Tone) -> Bool {
   is_above_defect = routes.has_damaged_route(members, id)
+  is_yellow = is_above_defect and routes.is_held(members, id, :every_defect)
   some_meet_defect = has_route_by(members, id, support, meets_defect: true)
   some_are_clear = has_route_by(members, id, support, meets_defect: false)
   match line_tone {
-    :plain => not is_above_defect
+    :plain => not is_yellow and not some_meet_defect and some_are_clear
     :to_defect => is_above_defect and some_meet_defect and not some_are_clear
     :both => is_above_defect and some_meet_defect and some_are_clear
-    :way_around => is_above_defect and not some_meet_defect and some_are_clear
+    :way_around => is_yellow and not some_meet_defect and some_are_clear
   }
 }
 

@@ -23,6 +23,13 @@ test "a line's tone says whether it leads to the defect or around it" {
   ]
 }
 
+test "only a member with a way around has dashed lines" {
+  expect lines(viaduct(1, ["P0"]).replace("L1 R1", "L1 and R1"))[..3]
+    == ["D1 > G1 both", "G1 > L1 to_defect", "G1 > R1 plain"]
+  expect lines("span 1\nbeam G on P and ground\npier P on ground\nfinding P: scour")[..2]
+    == ["G > ground plain", "G > P to_defect"]
+}
+
 test "a fold is joined to its neighbors as each of its spans is" {
   expect lines(viaduct(6)).filter(line => line.starts_with("L")) == [
     "L1 > P0 plain",

@@ -1,17 +1,26 @@
 // A slow, plain model of a bridge for the picture's tests. It walks every route, and shares no
 // logic with the program.
 import ./bridge { Kind }
-import ./samples { Seeds, seed_supports }
+import ./samples { Seeds, grouped, seed_supports }
 
 // The supports are indexes in the model's pieces, and none is the ground.
-pub data Piece { name: Text, kind: Kind, span: Int, supports: List<Int?>, is_damaged: Bool }
+pub data Piece {
+  name: Text,
+  kind: Kind,
+  span: Int,
+  supports: List<Int?>,
+  ands: u8,
+  is_damaged: Bool,
+}
+
+pub fn Piece.groups(self) -> List<List<Int?>> { grouped(@supports, @ands) }
 
 // The pieces are listed by span, and in this order within each.
 pub data Model { pieces: List<Piece> }
 
 // One design that's repeated along a bridge, so that spans fold, with a few exceptions.
 pub data Plan { design: Design, span_count: SpanCount, damage: Spots, extra: ExtraJoints }
-pub data Part { kind: Kind, joints: Joints }
+pub data Part { kind: Kind, joints: Joints, ands: u8 }
 
 // A joint leads to an earlier part of the design, or else to the ground, so it makes no circle.
 pub data Joint { spans_away: Reach, part: u8 }
@@ -42,6 +51,7 @@ pub fn of_plan(plan: Plan) -> Model {
       kind: plan.design[part].kind,
       span,
       supports: Set.of(supports).keys(),
+      ands: plan.design[part].ands,
       is_damaged: plan.damage.any(spot => Int(spot) % total == at),
     }
   })
@@ -59,6 +69,7 @@ pub fn of_seeds(seeds: Seeds) -> Model {
       kind: seed.kind,
       span: spans.count(span => span < seed.span),
       supports: seed_supports(seeds, at).map(below => if below < 0 { none } else { some(below) }),
+      ands: seed.ands,
       is_damaged: seed.is_damaged,
     })
   }
@@ -80,8 +91,8 @@ pub fn Model.list(self) -> Text {
   for span in 0..@span_count() {
     list.add("span S{span}\n")
     for piece in @pieces.filter(piece => piece.span == span) {
-      supports = piece.supports.map(support => @name_of(support))
-      list.add("{piece.kind.name} {piece.name} on {supports.join(" ")}\n")
+      groups = piece.groups().map(group => group.map(support => @name_of(support)).join(" "))
+      list.add("{piece.kind.name} {piece.name} on {groups.join(" and ")}\n")
     }
   }
 
@@ -106,11 +117,19 @@ fn Model.routes_by(self, support: Int?) -> List<List<Int>> {
 
 fn Model.meets_defect(self, route: [Int]) -> Bool { route.any(at => @pieces[at].is_damaged) }
 
+fn Model.is_held(self, start: Int, taken_away: [Int]) -> Bool {
+  @pieces[start].groups().all(group => group.any(support => {
+    below = support else return true
+    not taken_away.has(below) and @is_held(below, taken_away)
+  }))
+}
+
 // What the key should say of each shade, and what the list under a defect should, from the worst.
 pub table Verdict | in_key: Str            | in_list: Str {
   sole            | "Solely dependent: every listed route passes through the defect" | "Solely dependent"
-  all_damaged     | "Has other listed routes, but each meets another defect" | "Other listed routes all meet another defect"
-  has_clear       | "Above a defect, with another listed route that meets none" | "Another listed route meets no defect"
+  needs_it        | "Needs it: not held with that defect alone taken away" | "Needs it"
+  all_damaged     | "No way around all the defects: not held with them all taken away" | "No way around all the defects"
+  has_clear       | "Another listed route meets no defect: still held with them all taken away" | "Another listed route meets no defect"
   not_above       | "Not above any defect" | ""
 }
 
@@ -118,7 +137,8 @@ pub fn Model.verdict(self, start: Int, defect: Int) -> Verdict {
   routes = @routes(start)
   if not routes.any(route => route.has(defect)) { return :not_above }
   if routes.all(route => route.has(defect)) { return :sole }
-  if routes.all(route => @meets_defect(route)) { :all_damaged } else { :has_clear }
+  if not @is_held(start, [defect]) { return :needs_it }
+  if not @is_held(start, @defects()) { :all_damaged } else { :has_clear }
 }
 
 pub fn Model.worst_verdict(self, start: Int) -> Verdict {
@@ -127,13 +147,18 @@ pub fn Model.worst_verdict(self, start: Int) -> Verdict {
 
 // What the key should say of the line from a piece to one of its supports.
 pub fn Model.line_meaning(self, start: Int, support: Int?) -> Text {
-  if @worst_verdict(start) is :not_above {
-    return "Rests on, from a member that isn't above a defect"
-  }
-
   routes = @routes_by(support)
   damaged = routes.count(route => @meets_defect(route))
-  if damaged == 0 { return "Rests on: no route this way meets a defect" }
+  if damaged == 0 {
+    from = if @worst_verdict(start) is :has_clear {
+      "a member with a way around"
+    } else {
+      "any other member"
+    }
+
+    return "Rests on: no route this way meets a defect, from {from}"
+  }
+
   if damaged < routes.size { return "Rests on: some routes this way meet a defect" }
   "Rests on: every route this way meets a defect"
 }

@@ -21,13 +21,27 @@ test "everything above a defect is shaded, in both spans that share it" {
   picture = drawn(viaduct(6, ["P3"]))
   expect names_shaded(picture, "sole") == ["L4", "R3"]
   expect names_shaded(picture, "other_route") == ["D3", "D4", "G3", "G4"]
-  expect names_shaded(picture, "other_routes_damaged") == []
+  expect names_shaded(picture, "no_way_around") == []
 }
 
 test "a span with both ends damaged isn't shown as having a way around" {
   picture = drawn(viaduct(3, ["L2", "R2"]))
-  expect names_shaded(picture, "other_routes_damaged") == ["D2", "G2"]
+  expect names_shaded(picture, "no_way_around") == ["D2", "G2"]
   expect names_shaded(picture, each("sole", "other_route")) == []
+}
+
+test "a cracked cap under two spans is needed by both, if their beams need both ends" {
+  picture = drawn(viaduct(4, ["P2"]).replace("L2 R2", "L2 and R2").replace("L3 R3", "L3 and R3"))
+  expect names_shaded(picture, "sole") == ["L3", "R2"]
+  expect names_shaded(picture, "needed") == ["D2", "D3", "G2", "G3"]
+  expect names_shaded(picture, each("no_way_around", "other_route")) == []
+  expect not read_back(picture).lines.any(line => line.is_dashed)
+}
+
+test "adding and changes neither what's red nor what's shaded" (seeds: Seeds) {
+  (with_and, without) = (drawn(tangle(seeds)), drawn(tangle(seeds).replace(" and ", " ")))
+  shade = each("sole", "unshaded")
+  expect names_shaded(with_and, shade) == names_shaded(without, shade)
 }
 
 test "each member is drawn once, in the color for its dependence" (seeds: Seeds) {
@@ -107,14 +121,14 @@ test "each defect lists the panels that depend on it, and shows them on a strip"
     "1",
     "Span A, beam G1: cracked; rusty",
     "Solely dependent (1 panel): Edge",
-    "Other listed routes all meet another defect (1 panel): Far",
+    "No way around all the defects (1 panel): Far",
     "Another listed route meets no defect (1 panel): Middle",
     "Edge",
     "Middle",
     "Far",
     "2",
     "Span A, beam G3: bent",
-    "Other listed routes all meet another defect (1 panel): Far",
+    "No way around all the defects (1 panel): Far",
     "Far",
     "3",
     "Span A, pier Spare: scour",
@@ -135,7 +149,7 @@ test "a member shows its own number, and the number and shade of each defect bel
 
   beam = picture.lines().first_where(line => line.contains("<title>G1 on")) else panic("it's drawn")
   expect not beam.contains("stroke-width=\"3\"")
-  expect beam.count("rx=\"8\" fill=\"{ink.Shade.other_routes_damaged.fill}\"") == 3
+  expect beam.count("rx=\"8\" fill=\"{ink.Shade.no_way_around.fill}\"") == 3
 }
 
 test "the rows are named for their kinds, from the top down" {
@@ -256,7 +270,7 @@ fn expect_true_lines(bridge: Model, seen: Seen) {
 
   expect Set.of(seen.lines.map(line => (line.from, line.to, line.meaning))) == expected
   expect seen.lines.size == expected.size
-  expect seen.lines.all(line => line.is_dashed == line.meaning.contains("no route this way"))
+  expect seen.lines.all(line => line.is_dashed == line.meaning.contains("with a way around"))
 
   // Dashed lines are drawn last, so that a solid one on the same path shows through them.
   expect seen.lines.map(line => line.is_dashed).is_sorted()

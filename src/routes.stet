@@ -1,21 +1,25 @@
 // Works out how each member's routes to the ground meet the defects. A defect is a member that has
 // a finding.
-import ./bridge { Bridge, Member, MemberId }
+import ./bridge { Bridge, Group, Member, MemberId }
 
 part routes_proofs
 
 // How a member that's above a defect depends on it.
 pub type Dependence =
-  | sole                  // Every route passes through the defect.
-  | other_routes_damaged  // There are other routes, but each one meets some other defect.
-  | other_route           // There's a route that meets no defect.
+  | sole           // Every route passes through the defect.
+  | needed         // It isn't held with that defect alone taken away.
+  | no_way_around  // It isn't held with every defect taken away.
+  | other_route    // It's held without them all, so it has a route that meets none.
 
-// What lies on a member's routes to the ground. A member's own findings don't count, since it
-// doesn't rest on itself.
+// What lies on a member's routes to the ground, and what it needs. A member is held if each of its
+// groups has the ground, or a member that remains and is held. Its own findings don't count, since
+// it doesn't rest on itself.
 pub data Exposure {
   on_some_route: Set<MemberId>,
   on_every_route: Set<MemberId>,
   has_clear_route: Bool,
+  needs: Set<MemberId>,  // It isn't held if any one of these defects is taken away.
+  has_way_around: Bool,  // It's held with every defect taken away.
 }
 
 // Returns each member's Exposure, by its id.
@@ -36,7 +40,9 @@ pub fn exposures(bridge: Bridge) -> List<Exposure> {
 fn exposure_of(member: Member, members: [Member], below: [Exposure]) -> Exposure {
   require below.size <= members.size, member.supports.all(support => support < below.size)
   require member.is_on_ground or member.supports.size > 0
+  proved require has_sound_groups(member)
   claim follows_from_supports(result, member, members, below)
+  claim follows_from_groups(result, member, members, below)
 
   var on_some_route = Set<MemberId>(), on_every_route = Set<MemberId>()
   for at, support in member.supports {
@@ -69,21 +75,77 @@ fn exposure_of(member: Member, members: [Member], below: [Exposure]) -> Exposure
     or member.supports.any(
       support => not members[support].is_damaged() and below[support].has_clear_route
     )
-  Exposure { on_some_route, on_every_route, has_clear_route }
+  has_way_around = member.groups.all(group => {
+    group.has_ground
+      or group.supports.any(
+        support => not members[support].is_damaged() and below[support].has_way_around
+      )
+  })
+
+  Exposure {
+    on_some_route,
+    on_every_route,
+    has_clear_route,
+    needs: needs_of(member, members, below),
+    has_way_around,
+  }
+}
+
+// A member needs whatever any of its groups does.
+fn needs_of(member: Member, members: [Member], below: [Exposure]) -> Set<MemberId> {
+  proved require below.size <= members.size
+  proved require every group in member.groups { is_sound_group(group, below.size) }
+  claim every defect: MemberId {
+    result.has(defect) == any group in member.groups { group_needs(group, members, below, defect) }
+  }
+
+  var needs = Set<MemberId>()
+  for at, group in member.groups {
+    invariant every defect: MemberId {
+      needs.has(defect)
+        == any done in member.groups[..at] { group_needs(done, members, below, defect) }
+    }
+
+    needs.add_all(needs_of_group(group, members, below))
+  }
+
+  needs
+}
+
+// A group needs the defects that each of its supports is, or needs.
+fn needs_of_group(group: Group, members: [Member], below: [Exposure]) -> Set<MemberId> {
+  proved require below.size <= members.size, is_sound_group(group, below.size)
+  claim every defect: MemberId {
+    result.has(defect) == group_needs(group, members, below, defect)
+  }
+
+  if group.has_ground { return Set() }
+  first = group.supports[0]
+  var needs = copy below[first].needs
+  if members[first].is_damaged() { needs.add(first) }
+  needs.retain(
+    defect => group.supports.all(
+      support => (support == defect and members[support].is_damaged())
+        or below[support].needs.has(defect)
+    )
+  )
+  needs
 }
 
 // How the member depends on one defect, or none if it isn't above it.
 pub fn Exposure.dependence_on(self, defect: MemberId) -> Dependence? {
   if not @on_some_route.has(defect) { return none }
-  if @on_every_route.has(defect) { :sole } else { @shared_dependence() }
+  if @on_every_route.has(defect) { return :sole }
+  if @needs.has(defect) { :needed } else { @shared_dependence() }
 }
 
 // How the member depends on the defect that it needs most, or none if it isn't above any.
 pub fn Exposure.dependence(self) -> Dependence? {
   if @on_some_route.is_empty() { return none }
-  if @on_every_route.is_empty() { @shared_dependence() } else { :sole }
+  if not @on_every_route.is_empty() { return :sole }
+  if @needs.is_empty() { @shared_dependence() } else { :needed }
 }
 
 fn Exposure.shared_dependence(self) -> Dependence {
-  if @has_clear_route { :other_route } else { :other_routes_damaged }
+  if @has_way_around { :other_route } else { :no_way_around }
 }

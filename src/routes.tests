@@ -1,5 +1,5 @@
 import ./listing
-import ./samples { Seeds, id_of, seed_supports, tangle }
+import ./samples { Seeds, id_of, seed_groups, seed_supports, tangle }
 
 const two_beams = """
   span 1
@@ -29,7 +29,37 @@ test "routes that part and meet again at the defect all pass through it" {
 }
 
 test "another route that's damaged too isn't shown as a way around" {
-  expect mark(["B1", "G2"], "Middle") == :other_routes_damaged
+  expect mark(["B1", "G2"], "Middle") == :no_way_around
+}
+
+test "a part that needs both ends has no way around the loss of either" {
+  piers = ["W1", "W2", "E", "X"].map(name => "pier {name} on ground\n").join("")
+  cases: List<(Text, List<Text>, Dependence)> = [
+    ("W1 W2 and E", ["E"], :needed),
+    ("W1 W2 and E", ["W1"], :other_route),
+    ("W1 W2 and E", ["W1", "W2"], :no_way_around),
+    ("W1 W2 and E", ["W1", "E"], :no_way_around),
+    ("W1 W2 and E", ["W1", "G", "X"], :other_route),
+    ("W1 and ground", ["W1"], :needed),
+    ("W1 ground and E", ["W1"], :other_route),
+  ]
+  for (supports, damaged, on_first) in cases {
+    findings = damaged.map(name => "finding {name}: cracked\n").join("")
+    bridge = listing.parse("span 1\nbeam G on {supports}\n{piers}{findings}")
+    expect exposures(bridge)[id_of(bridge, "G")].dependence_on(id_of(bridge, damaged[0]))
+      == on_first
+  }
+}
+
+// Takes seeds away, and then each seed that has a group with nothing left, and says if one stays.
+fn stays_up(seeds: Seeds, start: Int, is_taken: fn(Int) -> Bool) -> Bool {
+  var gone = Set<Int>()
+  for at in 0..=start {
+    has_fallen = seed_groups(seeds, at).any(group => gone.has_all(Set.of(group)))
+    if has_fallen or (at < start and is_taken(at)) { gone.add(at) }
+  }
+
+  not gone.has(start)
 }
 
 // Lists every route from a seed to the ground, without the seed itself.
@@ -47,7 +77,7 @@ fn all_routes(seeds: Seeds, start: Int) -> List<List<Int>> {
 }
 
 // This starts from the list's text, so it also covers what the proofs leave out, which is reading.
-test "agrees with walking every route" (seeds: Seeds) {
+test "agrees with walking every route, and with taking the defects away" (seeds: Seeds) {
   bridge = listing.parse(tangle(seeds))
   found = exposures(bridge)
   for start in 0..seeds.size {
@@ -57,10 +87,12 @@ test "agrees with walking every route" (seeds: Seeds) {
         none
       } else if walked.all(route => route.has(other)) {
         :sole
-      } else if walked.any(route => route.all(at => not seeds[at].is_damaged)) {
+      } else if not stays_up(seeds, start, at => at == other) {
+        :needed
+      } else if stays_up(seeds, start, at => seeds[at].is_damaged) {
         :other_route
       } else {
-        :other_routes_damaged
+        :no_way_around
       }
 
       expect found[id_of(bridge, "M{start}")].dependence_on(id_of(bridge, "M{other}")) == expected

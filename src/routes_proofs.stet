@@ -20,14 +20,43 @@ pub proof fn sole_means_every_route(bridge: Bridge, start: MemberId, defect: Mem
   matches_routes(bridge.members, exposures(bridge), start, defect)
 }
 
-// Nobody is reassured by a route that is itself damaged, or alarmed when a clear one is listed.
+// A member that's above a defect is red or "Needs it" exactly when it isn't held without that one.
+pub proof fn needed_means_not_held(bridge: Bridge, start: MemberId, defect: MemberId) {
+  require start < bridge.members.size
+  claim (exposures(bridge)[start].dependence_on(defect) is some(:sole | :needed))
+    == (is_defect(bridge.members, defect) and not is_held(bridge.members, start, :only(defect)))
+
+  matches_routes(bridge.members, exposures(bridge), start, defect)
+  matches_held(bridge.members, exposures(bridge), start, defect)
+}
+
+// Nobody is reassured about a part that the defects together would bring down, or by a route that
+// is itself damaged. Nor is anyone alarmed about a part that's held without them all.
 pub proof fn other_route_is_clear(bridge: Bridge, start: MemberId, defect: MemberId) {
   require start < bridge.members.size
   claim if exposures(bridge)[start].dependence_on(defect) is some(dependence) {
-    (dependence is :other_route) == has_clear_route(bridge.members, start)
+    (dependence is :other_route) == is_held(bridge.members, start, :every_defect)
+      and if dependence is :other_route { has_clear_route(bridge.members, start) }
   }
 
   matches_routes(bridge.members, exposures(bridge), start, defect)
+  matches_held(bridge.members, exposures(bridge), start, defect)
+}
+
+// However the supports are split into groups, the same members are red, and the same are shaded.
+pub proof fn groups_change_no_red_or_shading(
+  a: Bridge,
+  b: Bridge,
+  start: MemberId,
+  defect: MemberId,
+) {
+  require have_same_routes(a.members, b.members), start < a.members.size
+  claim (exposures(a)[start].dependence_on(defect) is none)
+    == (exposures(b)[start].dependence_on(defect) is none)
+  claim (exposures(a)[start].dependence_on(defect) is some(:sole))
+    == (exposures(b)[start].dependence_on(defect) is some(:sole))
+
+  routes_ignore_groups(a.members, exposures(a), b.members, exposures(b), start, defect)
 }
 
 // A member's overall mark is the worst of its marks for each defect.
@@ -37,27 +66,34 @@ pub proof fn overall_mark_is_the_worst(bridge: Bridge, start: MemberId) {
 
   spec exposure = exposures(bridge)[start]
   prove every defect: MemberId {
-    if exposure.on_every_route.has(defect) { exposure.on_some_route.has(defect) }
+    if exposure.on_every_route.has(defect) or exposure.needs.has(defect) {
+      exposure.on_some_route.has(defect)
+    }
   } by {
+    matches_held(bridge.members, exposures(bridge), start, defect)
     every_implies_some(bridge.members, exposures(bridge), start, defect)
   }
 }
 
-// The first three rules in one, for a module that keeps the exposures.
+// The rules for each shade in one, for a module that keeps the exposures.
 pub proof fn marks_follow_routes(bridge: Bridge, found: [Exposure], start: MemberId) {
   require are_exposures_of(bridge, found), start < bridge.members.size
   claim every defect: MemberId {
     found[start].dependence_on(defect) == dependence_by_routes(bridge.members, start, defect)
   } by {
     matches_routes(bridge.members, found, start, defect)
+    matches_held(bridge.members, found, start, defect)
   }
 }
 
-// A member's overall mark says whether it has a route that meets a defect, and one that meets none.
+// A member's Exposure says whether it has a route that meets a defect, and one that meets none, and
+// whether it has a way around the damage.
 pub proof fn overall_mark_follows_routes(bridge: Bridge, found: [Exposure], start: MemberId) {
   require are_exposures_of(bridge, found), start < bridge.members.size
   claim has_damaged_route(bridge.members, start) == (found[start].dependence() is not none)
-  claim has_clear_route(bridge.members, start)
+  claim has_clear_route(bridge.members, start) == found[start].has_clear_route
+  claim if found[start].dependence() is none { found[start].has_clear_route }
+  claim is_held(bridge.members, start, :every_defect)
     == (found[start].dependence() is none | some(:other_route))
 
   prove every defect: MemberId {
@@ -66,12 +102,16 @@ pub proof fn overall_mark_follows_routes(bridge: Bridge, found: [Exposure], star
       and (if found[start].on_every_route.has(defect) {
         found[start].on_some_route.has(defect) and not found[start].has_clear_route
       })
+      and (if found[start].needs.has(defect) { not found[start].has_way_around })
   } by {
+    matches_held(bridge.members, found, start, defect)
     matches_routes(bridge.members, found, start, defect)
     every_implies_some(bridge.members, found, start, defect)
   }
 
   matches_routes(bridge.members, found, start, 0)
+  matches_held(bridge.members, found, start, 0)
+  held_unless_above_a_defect(bridge.members, found, start)
   prove is_route(bridge.members, start, route_around(bridge.members, found, start, 0))
 }
 
@@ -152,11 +192,44 @@ pub spec fn has_route_by(
   }
 }
 
-// The mark that a member should have for one defect, going only by its routes.
+// Which members are taken away.
+pub type Removal = only(MemberId) | every_defect
+
+spec fn is_removed(members: [Member], id: Int, removal: Removal) -> Bool {
+  match removal {
+    :only(removed) => id == removed
+    :every_defect => is_defect(members, id)
+  }
+}
+
+// Whether each of a member's groups has the ground, or a member that remains and is held.
+pub spec fn is_held(members: [Member], id: Int, removal: Removal) -> Bool {
+  decreases id
+
+  0 <= id < members.size and every group in members[id].groups {
+    group.has_ground or any support in group.supports {
+      support < id
+        and not is_removed(members, support, removal)
+        and is_held(members, support, removal)
+    }
+  }
+}
+
+// Whether two bridges differ at most in their groups, as far as the shades go.
+pub spec fn have_same_routes(a: [Member], b: [Member]) -> Bool {
+  a.size == b.size and every id in 0..a.size {
+    a[id].supports == b[id].supports
+      and a[id].is_on_ground == b[id].is_on_ground
+      and is_defect(a, id) == is_defect(b, id)
+  }
+}
+
+// The mark that a member should have for one defect, going only by its routes and what holds it.
 pub spec fn dependence_by_routes(members: [Member], start: Int, defect: MemberId) -> Dependence? {
   if not (is_defect(members, defect) and has_route_through(members, start, defect)) { return none }
   if not has_route_around(members, start, defect) { return :sole }
-  if has_clear_route(members, start) { :other_route } else { :other_routes_damaged }
+  if not is_held(members, start, :only(defect)) { return :needed }
+  if is_held(members, start, :every_defect) { :other_route } else { :no_way_around }
 }
 
 pub spec fn is_worst_mark(exposure: Exposure) -> Bool {
@@ -164,9 +237,7 @@ pub spec fn is_worst_mark(exposure: Exposure) -> Bool {
     none => every defect: MemberId { exposure.dependence_on(defect) is none }
     some(worst) => (any defect: MemberId { exposure.dependence_on(defect) == worst })
       and every defect: MemberId {
-        worst is :sole
-          or exposure.dependence_on(defect) is none
-          or exposure.dependence_on(defect) == worst
+        if exposure.dependence_on(defect) is some(other) { Int(worst) <= Int(other) }
       }
   }
 }
@@ -202,9 +273,46 @@ spec fn follows_from_supports(
       })
 }
 
+spec fn is_sound_group(group: Group, end: Int) -> Bool {
+  (group.has_ground or group.supports.size > 0)
+    and every support in group.supports { support < end }
+}
+
+spec fn has_sound_groups(member: Member) -> Bool {
+  member.groups.size > 0 and every group in member.groups {
+    (group.has_ground or group.supports.size > 0)
+      and (if group.has_ground { member.is_on_ground })
+      and every support in group.supports { member.supports.has(support) }
+  }
+}
+
+spec fn group_needs(group: Group, members: [Member], below: [Exposure], defect: MemberId) -> Bool {
+  not group.has_ground and every support in group.supports {
+    is_at(members, support, defect) or (support < below.size and below[support].needs.has(defect))
+  }
+}
+
+spec fn follows_from_groups(
+  exposure: Exposure,
+  member: Member,
+  members: [Member],
+  below: [Exposure],
+) -> Bool {
+  (every defect: MemberId {
+    exposure.needs.has(defect)
+      == any group in member.groups { group_needs(group, members, below, defect) }
+  })
+    and exposure.has_way_around == every group in member.groups {
+      group.has_ground or any support in group.supports {
+        support < below.size and not is_defect(members, support) and below[support].has_way_around
+      }
+    }
+}
+
 pub spec fn are_exposures(members: [Member], found: [Exposure]) -> Bool {
   found.size <= members.size and every id in 0..found.size {
     follows_from_supports(found[id], members[id], members, found)
+      and follows_from_groups(found[id], members[id], members, found)
   }
 }
 
@@ -235,6 +343,7 @@ proof fn on_any_route(
 spec fn is_solved(members: [Member], found: [Exposure]) -> Bool {
   found.size == members.size and are_exposures(members, found) and every id, member in members {
     (member.is_on_ground or member.supports.size > 0)
+      and has_sound_groups(member)
       and every support in member.supports { support < id }
   }
 }
@@ -354,6 +463,68 @@ proof fn every_implies_some(
   if members[start].supports.first() is some(next) {
     every_implies_some(members, found, next, defect)
   }
+}
+
+proof fn matches_held(members: [Member], found: [Exposure], start: MemberId, defect: MemberId) {
+  require is_solved(members, found), start < members.size
+  decreases start
+  claim agrees_with_held(members, found, start, defect)
+
+  prove every support in members[start].supports {
+    agrees_with_held(members, found, support, defect)
+  } by {
+    matches_held(members, found, support, defect)
+  }
+}
+
+spec fn agrees_with_held(members: [Member], found: [Exposure], id: Int, defect: MemberId) -> Bool {
+  0 <= id < found.size
+    and found[id].needs.has(defect)
+      == (is_defect(members, defect) and not is_held(members, id, :only(defect)))
+    and found[id].has_way_around == is_held(members, id, :every_defect)
+    and (if found[id].on_every_route.has(defect) { found[id].needs.has(defect) })
+    and (if found[id].needs.has(defect) {
+      found[id].on_some_route.has(defect) and not found[id].has_way_around
+    })
+    and (if found[id].has_way_around { found[id].has_clear_route })
+}
+
+proof fn held_unless_above_a_defect(members: [Member], found: [Exposure], start: MemberId) {
+  require is_solved(members, found), start < members.size
+  decreases start
+  claim found[start].has_way_around
+    or any defect: MemberId { found[start].on_some_route.has(defect) }
+
+  prove every support in members[start].supports {
+    found[support].has_way_around
+      or any defect: MemberId { found[support].on_some_route.has(defect) }
+  } by {
+    held_unless_above_a_defect(members, found, support)
+  }
+}
+
+proof fn routes_ignore_groups(
+  a: [Member],
+  found_a: [Exposure],
+  b: [Member],
+  found_b: [Exposure],
+  start: MemberId,
+  defect: MemberId,
+) {
+  require is_solved(a, found_a), is_solved(b, found_b), have_same_routes(a, b), start < a.size
+  decreases start
+  claim meet_alike(found_a[start], found_b[start], defect)
+
+  prove every support in a[start].supports {
+    meet_alike(found_a[support], found_b[support], defect)
+  } by {
+    routes_ignore_groups(a, found_a, b, found_b, support, defect)
+  }
+}
+
+spec fn meet_alike(a: Exposure, b: Exposure, defect: MemberId) -> Bool {
+  a.on_some_route.has(defect) == b.on_some_route.has(defect)
+    and a.on_every_route.has(defect) == b.on_every_route.has(defect)
 }
 
 proof fn route_is_short(bridge: Bridge, start: MemberId, route: [MemberId]) {

@@ -7,7 +7,7 @@ pub fn id_of(bridge: Bridge, name: Str) -> MemberId {
 
 // A generated member. Each support counts back through the members before it, and past them is the
 // ground, so any kind may rest on any other, in any span, but never in a circle.
-pub data Seed { kind: Kind, span: SpanSeed, supports: SupportSeeds, is_damaged: Bool }
+pub data Seed { kind: Kind, span: SpanSeed, supports: SupportSeeds, ands: u8, is_damaged: Bool }
 pub type SpanSeed = Int where 0 <= it <= 3
 pub type SupportSeeds = List<u8> where 1 <= it.size <= 3
 pub type Seeds = List<Seed> where 1 <= it.size <= 12
@@ -19,9 +19,9 @@ pub fn tangle(seeds: Seeds) -> Text {
     if seeds.any(seed => seed.span == span) { list.add("span {span}\n") }
     for at, seed in seeds {
       if seed.span != span { continue }
-      supports =
-        seed_supports(seeds, at).map(below => if below < 0 { "ground" } else { "M{below}" })
-      list.add("{seed.kind.name} M{at} on {supports.join(" ")}\n")
+      groups = seed_groups(seeds, at)
+        .map(group => group.map(below => if below < 0 { "ground" } else { "M{below}" }).join(" "))
+      list.add("{seed.kind.name} M{at} on {groups.join(" and ")}\n")
       if seed.is_damaged { list.add("finding M{at}: cracked\n") }
     }
   }
@@ -32,6 +32,21 @@ pub fn tangle(seeds: Seeds) -> Text {
 // The indexes of what a seed rests on, where -1 is the ground.
 pub fn seed_supports(seeds: Seeds, at: Int) -> List<Int> {
   Set.of(seeds[at].supports.map(back => at - 1 - Int(back) % (at + 1))).keys()
+}
+
+pub fn seed_groups(seeds: Seeds, at: Int) -> List<List<Int>> {
+  grouped(seed_supports(seeds, at), seeds[at].ands)
+}
+
+// Each bit of `ands` says whether there's an "and" after one of the supports.
+pub fn grouped<T: Copy>(supports: [T], ands: u8) -> List<List<T>> {
+  var groups = List<List<T>>()
+  for at, support in supports {
+    if at == 0 or (ands >> (at - 1)) % 2 == 1 { groups.push([]) }
+    groups[groups.size - 1].push(support)
+  }
+
+  groups
 }
 
 // Writes a list of spans that share their piers. Span N has the panel DN, the beam GN, the bearings

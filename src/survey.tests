@@ -7,8 +7,8 @@ test "defects are numbered along the bridge, and a member has a mark for each on
   expect survey.defect_number(id_of(survey.bridge, "D2")) is none
   expect survey.marks(id_of(survey.bridge, "D2")) == [
     Mark { number: 1, dependence: :sole },
-    Mark { number: 2, dependence: :other_routes_damaged },
-    Mark { number: 3, dependence: :other_routes_damaged },
+    Mark { number: 2, dependence: :no_way_around },
+    Mark { number: 3, dependence: :no_way_around },
   ]
   expect survey.marks(id_of(survey.bridge, "D3")) == [Mark { number: 3, dependence: :other_route }]
   expect survey.marks(id_of(survey.bridge, "D4")) == []
