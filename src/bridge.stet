@@ -28,6 +28,8 @@ pub data Member {
 
 pub fn Member.is_damaged(self) -> Bool { not @findings.is_empty() }
 
+pub fn Member.has_and(self) -> Bool { @groups.size > 1 }
+
 // The members are in order from the ground up, so that one pass can follow every route.
 pub data Bridge { title: Text?, span_names: List<Text>, members: List<Member> }
   where is_ground_up(members)

@@ -1,6 +1,7 @@
 // Draws the grid of members, with the spans' headings above it and the ground below.
 import markup
 import unicode
+import ./bridge { Member }
 import ./ink { Rect }
 import ./layout {
   Column, Layout, Row, Tile, heading_size, mark_height, mark_size, name_height, name_size,
@@ -84,7 +85,7 @@ fn draw_link(link: Link) -> Html {
 }
 
 fn draw_tile(survey: Survey, tile: Tile, y: Int) -> Html {
-  // The first member speaks for a fold, in which nothing is shaded or damaged.
+  // The first member speaks for a fold, in which the groups match and nothing is shaded or damaged.
   id = tile.members[0]
   look = ink.shade(survey.exposures[id].dependence())
   whole = Rect { x: tile.x, y, width: tile.width, height: tile.height }
@@ -103,6 +104,11 @@ fn draw_tile(survey: Survey, tile: Tile, y: Int) -> Html {
     if tile.height > name_height { parts.push(ink.box(whole, "#fff", look.outline)) }
     parts.push(ink.chip(top, look, tile.label, name_size))
     parts.append(draw_marks(survey, tile, y + name_height))
+  }
+
+  // The sign hangs where the member's lines begin.
+  if survey.bridge.members[id].has_and() {
+    parts.push(ink.and_sign(tile.center(), y + tile.height + 7))
   }
 
   if survey.defect_number(id) is some(number) {
@@ -132,12 +138,17 @@ fn draw_marks(survey: Survey, tile: Tile, top: Int) -> List<Html> {
 
 // Names each member that the tile stands for, and what it rests on.
 fn tooltip(survey: Survey, tile: Tile) -> Text {
-  tile.members
-    .map(id => {
-      member = survey.bridge.members[id]
-      var supports = member.supports.map(support => survey.bridge.members[support].name)
-      if member.is_on_ground { supports.push("ground") }
-      "{member.name} on {supports.join(", ")}"
+  members = survey.bridge.members
+  tile.members.map(id => "{members[id].name} on {supports_text(members, members[id])}").join("; ")
+}
+
+// Writes "A, B", or for a member that has several groups, "(A or B) and C".
+fn supports_text(members: [Member], member: Member) -> Text {
+  member.groups
+    .map(group => {
+      var names = group.supports.map(support => members[support].name)
+      if group.has_ground { names.push("ground") }
+      if member.has_and() and names.size > 1 { "({names.join(" or ")})" } else { names.join(", ") }
     })
-    .join("; ")
+    .join(" and ")
 }

@@ -72,6 +72,12 @@ pub fn defect_disc(x: Int, y: Int, number: Int) -> Html {
   "{box(at, dark, "#fff", 10)}{bold(centered(at, "{number}", mark_size, "#fff"))}"
 }
 
+// The sign of a member that has "and", centered at this point.
+pub fn and_sign(x: Int, y: Int) -> Html {
+  at = Rect { x: x - 8, y: y - 8, width: 16, height: 16 }
+  "<g class=\"and\">{box(at, faint, dark)}{centered(at, "&", 12, dark)}</g>"
+}
+
 // `steps` is SVG path data.
 pub fn line(tone: Tone, steps: Str) -> Html {
   (color, width, dashes) = match tone {

@@ -10,6 +10,8 @@ const line_height = 22
 const size = 12
 const second_column = 480
 
+const and_meaning = "Needs a support from each of its groups: point at the member to see them"
+
 table shade_meaning(shade: Shade) -> Str {
   :sole          => "Solely dependent: every listed route passes through the defect"
   :needed        => "Needs it: not held with that defect alone taken away"
@@ -38,6 +40,10 @@ pub fn draw() -> Html {
     parts.push(ink.line(tone, "M{second_column} {y + 8}h28"))
     parts.push(ink.text(second_column + 38, y + 12, tone_meaning(tone), size))
   }
+
+  sign_y = Tone.all.size * line_height
+  parts.push(ink.and_sign(second_column + 14, sign_y + 8))
+  parts.push(ink.text(second_column + 38, sign_y + 12, and_meaning, size))
 
   "{parts}\n"
 }

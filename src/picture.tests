@@ -1,6 +1,6 @@
 import ./lettering
 import ./listing
-import ./model { Model, Plan, Verdict }
+import ./model { Model, Piece, Plan, Verdict }
 import ./reading { Seen, read_back }
 import ./samples { Seeds, tangle, viaduct }
 
@@ -74,6 +74,13 @@ test "a fold shows its count, and still names all of its members" {
   expect picture.count("class=\"column\"") == 3
   expect picture.contains(">× 8 alike<")
   expect names_shaded(picture, "unshaded").size == 51
+}
+
+test "a member that has and gets a sign, and pointing at it shows its groups" {
+  piers = ["W1", "W2", "E"].map(name => "pier {name} on ground\n").join("")
+  tiles = read_back(drawn("span 1\nbeam G on W1 W2 and E\nbeam H on W1 W2 E\n{piers}")).tiles
+  expect tiles[..2].map(tile => (tile.tooltip, tile.sign?.label else ""))
+    == [("G on (W1 or W2) and E", "&amp;"), ("H on W1, W2, E", "")]
 }
 
 test "a name can't add markup, or a character that XML forbids" {
@@ -207,6 +214,15 @@ fn expect_true_counts(bridge: Model, seen: Seen) {
     == "{bridge.span_count().with_noun("span", "spans")}{sum}: {totals.join(", ")}."
 }
 
+fn tooltip_of(bridge: Model, piece: Piece) -> Text {
+  groups = piece.groups().map(
+    group => group.sorted_by(support => support is none).map(support => bridge.name_of(support))
+  )
+  if groups is [only] { return "{piece.name} on {only.join(", ")}" }
+  choices = groups.map(names => if names is [name] { name } else { "({names.join(" or ")})" })
+  "{piece.name} on {choices.join(" and ")}"
+}
+
 fn expect_true_tiles(bridge: Model, seen: Seen) {
   expect seen.tiles.sum(tile => tile.names.size) == bridge.pieces.size
   spans = spans_by_column(seen)
@@ -222,11 +238,14 @@ fn expect_true_tiles(bridge: Model, seen: Seen) {
       expect tile.area.bottom < seen.tiles[tile_of(seen, bridge.name_of(below))].area.top
     }
 
-    (on_members, on_ground) =
-      (piece.supports.filter(each => each is not none), piece.supports.filter(each => each is none))
-    supports = (on_members + on_ground).map(support => bridge.name_of(support))
-    expect tile.tooltip.split(';')
-      .any(entry => entry.trim() == "{piece.name} on {supports.join(", ")}")
+    expect tile.tooltip.split(';').any(entry => entry.trim() == tooltip_of(bridge, piece))
+    expect (tile.sign is not none) == (piece.groups().size > 1)
+    if tile.sign is some(sign) {
+      expect sign.meaning.starts_with("Needs a support from each of its groups")
+      expect sign.area.overlaps(tile.area)
+      expect seen.tiles.count(other => other.area.overlaps(sign.area)) == 1
+      expect not tile.marks.any(mark => mark.area.overlaps(sign.area))
+    }
 
     expect tile.has_frame == piece.is_damaged
     expect tile.number == bridge.defects().find(at).map(position => "{position + 1}")

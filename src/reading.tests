@@ -49,6 +49,7 @@ pub data SeenTile {
   face: Chip,
   last_label: Text?,
   marks: List<Chip>,
+  sign: Chip?,
   has_frame: Bool,
   number: Text?,
 }
@@ -168,7 +169,10 @@ fn read_key(svg: Str) -> Key {
   for at, sample in all {
     if not (sample.has_name("rect") or sample.has_name("path")) { continue }
     expect not key.has(sample.look())
-    key[sample.look()] = all[at + 1].text
+
+    // A sign has a letter of its own, in the middle of its box.
+    words = all[at..].first_where(each => each.has_name("text") and each.get("text-anchor") == "")
+    key[sample.look()] = words?.text else panic("a sample has no words")
   }
 
   key
@@ -198,7 +202,8 @@ fn read_column(source: Str) -> SeenColumn {
 }
 
 fn read_tile(source: Str, key: Key) -> SeenTile {
-  (body, frame) = source.cut_text("<g stroke-width=\"3\">")
+  (unframed, frame) = source.cut_text("<g stroke-width=\"3\">")
+  (body, sign) = unframed.cut_text("<g class=\"and\">")
   all = chips(body, key)
   tooltip = elements(body)[1].text
   SeenTile {
@@ -209,6 +214,7 @@ fn read_tile(source: Str, key: Key) -> SeenTile {
     face: all[0],
     last_label: texts(body).first_where(text => text.starts_with("…")),
     marks: all[1..],
+    sign: chips(sign else "", key).first(),
     has_frame: frame is not none,
     number: texts(frame else "").first(),
   }

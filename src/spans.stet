@@ -213,9 +213,9 @@ fn placed_groups(bridge: Bridge, member_positions: [Position], id: MemberId) -> 
   proved require are_positions(bridge, member_positions)
   claim are_placed_groups(bridge, id, result)
 
-  groups = bridge.members[id].groups
-  if groups.size <= 1 { return Set() }
-  Set.of(groups.map(group => placed_group(bridge, member_positions, id, group)))
+  member = bridge.members[id]
+  if not member.has_and() { return Set() }
+  Set.of(member.groups.map(group => placed_group(bridge, member_positions, id, group)))
 }
 
 fn placed_group(
