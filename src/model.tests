@@ -162,3 +162,47 @@ pub fn Model.line_meaning(self, start: Int, support: Int?) -> Text {
   if damaged < routes.size { return "Rests on: some routes this way meet a defect" }
   "Rests on: every route this way meets a defect"
 }
+
+pub fn Model.panels_above(self, defect: Int) -> List<Int> {
+  @listed().filter(at => @pieces[at].kind is :panel and @verdict(at, defect) is not :not_above)
+}
+
+pub fn Model.number(self, defect: Int) -> Int {
+  (@defects().find(defect) else panic("it's a defect")) + 1
+}
+
+// One panel of a worse shade counts for more than all the panels of a milder one.
+fn Model.weight(self, defect: Int) -> Int {
+  @panels_above(defect).sum(at => match @verdict(at, defect) {
+    :sole | :needs_it => (@pieces.size + 1).pow(2)
+    :all_damaged => @pieces.size + 1
+    :has_clear => 1
+    :not_above => 0
+  })
+}
+
+fn Model.rank(self, defect: Int) -> Int {
+  weight = @weight(defect)
+  1 + @defects().count(other => @weight(other) > weight)
+}
+
+pub fn Model.ranked(self) -> List<Int> {
+  @defects().map(defect => (@rank(defect), @number(defect), defect)).sorted().map(each => each.2)
+}
+
+// What a defect's entry should say, a line at a time.
+pub fn Model.entry(self, defect: Int) -> List<Text> {
+  piece = @pieces[defect]
+  var lines: List<Text> = [
+    "Rank {@rank(defect)}, defect {@number(defect)}. Span S{piece.span}, {piece.kind.singular} {piece.name}: crack {defect}",
+  ]
+  panels = @panels_above(defect)
+  if panels.is_empty() { lines.push("No deck panel is above it.") }
+  for verdict in Verdict.all {
+    names = panels.filter(at => @verdict(at, defect) == verdict).map(at => @name_of(at))
+    if names.is_empty() { continue }
+    lines.push("{verdict.in_list} ({names.size.with_noun("panel", "panels")}): {names.join(", ")}")
+  }
+
+  lines
+}

@@ -1,6 +1,6 @@
 import ./lettering
 import ./listing
-import ./model { Model, Piece, Plan, Verdict }
+import ./model { Model, Piece, Plan }
 import ./reading { Seen, read_back }
 import ./samples { Seeds, tangle, viaduct }
 
@@ -126,7 +126,7 @@ test "each defect lists the panels that depend on it, and shows them on a strip"
     """
   expect findings_text(list) == [
     "1",
-    "Span A, beam G1: cracked; rusty",
+    "Rank 1, defect 1. Span A, beam G1: cracked; rusty",
     "Solely dependent (1 panel): Edge",
     "No way around all the defects (1 panel): Far",
     "Another listed route meets no defect (1 panel): Middle",
@@ -134,11 +134,11 @@ test "each defect lists the panels that depend on it, and shows them on a strip"
     "Middle",
     "Far",
     "2",
-    "Span A, beam G3: bent",
+    "Rank 2, defect 2. Span A, beam G3: bent",
     "No way around all the defects (1 panel): Far",
     "Far",
     "3",
-    "Span A, pier Spare: scour",
+    "Rank 3, defect 3. Span A, pier Spare: scour",
     "No deck panel is above it.",
   ]
 }
@@ -307,11 +307,6 @@ fn expect_lines_in_every_span(bridge: Model, seen: Seen) {
   }
 }
 
-fn panels_above(bridge: Model, defect: Int) -> List<Int> {
-  bridge.listed()
-    .filter(at => bridge.pieces[at].kind is :panel and bridge.verdict(at, defect) is not :not_above)
-}
-
 fn expect_true_findings(bridge: Model, seen: Seen) {
   var words = if bridge.defects().is_empty() {
     "No findings are listed."
@@ -319,21 +314,8 @@ fn expect_true_findings(bridge: Model, seen: Seen) {
     "What the deck depends on"
   }
 
-  for position, defect in bridge.defects() {
-    piece = bridge.pieces[defect]
-    words.add(
-      " {position + 1} Span S{piece.span}, {piece.kind.singular} {piece.name}: crack {defect}"
-    )
-    panels = panels_above(bridge, defect)
-    if panels.is_empty() { words.add(" No deck panel is above it.") }
-    for verdict in Verdict.all {
-      names =
-        panels.filter(at => bridge.verdict(at, defect) == verdict).map(at => bridge.name_of(at))
-      if names.is_empty() { continue }
-      words.add(
-        " {verdict.in_list} ({names.size.with_noun("panel", "panels")}): {names.join(", ")}"
-      )
-    }
+  for defect in bridge.ranked() {
+    words.add(" {bridge.number(defect)} {bridge.entry(defect).join(" ")}")
   }
 
   expect seen.findings == "{words} {caution}"
@@ -341,11 +323,11 @@ fn expect_true_findings(bridge: Model, seen: Seen) {
 
 // Each panel on a strip has its shade for that defect, is under its own span, and covers no other.
 fn expect_true_strips(bridge: Model, seen: Seen) {
-  defects = bridge.defects().filter(defect => not panels_above(bridge, defect).is_empty())
+  defects = bridge.ranked().filter(defect => not bridge.panels_above(defect).is_empty())
   expect seen.strips.size == defects.size
   for position, strip in seen.strips {
     defect = defects[position]
-    expect strip.map(chip => "{chip.label} {chip.meaning}") == panels_above(bridge, defect)
+    expect strip.map(chip => "{chip.label} {chip.meaning}") == bridge.panels_above(defect)
       .map(at => "{bridge.name_of(at)} {bridge.verdict(at, defect).in_key}")
 
     for at, chip in strip {
