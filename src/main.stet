@@ -4,6 +4,7 @@ import io
 import system
 import ./listing
 import ./picture
+import ./printout
 import ./survey { Survey }
 
 const picture_start = "<svg"
@@ -12,6 +13,7 @@ const picture_start = "<svg"
 data Options {
   list: cli.FileOrDash?,  // the spans, members and findings (default: standard input)
   out: cli.FileOrDash?,   // where to save the picture (default: standard output)
+  rank: Bool,             // print the defects in order of rank, in place of the picture
 }
 
 Options is cli.Cli { list as "LIST", out as "-o --out FILE" }
@@ -26,6 +28,10 @@ fn main() -> u8 {
 
   options = cli.read<Options>("loadpath") catch e { return cli.report(e) }
   out = options.out?.path()
+  if options.rank and options.out is not none and out is none {
+    return report(2, "--rank and --out - can't both use standard output")
+  }
+
   bytes = io.reader_or_stdin(options.list?.path()).read_all() catch e { return report(2, "{e}") }
   text = bytes.utf8() else return report(1, "the list isn't UTF-8 text")
   bridge = listing.parse(text) catch mistake {
@@ -33,16 +39,25 @@ fn main() -> u8 {
     return report(1, "line {line}: {mistake.message}")
   }
 
-  // A large picture takes seconds to draw, so the file is looked at only just before it's replaced.
-  svg = picture.svg(Survey(bridge))
-  if out is some(to) {
-    is_kept = must_keep(to) catch e { return report(3, "{e}") }
-    if is_kept {
-      return report(2, "{to} isn't a picture, so it wasn't replaced")
+  survey = Survey(bridge)
+  if out is not none or not options.rank {
+    // A large picture takes seconds to draw, so the file is looked at only just before it's
+    // replaced.
+    svg = picture.svg(survey)
+    if out is some(to) {
+      is_kept = must_keep(to) catch e { return report(3, "{e}") }
+      if is_kept {
+        return report(2, "{to} isn't a picture, so it wasn't replaced")
+      }
     }
+
+    io.save_or_print(out, add => add(svg)) catch e { return report(3, "{e}") }
   }
 
-  io.save_or_print(out, add => add(svg)) catch e { return report(3, "{e}") }
+  if options.rank {
+    io.with_stdout(add => add(printout.text(survey))) catch e { return report(3, "{e}") }
+  }
+
   0
 }
 

@@ -198,3 +198,56 @@ test "nothing is drawn from files whose join hides a finding" with scenarios {
     }
   })
 }
+
+const footbridge_ranking = """
+  Rank 1, defect 1. Span 1, pier P: scour
+    Solely dependent (1 panel): D
+  This shows listed routes only. It does not judge whether any route is strong enough.
+
+  """
+
+test "--rank prints the ranking in place of the picture, which --out still saves" with scenarios {
+  with_tool(() => {
+    expect run_command("--rank", input: footbridge) == CommandResult { stdout: footbridge_ranking }
+    expect run_command("list --rank --out a.svg") == CommandResult { stdout: footbridge_ranking }
+    expect read_file("a.svg") == picture.svg(Survey(listing.parse(footbridge)))
+  })
+}
+
+test "no ranking is printed if the picture isn't saved" with scenarios {
+  with_tool(() => {
+    write_file("notes.txt", "my notes\n")
+    expect run_command("list --rank --out notes.txt") == not_a_picture("notes.txt")
+    expect read_file("notes.txt") == "my notes\n"
+
+    outcome = run_command("list --rank --out missing/a.svg")
+    expect outcome.exit_code == 3 and outcome.stdout == ""
+  })
+}
+
+test "--rank --out - exits with 2, whatever the list holds" with scenarios {
+  list = each(footbridge, "span 1")
+  with_tool(() => {
+    expect run_command("--rank --out -", input: list) == CommandResult {
+      exit_code: 2,
+      stderr: "loadpath: --rank and --out - can't both use standard output\n",
+    }
+  })
+}
+
+test "a misplaced and exits with 1, with or without --rank" with scenarios {
+  piers = "pier P on ground\npier Q on ground\npier R on ground\n"
+  options = each("--rank", "")
+  with_tool(() => {
+    expect run_command(options, input: "span 1\npanel D on P, Q and R\n{piers}") == CommandResult {
+      exit_code: 1,
+      stderr: "loadpath: line 2: commas can't be mixed with and\n",
+    }
+
+    expect run_command(options, input: "span 1\npanel D on P and and Q\n{piers}beam G on Nowhere\n")
+      == CommandResult {
+        exit_code: 1,
+        stderr: "loadpath: line 2: and needs a support on each side\n",
+      }
+  })
+}

@@ -15,7 +15,7 @@ const reading_note = """
   A damaged member has a heavy frame and a number. The numbers under a name are the defects that it is above, each shaded by how it depends on that one. A member is held if each group of its supports has the ground, or a member that remains and is held.
   """
 
-const caution =
+pub const caution =
   "This shows listed routes only. It does not judge whether any route is strong enough."
 
 pub fn svg(survey: Survey) -> Text {

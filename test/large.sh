@@ -19,7 +19,7 @@ viaduct() {
 }
 
 expect_lines() {
-  found=$(grep -cF -- "$2" out.svg || true)
+  found=$(grep -cF -- "$2" "${3:-out.svg}" || true)
   [ "$found" = "$1" ] || { echo "expected $1 lines with '$2', but found $found"; exit 1; }
 }
 
@@ -31,6 +31,12 @@ expect_lines 2 'class="member sole"'
 viaduct 5000 1 | "$PROGRAM" -o out.svg
 expect_lines 5000 'class="column"'
 expect_lines 25001 'class="member '
+
+# Each beam needs both ends, so all but the last pier are needed by two panels.
+viaduct 100000 1 | sed '/^beam/s/ R/ and R/' | "$PROGRAM" --rank > ranking
+expect_lines 99999 'Rank 1, ' ranking
+expect_lines 99999 '  Needs it (2 panels): ' ranking
+expect_lines 1 'Rank 100000, defect 100000. ' ranking
 
 # One route that's 50,000 members long.
 awk 'BEGIN {

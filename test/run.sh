@@ -54,6 +54,14 @@ cmp printed.svg piped.svg
 expect_exit 2 sh -c '"$PROGRAM" list --out /dev/stdout >> findings'
 printf 'finding D: rut\n' | cmp findings -
 
+# The picture comes first, and then the ranking.
+expect_exit 0 "$PROGRAM" list --rank
+expect_text out 'Rank 1, defect 1. Span 1, pier P: scour'
+cat printed.svg out > both
+expect_exit 0 "$PROGRAM" list --rank --out /dev/stdout
+cmp both out
+expect_exit 3 sh -c '"$PROGRAM" list --rank > /dev/full'
+
 ln -s loop loop
 expect_exit 3 "$PROGRAM" list --out loop
 
