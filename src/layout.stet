@@ -2,6 +2,7 @@
 import ./bridge { Kind, MemberId }
 import ./folds { Fold }
 import ./lettering
+import ./packing { Wish }
 import ./spans { Role }
 import ./survey { Survey, folded_spans_match }
 
@@ -179,10 +180,11 @@ type Slot { tile: Size, is_lane: Bool, width: Int, across: F64 }
 fn place_across(edit tiles: [Tile], pattern: [Role], left: Int, least_width: Int) -> Int {
   claim are_only_moved(old tiles, tiles)
 
-  rows = slots_by_row(tiles)
+  rows = slots_by_row(tiles, pattern)
   var inner = max(min_column_width, least_width)
   for _, slots in rows { inner = max(inner, slots.sum(slot => slot.width + tile_gap)) }
 
+  var axes = Map<Size, Int>(), is_below_piers = false
   for row, slots in rows {
     cells = share_out(slots.map(slot => slot.width), left + column_padding, inner)
     for at, slot in slots {
@@ -192,13 +194,75 @@ fn place_across(edit tiles: [Tile], pattern: [Role], left: Int, least_width: Int
         tiles[slot.tile].settle_in(cells[at], pattern[slot.tile])
       }
     }
+
+    if is_below_piers {
+      line_up(edit tiles, edit axes, pattern, slots, Cell {
+        x: left + column_padding,
+        width: inner,
+      })
+    }
+
+    if slots.any(slot => pattern[slot.tile].kind is :pier) { is_below_piers = true }
   }
 
   inner + 2 * column_padding
 }
 
+// Moves a row's tiles under what they carry, and its lanes under the lines that come down to them,
+// as far as there's room. `axes` keeps where each tile would have gone with room enough.
+fn line_up(
+  edit tiles: [Tile],
+  edit axes: Map<Size, Int>,
+  pattern: [Role],
+  slots: [Slot],
+  room: Cell,
+) {
+  claim are_only_moved(old tiles, tiles)
+
+  // The tiles keep their order, and each lane goes between the two that it's nearest.
+  var wishes = List<(Int, Slot, Wish)>(), furthest = room.x
+  for slot in slots {
+    tile = tiles[slot.tile]
+    if slot.is_lane {
+      center = tile.lanes.get(tile.lanes.size - 2)?.x else tile.center()
+      wishes.push((center, slot, Wish { center, width: tile_gap, is_firm: true }))
+    } else {
+      center = axis_of(tiles, axes, pattern, slot.tile)
+      axes[slot.tile] = center
+      furthest = max(furthest, center)
+      wishes.push((furthest, slot, Wish { center, width: tile.width + tile_gap, is_firm: false }))
+    }
+  }
+
+  wishes.sort_by(each => each.0)
+  for at, center in packing.pack(wishes.map(each => each.2), room.x, room.width) {
+    slot = wishes[at].1
+    edit tile = tiles[slot.tile]
+    if slot.is_lane {
+      tile.lanes[tile.lanes.size - 1].x = center
+    } else {
+      tile.x = center - tile.width / 2
+    }
+  }
+}
+
+// Where a tile's center should be. Under several columns, that's under their cap, even if they had
+// to stand to one side of it. A tile that helps to carry another span stays where it is.
+fn axis_of(tiles: [Tile], axes: Map<Size, Int>, pattern: [Role], at: Size) -> Int {
+  places = pattern[at].carries
+  if places.is_empty() or places.any(place => place.spans_away != 0) { return tiles[at].center() }
+
+  loads = places.map(
+    place => Size(
+      pattern.partition_point(role => Int(role.kind) < Int(place.kind)) + place.position
+    )
+  )
+  if loads is [only] { return tiles[only].center() }
+  loads.sum(load => axes.get(load) else tiles[load].center()) / loads.size
+}
+
 // Returns the slots of each row that has tiles, from the top down and from left to right.
-fn slots_by_row(tiles: [Tile]) -> Map<Size, List<Slot>> {
+fn slots_by_row(tiles: [Tile], pattern: [Role]) -> Map<Size, List<Slot>> {
   top_down = List.filled_by(tiles.size, at => Size(at)).sorted_by(at => tiles[at].row)
   var rows = Map<Size, List<Slot>>(), passing = List<Slot>()
   for in_row in top_down.chunks_by(at => tiles[at].row) {
@@ -209,7 +273,11 @@ fn slots_by_row(tiles: [Tile]) -> Map<Size, List<Slot>> {
     for position, tile in in_row {
       across = (F64(position) + 0.5) / F64(in_row.size)
       slots.push(Slot { tile, is_lane: false, width: tiles[tile].width, across })
-      passing.push(Slot { tile, is_lane: true, width: 0, across })
+
+      // An abutment keeps the room below it, or the next pier's columns would crowd its line.
+      is_abutment = pattern[tile].kind is :pier and pattern[tile].is_on_ground
+      width = if is_abutment { tiles[tile].width + tile_gap } else { 0 }
+      passing.push(Slot { tile, is_lane: true, width, across })
     }
 
     rows[row] = slots.sorted_by(slot => slot.across)

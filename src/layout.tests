@@ -51,3 +51,66 @@ test "a strip of deck lines up with the panels above it" {
     }
   }
 }
+
+// Two spans, which share a cap on some columns and a footing. The cap is listed with one of them.
+// The footing's name is short, since a box that's wider than the cap has no room to be centered.
+fn shared_cap(column_count: Int, girder_count: Int, cap_span: Int) -> Text {
+  var list = ""
+  for span in 1..=2 {
+    list.add("span {span}\n")
+    (west, east) = if span == 1 { ("West", "Cap") } else { ("Cap", "East") }
+    for n in 0..girder_count {
+      list.add("beam G{span}{n} on W{span}{n} and E{span}{n}\n")
+      list.add("bearing W{span}{n} on {west}\nbearing E{span}{n} on {east}\n")
+    }
+
+    if span == 1 { list.add("pier West on ground\n") }
+    if span == cap_span {
+      columns = List.filled_by(column_count, n => "C{n}")
+      list.add("pier Cap on {columns.join(" ")}\npier F on ground\n")
+      for column in columns { list.add("pier {column} on F\n") }
+    }
+
+    if span == 2 { list.add("pier East on ground\n") }
+  }
+
+  list
+}
+
+test "a shared pier's columns and footing are under their cap, and an abutment's line is straight" {
+  column_count = each(1..=3)
+  list = shared_cap(column_count, girder_count: each(1..=4), cap_span: each(1, 2))
+  expect_tidy(list)
+  tiles = Map.of(arrange(Survey(listing.parse(list))).tiles, tile => (tile.label, tile))
+  expect tiles["F"].center() == tiles["Cap"].center()
+
+  // The cap is at its span's edge, so one column is right under it and the rest are close beside.
+  centers = List.filled_by(column_count, n => tiles["C{n}"].center())
+  expect centers.has(tiles["Cap"].center())
+  for n in 1..column_count {
+    expect centers[n] - centers[n - 1] == tiles["C0"].width + tile_gap
+  }
+
+  for name in ["West", "East"] {
+    expect tiles[name].lanes.all(lane => lane.x == tiles[name].center())
+  }
+}
+
+test "with room on both sides, columns are centered under their cap, and each has its own footing" {
+  list = """
+    span 1
+    pier West on WestFooting
+    pier Cap on A B
+    pier East on ground
+    pier WestFooting on ground
+    pier A on FA
+    pier B on FB
+    pier FA on ground
+    pier FB on ground
+    panel AVeryLongPanelThatMakesTheSpanWideEnoughForAll on West Cap East
+    """
+  centers = Map.of(arrange(Survey(listing.parse(list))).tiles, tile => (tile.label, tile.center()))
+  expect centers["A"] + centers["B"] == 2 * centers["Cap"]
+  expect [centers["WestFooting"], centers["FA"], centers["FB"]]
+    == [centers["West"], centers["A"], centers["B"]]
+}
