@@ -26,6 +26,17 @@ pub fn connect(survey: Survey, grid: Layout) -> List<Link> {
   // Each listed connection has a line, unless it's between two spans of one fold.
   claim every from in 0..grid.tiles.size { has_its_lines(survey, grid, from, result) }
 
+  // A dashed line only comes from a member that's held with every defect taken away.
+  claim every link in result {
+    if link.tone is :way_around {
+      every id in grid.tiles[link.from].members {
+        routes.is_held(survey.bridge.members, id, :every_defect)
+      }
+    }
+  } by {
+    if link.tone is :way_around { dashed_line_starts_held(survey, grid, link.from, link.to) }
+  }
+
   // A dashed line never leads to a damaged member, or to one that's above a defect.
   claim every link in result {
     if link.tone is :way_around and link.to is some(to) {
@@ -258,6 +269,16 @@ spec fn are_targets_for(
     and every support in survey.bridge.members[id].supports {
       targets.has(tile_of[support]) or is_within_fold(survey, id, support)
     }
+}
+
+proof fn dashed_line_starts_held(survey: Survey, grid: Layout, from: Size, to: Size?) {
+  require layout.is_layout_of(survey, grid), is_true_line(survey, grid, from, to, :way_around)
+  claim from < grid.tiles.size
+  claim every id in grid.tiles[from].members {
+    routes.is_held(survey.bridge.members, id, :every_defect)
+  } by {
+    routes.overall_mark_follows_routes(survey.bridge, survey.exposures, id)
+  }
 }
 
 proof fn dashed_line_ends_clear(survey: Survey, grid: Layout, from: Size, to: Size) {

@@ -46,6 +46,12 @@ pub fn entries(survey: Survey) -> List<Entry> {
 
   dependents = dependents_by_defect(survey)
   tallies = dependents.map(each => tally(each))
+  prove every a in 0..tallies.size {
+    every b in 0..tallies.size {
+      outranks(dependents[a], dependents[b]) == is_worse(tallies[a], tallies[b])
+    }
+  }
+
   order = worst_first(tallies)
   ranks = ranks_of(tallies, order)
   List.filled_by(order.size, at => Entry {
@@ -56,6 +62,10 @@ pub fn entries(survey: Survey) -> List<Entry> {
 }
 
 fn tally(dependents: [Dependent]) -> Tally {
+  claim result.needing == count_of(dependents, :sole) + count_of(dependents, :needed)
+  claim result.no_way_around == count_of(dependents, :no_way_around)
+  claim result.other_route == count_of(dependents, :other_route)
+
   Tally {
     needing: dependents.count(each => each.dependence is :sole | :needed),
     no_way_around: dependents.count(each => each.dependence is :no_way_around),
@@ -65,6 +75,9 @@ fn tally(dependents: [Dependent]) -> Tally {
 
 // Returns the tallies' indexes, in the order of their entries.
 fn worst_first(tallies: [Tally]) -> List<Size> {
+  claim result.size == tallies.size and result.all_distinct(at => at)
+  claim is_worst_first(tallies, result)
+
   var order = List.filled_by(tallies.size, at => Size(at))
   order.sort_by(
     at => (-tallies[at].needing, -tallies[at].no_way_around, -tallies[at].other_route, at)
@@ -74,8 +87,15 @@ fn worst_first(tallies: [Tally]) -> List<Size> {
 
 // Returns the rank for each position in the order.
 fn ranks_of(tallies: [Tally], order: [Size]) -> List<Int> {
+  proved require is_worst_first(tallies, order)
+  claim result.size == order.size
+  claim every at, rank in result { is_rank_of(tallies, order, at, rank) }
+
   var ranks = List<Int>()
   for at, index in order {
+    invariant ranks.size == at
+      and every done, rank in ranks { is_rank_of(tallies, order, done, rank) }
+
     is_tied = at > 0 and tallies[index] == tallies[order[at - 1]]
     ranks.push(if is_tied { ranks[at - 1] } else { at + 1 })
   }
@@ -218,4 +238,29 @@ spec fn with_panel(
 ) -> [Dependent] {
   dependence = routes.dependence_by_routes(survey.bridge.members, panel, defect) else return listed
   listed + [Dependent { panel, dependence }]
+}
+
+// ## The proof
+spec fn is_worse(a: Tally, b: Tally) -> Bool {
+  a.needing > b.needing
+    or (a.needing == b.needing
+      and (a.no_way_around > b.no_way_around
+        or (a.no_way_around == b.no_way_around and a.other_route > b.other_route)))
+}
+
+spec fn is_worst_first(tallies: [Tally], order: [Size]) -> Bool {
+  (every index in order { index < tallies.size }) and every later in 0..order.size {
+    every earlier in 0..later {
+      is_worse(tallies[order[earlier]], tallies[order[later]])
+        or (tallies[order[earlier]] == tallies[order[later]] and order[earlier] < order[later])
+    }
+  }
+}
+
+spec fn is_rank_of(tallies: [Tally], order: [Size], at: Int, rank: Int) -> Bool {
+  (every index in order { index < tallies.size })
+    and 1 <= rank <= at + 1 <= order.size
+    and every other in 0..order.size {
+      is_worse(tallies[order[other]], tallies[order[at]]) == (other < rank - 1)
+    }
 }

@@ -30,7 +30,14 @@ pub fn exposures(bridge: Bridge) -> List<Exposure> {
   for id, member in bridge.members {
     invariant found.size == id and are_exposures(bridge.members, found)
 
-    found.push(exposure_of(member, bridge.members, found))
+    next = exposure_of(member, bridge.members, found)
+    prove every done, exposure in found + [next] {
+      follows_from_groups(exposure, bridge.members[done], bridge.members, found + [next])
+    } by {
+      later_members_change_nothing(exposure, bridge.members[done], bridge.members, found, next)
+    }
+
+    found.push(next)
   }
 
   found
@@ -120,15 +127,20 @@ fn needs_of_group(group: Group, members: [Member], below: [Exposure]) -> Set<Mem
   }
 
   if group.has_ground { return Set() }
-  first = group.supports[0]
-  var needs = copy below[first].needs
-  if members[first].is_damaged() { needs.add(first) }
-  needs.retain(
-    defect => group.supports.all(
-      support => (support == defect and members[support].is_damaged())
-        or below[support].needs.has(defect)
-    )
-  )
+  var needs = Set<MemberId>()
+  for at, support in group.supports {
+    invariant every defect: MemberId {
+      needs.has(defect)
+        == (at > 0 and every done in group.supports[..at] {
+          is_at(members, done, defect) or below[done].needs.has(defect)
+        })
+    }
+
+    var own = copy below[support].needs
+    if members[support].is_damaged() { own.add(support) }
+    needs = if at == 0 { own } else { needs.intersection(own) }
+  }
+
   needs
 }
 

@@ -292,21 +292,51 @@ spec fn group_needs(group: Group, members: [Member], below: [Exposure], defect: 
   }
 }
 
+spec fn group_holds(group: Group, members: [Member], below: [Exposure]) -> Bool {
+  group.has_ground or any support in group.supports {
+    support < below.size and not is_defect(members, support) and below[support].has_way_around
+  }
+}
+
 spec fn follows_from_groups(
   exposure: Exposure,
   member: Member,
   members: [Member],
   below: [Exposure],
 ) -> Bool {
-  (every defect: MemberId {
-    exposure.needs.has(defect)
-      == any group in member.groups { group_needs(group, members, below, defect) }
-  })
-    and exposure.has_way_around == every group in member.groups {
-      group.has_ground or any support in group.supports {
-        support < below.size and not is_defect(members, support) and below[support].has_way_around
-      }
+  opaque
+
+  (every group in member.groups { is_sound_group(group, below.size) })
+    and (every defect: MemberId {
+      exposure.needs.has(defect)
+        == any group in member.groups { group_needs(group, members, below, defect) }
+    })
+    and exposure.has_way_around
+      == every group in member.groups { group_holds(group, members, below) }
+}
+
+// What a member needs doesn't depend on the members after it.
+proof fn later_members_change_nothing(
+  exposure: Exposure,
+  member: Member,
+  members: [Member],
+  below: [Exposure],
+  next: Exposure,
+) {
+  require follows_from_groups(exposure, member, members, below)
+  claim follows_from_groups(exposure, member, members, below + [next])
+
+  prove every group in member.groups { is_sound_group(group, below.size) }
+  prove every group in member.groups {
+    group_holds(group, members, below) == group_holds(group, members, below + [next])
+  }
+
+  prove every group in member.groups {
+    every defect: MemberId {
+      group_needs(group, members, below, defect)
+        == group_needs(group, members, below + [next], defect)
     }
+  }
 }
 
 pub spec fn are_exposures(members: [Member], found: [Exposure]) -> Bool {
@@ -467,26 +497,93 @@ proof fn every_implies_some(
 
 proof fn matches_held(members: [Member], found: [Exposure], start: MemberId, defect: MemberId) {
   require is_solved(members, found), start < members.size
+  claim found[start].needs.has(defect)
+    == (is_defect(members, defect) and not is_held(members, start, :only(defect)))
+  claim found[start].has_way_around == is_held(members, start, :every_defect)
+  claim if found[start].on_every_route.has(defect) { found[start].needs.has(defect) }
+  claim if found[start].needs.has(defect) {
+    found[start].on_some_route.has(defect) and not found[start].has_way_around
+  }
+
+  claim if found[start].has_way_around { found[start].has_clear_route }
+
+  needs_are_not_held(members, found, start, defect)
+  way_around_is_held(members, found, start)
+  shades_are_nested(members, found, start, defect)
+}
+
+proof fn needs_are_not_held(
+  members: [Member],
+  found: [Exposure],
+  start: MemberId,
+  defect: MemberId,
+) {
+  require is_solved(members, found), start < members.size
   decreases start
-  claim agrees_with_held(members, found, start, defect)
+  claim found[start].needs.has(defect)
+    == (is_defect(members, defect) and not is_held(members, start, :only(defect)))
 
   prove every support in members[start].supports {
-    agrees_with_held(members, found, support, defect)
+    found[support].needs.has(defect)
+      == (is_defect(members, defect) and not is_held(members, support, :only(defect)))
   } by {
-    matches_held(members, found, support, defect)
+    needs_are_not_held(members, found, support, defect)
+  }
+
+  prove follows_from_groups(found[start], members[start], members, found)
+  prove every group in members[start].groups {
+    group_needs(group, members, found, defect)
+      == (is_defect(members, defect)
+        and not (group.has_ground or any support in group.supports {
+          support < start
+            and not is_removed(members, support, :only(defect))
+            and is_held(members, support, :only(defect))
+        }))
   }
 }
 
-spec fn agrees_with_held(members: [Member], found: [Exposure], id: Int, defect: MemberId) -> Bool {
-  0 <= id < found.size
-    and found[id].needs.has(defect)
-      == (is_defect(members, defect) and not is_held(members, id, :only(defect)))
-    and found[id].has_way_around == is_held(members, id, :every_defect)
-    and (if found[id].on_every_route.has(defect) { found[id].needs.has(defect) })
-    and (if found[id].needs.has(defect) {
-      found[id].on_some_route.has(defect) and not found[id].has_way_around
+proof fn way_around_is_held(members: [Member], found: [Exposure], start: MemberId) {
+  require is_solved(members, found), start < members.size
+  decreases start
+  claim found[start].has_way_around == is_held(members, start, :every_defect)
+
+  prove every support in members[start].supports {
+    found[support].has_way_around == is_held(members, support, :every_defect)
+  } by {
+    way_around_is_held(members, found, support)
+  }
+
+  prove follows_from_groups(found[start], members[start], members, found)
+}
+
+proof fn shades_are_nested(
+  members: [Member],
+  found: [Exposure],
+  start: MemberId,
+  defect: MemberId,
+) {
+  require is_solved(members, found), start < members.size
+  decreases start
+  claim is_nested(found[start], defect)
+
+  prove every support in members[start].supports { is_nested(found[support], defect) } by {
+    shades_are_nested(members, found, support, defect)
+  }
+
+  prove follows_from_groups(found[start], members[start], members, found)
+  prove if found[start].on_every_route.has(defect) {
+    group_needs(members[start].groups[0], members, found, defect)
+  }
+
+  prove if found[start].has_way_around { group_holds(members[start].groups[0], members, found) }
+}
+
+spec fn is_nested(exposure: Exposure, defect: MemberId) -> Bool {
+  (if exposure.on_every_route.has(defect) { exposure.needs.has(defect) })
+    and (if exposure.needs.has(defect) {
+      exposure.on_some_route.has(defect) and not exposure.has_way_around
     })
-    and (if found[id].has_way_around { found[id].has_clear_route })
+    and (if exposure.has_way_around { exposure.has_clear_route })
 }
 
 proof fn held_unless_above_a_defect(members: [Member], found: [Exposure], start: MemberId) {

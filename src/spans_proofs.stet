@@ -299,7 +299,10 @@ proof fn equal_roles_connect_alike(
   role_b: Role,
 ) {
   require is_role_of(bridge, rows, a, role_a), is_role_of(bridge, rows, b, role_b), role_a == role_b
-  claim is_connected_like(bridge, a, b) and is_grouped_like(bridge, a, b)
+  claim is_connected_like(bridge, a, b)
+  claim is_grouped_like(bridge, a, b) by {
+    equal_groups_match(bridge, a, b, role_a.groups, role_b.groups)
+  }
 
   prove every support in bridge.members[a].supports {
     place_of(bridge, support, a) is some(place)
@@ -312,6 +315,32 @@ proof fn equal_roles_connect_alike(
       place_of(bridge, load, a) is some(place)
         and role_a.carries.has(place)
         and role_b.carries.has(place)
+    }
+  }
+}
+
+proof fn equal_groups_match(
+  bridge: Bridge,
+  a: MemberId,
+  b: MemberId,
+  placed_a: Set<PlacedGroup>,
+  placed_b: Set<PlacedGroup>,
+) {
+  require are_placed_groups(bridge, a, placed_a),
+    are_placed_groups(bridge, b, placed_b),
+    placed_a == placed_b
+  claim is_grouped_like(bridge, a, b)
+
+  prove every each in placed_a { placed_b.has(each) }
+
+  if bridge.members[a].groups.size > 1 {
+    prove any each in placed_a {
+      is_placed_group(bridge, a, bridge.members[a].groups[0], each)
+    }
+
+    prove bridge.members[b].groups.size > 1
+    prove every each in placed_a {
+      any other in bridge.members[b].groups { is_placed_group(bridge, b, other, each) }
     }
   }
 }
