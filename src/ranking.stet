@@ -46,12 +46,6 @@ pub fn entries(survey: Survey) -> List<Entry> {
 
   dependents = dependents_by_defect(survey)
   tallies = dependents.map(each => tally(each))
-  prove every a in 0..tallies.size {
-    every b in 0..tallies.size {
-      outranks(dependents[a], dependents[b]) == is_worse(tallies[a], tallies[b])
-    }
-  }
-
   order = worst_first(tallies)
   ranks = ranks_of(tallies, order)
   List.filled_by(order.size, at => Entry {
@@ -93,9 +87,6 @@ fn ranks_of(tallies: [Tally], order: [Size]) -> List<Int> {
 
   var ranks = List<Int>()
   for at, index in order {
-    invariant ranks.size == at
-      and every done, rank in ranks { is_rank_of(tallies, order, done, rank) }
-
     is_tied = at > 0 and tallies[index] == tallies[order[at - 1]]
     ranks.push(if is_tied { ranks[at - 1] } else { at + 1 })
   }

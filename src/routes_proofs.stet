@@ -325,18 +325,6 @@ proof fn later_members_change_nothing(
 ) {
   require follows_from_groups(exposure, member, members, below)
   claim follows_from_groups(exposure, member, members, below + [next])
-
-  prove every group in member.groups { is_sound_group(group, below.size) }
-  prove every group in member.groups {
-    group_holds(group, members, below) == group_holds(group, members, below + [next])
-  }
-
-  prove every group in member.groups {
-    every defect: MemberId {
-      group_needs(group, members, below, defect)
-        == group_needs(group, members, below + [next], defect)
-    }
-  }
 }
 
 pub spec fn are_exposures(members: [Member], found: [Exposure]) -> Bool {

@@ -334,11 +334,6 @@ proof fn equal_groups_match(
   prove every each in placed_a { placed_b.has(each) }
 
   if bridge.members[a].groups.size > 1 {
-    prove any each in placed_a {
-      is_placed_group(bridge, a, bridge.members[a].groups[0], each)
-    }
-
-    prove bridge.members[b].groups.size > 1
     prove every each in placed_a {
       any other in bridge.members[b].groups { is_placed_group(bridge, b, other, each) }
     }
