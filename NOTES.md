@@ -29,12 +29,12 @@
 - Defects are numbered in the order that their members are listed. The number isn't a rank.
 - A list is refused at its first mistake, with the line: an unknown or repeated name, a support that's named twice, a misplaced `and`, a member that rests on nothing or on itself, or a span with no members. The first is the one on the earliest line, and a circle of members counts at its earliest.
 - A faulty line that may have been meant as a member, such as `girder G on P` or `pier cap G on P`, is blamed itself. Earlier lines aren't blamed for naming G, or any other word before its `on`, nor its span for being empty.
-- A line that holds several run-on findings is refused with the first one's member. A name that only a faulty line lists doesn't count as a member's there, so the faulty line is the one blamed.
+- A line that holds several run-on findings is refused with the first one's member. A name that only a faulty line lists doesn't count as a member's there, so the faulty line is the one blamed. A line whose only fault is a repeated support, an unknown one or a misplaced `and` still lists its member.
 - A lone carriage return, a form feed or a word processor's soft line break ends a line too, so a finding's text can't go on past one.
 - A byte-order mark is ignored anywhere, so files from Windows can be joined into one list.
 - Supports may be separated by commas as well as spaces, unless they have an `and`. A group with only a comma in it is empty.
 - `ground` counts as a support, so it can be in only one group of a line.
-- Below a span's first row of piers, members move under what they carry, and lines go straight down. They stay in their own span and in their listed order, so a cap at a span's edge has its columns packed against that edge. A span is widened to keep the room under an abutment free.
+- Below a span's first row of piers, members move under what they carry, and lines go straight down. They stay in their own span and in their listed order, so a cap at a span's edge has its columns packed against that edge. A span is widened to keep the room under an abutment free, but its line may still bend around a cap's four or more columns.
 - `--rank` prints a control character as U+FFFD, so that a list can't send commands to a terminal.
 - `--rank --out -` is refused before the list is read. `--rank --out /dev/stdout` prints the picture and then the ranking.
 - /dev/stdout and /dev/stderr are links, so rule 9 covers a file that the shell sends them to. `loadpath list -o /dev/stdout >> log` exits with 2 if log holds something other than a picture. With `-o -` or no `--out`, it prints.

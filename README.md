@@ -1,13 +1,14 @@
 # loadpath
 
-Draws what rests on what in a bridge, as an SVG. It arranges the members from the deck to the ground, folds runs of identical undamaged spans into one with a count, and shows which parts of the deck depend on each damaged member. It follows the routes that you list, and doesn't judge whether any of them is strong enough.
+Draws what rests on what in a bridge, as an SVG. It arranges the members from the deck to the ground, folds runs of identical undamaged spans into one with a count, shows which parts of the deck depend on each damaged member, and ranks the defects by that. It follows the routes that you list, and doesn't judge whether any of them is strong enough.
 
     stet build -o tmp/loadpath
     tmp/loadpath examples/viaduct.txt --out tmp/viaduct.svg
+    tmp/loadpath examples/viaduct.txt --rank
 
-That example has two bearings with the same crack. One panel depends solely on the second, and none on the first.
+That example has two bearings with the same crack. One panel depends solely on the second. Another needs the first, since its beam needs both ends.
 
-Without a file, it reads standard input, and without `--out`, it prints. It exits with 1 for a mistake in the list, with 2 for a wrong option, a list that can't be read or an `--out` that isn't a picture, and with 3 if the picture can't be saved.
+Without a file, it reads standard input, and without `--out`, it prints. It exits with 1 for a mistake in the list, with 2 for a wrong option, a list that can't be read or an `--out` that isn't a picture, and with 3 if the picture can't be saved or the ranking can't be printed.
 
 `--out` replaces an ordinary file only if it's empty or begins with exactly `<svg`, and leaves any other untouched. Through a link, it judges the file that the link leads to. If the file can't be read to tell, it's kept, and the exit code is 3. A mistake in the list is reported first.
 
@@ -18,7 +19,7 @@ Without a file, it reads standard input, and without `--out`, it prints. It exit
 
     span 1
       panel D1 on G1
-      beam G1 on B1 B2
+      beam G1 on B1 and B2
       bearing B1 on West
       bearing B2 on Middle
       pier West on ground
@@ -35,7 +36,8 @@ Without a file, it reads standard input, and without `--out`, it prints. It exit
 - `bridge TITLE` is optional.
 - `span NAME` begins a span. List the spans in order along the bridge.
 - `panel`, `beam`, `bearing` or `pier` lists a member of that span, and what it rests `on`: `ground`, or other members, in any span and of any kind. List a shared pier once, and list an abutment, a cap or a footing as a pier.
-- A member's name is one word with no comma or colon, and is used once in the whole bridge. Capitals matter.
+- `and` splits a member's supports into groups, and it needs one support from each. `beam G on W1 W2 and E` needs E, and either W1 or W2. Without `and` there's one group. `ground` may be in any group. No group may be empty, no support may appear twice on the line, and commas can't be mixed with `and`.
+- A member's name is one word with no comma or colon, isn't `ground` or `and`, and is used once in the whole bridge. Capitals matter.
 - Members of one kind are drawn from left to right as they're listed. For spans to fold, list them in the same order in each.
 - `finding NAME: TEXT` makes that member a defect. It needs a line of its own, anywhere in the list, and its text runs to the end of that line. A member may have several. To switch one off, put `#` before it.
 
@@ -45,40 +47,60 @@ A finding that runs on from another line would be lost. So a line is a mistake i
 
 ## The picture
 
-A defect has a heavy frame and a number, and everything above it is shaded:
+A defect has a heavy frame and a number, and everything above it is shaded. Routes, and what's above a defect, ignore `and`. With some members taken away, a member is *held* if each of its groups has the ground, or a member that remains and is held. Its own findings don't count against it. For each defect below it, a member gets the first shade that fits:
 
 | Shade | Meaning |
 |-|-|
 | Red | Solely dependent: every listed route to the ground passes through the defect. |
-| Orange | It has other listed routes, but each of them meets another defect. |
-| Yellow | It has another listed route, which meets no defect. |
+| Purple | Needs it: it isn't held with that defect alone taken away. |
+| Orange | No way around all the defects: it isn't held with every defect taken away. |
+| Yellow | Another listed route meets no defect, and it's held with them all taken away. |
 
-The numbers under a member's name are the defects that it's above, each in its own shade, and the member takes the worst of those. Below the diagram, each defect has its findings and the panels that depend on it. In a browser, point at a member or a fold to see each name and what it rests on.
+In gray, they run from darkest to lightest. Only a yellow member has dashed lines down from it, and a member that has `and` has a `&` where its lines begin.
+
+The numbers under a member's name are the defects that it's above, each in its own shade, and the member takes the worst of those. Below the diagram, each defect has an entry with its rank, its findings and the panels that depend on it. In a browser, point at a member or a fold to see each name and what it rests on, with any groups.
+
+## The ranking
+
+Defects rank by how many panels are red or purple for them, added together, most first. Ties go by orange panels, and then yellow. Defects that are still tied share a rank, as in 1, 1, 3, and come in order of number.
+
+`--rank` prints the entries as text, in place of the picture:
+
+    Rank 1, defect 2. Span 1, pier P: scour; spall
+      Solely dependent (1 panel): A
+      Needs it (2 panels): B, C
+    Rank 2, defect 1. Span 1, deck panel A: rut
+      No deck panel is above it.
+    This shows listed routes only. It does not judge whether any route is strong enough.
+
+`--rank --out FILE` saves the picture first, and prints no ranking if that fails. `--rank --out -` exits with 2.
 
 ## How far it's checked
 
 **Proved,** for any bridge once its list has been read:
-- **Shades.** A member is marked as above a defect exactly when one of its routes passes through it, and as solely dependent exactly when they all do. One that's above a defect gets the yellow mark exactly when it has a route that meets no defect. Its overall mark is the worst of its marks.
+- **Shades.** A member is marked as above a defect exactly when one of its routes passes through it, and as solely dependent exactly when they all do. Its mark is red or purple exactly when it isn't held with that defect alone taken away. One that's above a defect gets the yellow mark exactly when it's held with every defect taken away, and it then has a route that meets none. Its overall mark is the worst of its marks. Splitting supports into groups changes neither what's red nor what's shaded.
 - **Numbers.** Just the members that have a finding are numbered, from 1, in the order of the list. A member has one mark for each defect that it's above, with that defect's number.
 - **Panels under a defect.** They are exactly the panels above it, once each, and each with its mark for that defect.
-- **Lines.** Each line is a listed connection, and what the key says of its tone is true of the routes that way. For a line from a fold, that's proved of at least one of its spans. A dashed line never ends at a member that's damaged or above a defect. Every listed connection has a line, unless it's between two spans of one fold.
-- **Folds.** Each span is in exactly one fold. Spans that are folded together match member for member: in kind, in listed order, in standing on the ground, and in what each rests on and carries. Two connections match when their other ends are as many spans away, of one kind, and as far along among that kind, counting from the last in an earlier span. No folded member has a finding or is above one.
+- **Ranks.** Each defect has one entry, with those panels. The entries are in the order that's given above, and each one's rank is one more than the number that outrank it.
+- **Lines.** Each line is a listed connection, and what the key says of its tone is true of the routes that way. For a line from a fold, that's proved of at least one of its spans. A dashed line only comes from a member that's held with every defect taken away, and never ends at a member that's damaged or above a defect. Every listed connection has a line, unless it's between two spans of one fold.
+- **Folds.** Each span is in exactly one fold. Spans that are folded together match member for member: in kind, in listed order, in standing on the ground, in what each rests on and carries, and in how `and` groups its supports. Two connections match when their other ends are as many spans away, of one kind, and as far along among that kind, counting from the last in an earlier span. No folded member has a finding or is above one.
 - **Counts.** The totals that the folds give for the heading are the number of spans listed, and the number of members of each kind.
 - **Boxes.** Every member has a box, which is assigned to its own span's column, and ends higher on the page than the boxes that it rests on begin. A fold's box stands for the matching member of each of its spans.
 
-Those proofs begin after the list is read, and stop at the marks, boxes, lines and lists that are handed to the drawing code. They don't show that a run finishes without a crash.
+Those proofs begin after the list is read, and stop at the marks, boxes, lines and lists that are handed to the code that draws and prints. They don't show that a run finishes without a crash.
 
 **Proved of the command:** the picture is saved only after the check of that `--out` has passed, and nothing else changes a file.
 
-**Checked on every run:** every member is in a listed span and rests on something, and no route goes in a circle.
+**Checked on every run:** every member is in a listed span and rests on something, its groups hold just its supports and none is empty, and no route goes in a circle.
 
 **Only tested:**
-- Reading the list. Which line is blamed is compared with a model that judges each line by itself.
+- Reading the list, including its groups. Which line is blamed is compared with a model that judges each line by itself.
 - That a finding is read or the list is refused when the line break before it is lost. That's tried after every line of generated lists, and the lines that are refused for it are compared with a model of the rule.
 - That matching spans do fold, against plain models.
-- Left-to-right positions, the paths that lines take, and that no box or line is drawn twice.
+- Left-to-right positions, the paths that lines take, and that no box or line is drawn twice. That covers columns under their cap and an abutment's straight line, for a cap on up to three columns.
 - That a line within a fold is true of each of its spans, and that the lines at its edges show the connections between them.
 - That names fit their boxes, and that no section or text is cut off or runs into another. The width of text is an estimate, for Helvetica or Arial.
-- Turning all this into the SVG's shapes, colors and words. On generated bridges, with and without folds, the SVG is read back by its own key. Its counts, shades, numbers, lines and lists of panels are compared with a model that walks every route.
+- Turning all this into the SVG's shapes, colors and words. On generated bridges, with and without folds, the SVG is read back by its own key. Its counts, shades, numbers, signs, lines, ranks and lists of panels are compared with a model that walks every route and takes the defects away. The shades' grays are compared too.
+- That the printed ranking and the picture agree, and the order of the panels in each. Both are made from the same entries, and on generated bridges their words are compared with each other and with the model.
 - That the check of `--out` keeps just the files that aren't pictures, for generated contents and through links. It's made just before the save, and doesn't see what another program writes after that.
 - The command's files and exit codes. A script runs a list of 500,000 members.
