@@ -275,7 +275,7 @@ fn slots_by_row(tiles: [Tile], pattern: [Role]) -> Map<Size, List<Slot>> {
       slots.push(Slot { tile, is_lane: false, width: tiles[tile].width, across })
 
       // An abutment keeps the room below it, or the next pier's columns would crowd its line.
-      is_abutment = pattern[tile].kind is :pier and pattern[tile].is_on_ground
+      is_abutment = pattern[tile].kind is :pier and pattern[tile].rests_on.is_empty()
       width = if is_abutment { tiles[tile].width + tile_gap } else { 0 }
       passing.push(Slot { tile, is_lane: true, width, across })
     }
