@@ -1,24 +1,31 @@
 # Notes
 
 ## Open questions about the spec
-- **Should the line to a support that isn't held be red?** Routes ignore `and`, so the line from a panel to a beam with one cracked end stays gold, for "some routes this way meet a defect". That's true, and it's never dashed, but gold is close to the yellow that means a way around.
+- **Should one defect's page color the lines that lead to other defects?** They're gray there, since the page is meant to show what one defect does, and its key says that a gray line may meet another. So an orange member's page doesn't show which other defect blocks its way around.
 
 ## Rules that must always hold
-1. A part is marked solely dependent on a defect when all of its listed routes to the ground pass through that defect, and only then.
-2. Everything above a defect is shaded, and nothing else is.
-3. I'm shown a way around the damage only for a part that's still held with every defect taken away at once. Such a part has a listed route that meets no finding.
-4. Spans fold only when their members, connections and groups match, and a fold never hides a finding or a shaded part.
+1. A part is marked solely dependent on a defect when all of its listed routes to the ground pass through that defect, and only then. With `--only`, that's for the defect that's shown.
+2. Everything above a defect that's shown is shaded, and nothing else is.
+3. I'm shown a way around the damage only for a part that's still held with every defect taken away at once, shown or not. Such a part has a listed route that meets no finding.
+4. Spans fold only when their members, connections and groups match, and a fold never hides a finding or a part that's above one, shown or not.
 5. The folded counts add up to my full inventory.
 6. Every member is drawn in its own span, above all that it rests on.
 7. A list with a mistake in it is refused, and never drawn as a guess.
-8. A finding that I wrote for a listed member, and didn't switch off, is either drawn or the list is refused, even if the line break before it is lost. The one exception is after a bare `#`.
+8. A finding that I wrote for a listed member, and didn't switch off, is either drawn or the list is refused, even if the line break before it is lost. The exceptions are after a bare `#`, and the other members' findings when I ask for `--only` one.
 9. `--out` never changes an ordinary file that has something other than a picture in it.
 10. Adding `and` never changes what's red, or what's shaded at all.
 11. The printed ranking and the picture agree on every defect's rank, number and panels.
+12. A defect has the same number and rank on its own page as in the full picture.
+13. Without `--only`, every picture and ranking is as it was before that option was added.
 
 ## Other rules
 - A part that isn't held with every defect taken away is at least orange for each defect below it, even one that it could do without. "Another route" would sound like good news.
 - A yellow member has a dashed line to each of its clear supports, even one in a group that has no damage.
+- Routes ignore `and`, so the line from a panel to a beam with one cracked end is gold, and not red.
+- With `--only`, the other defects still count. A member has the shade that its number for that defect has in the full picture, so it can be orange because of a defect that isn't shown.
+- With `--only`, red and gold lines go by the defect that's shown. A dashed line still has to miss every defect, and any other line is gray. The key and the note below it are reworded to say so.
+- With `--only`, spans fold just as in the full picture.
+- A wrong `--only` is reported before an `--out` that isn't a picture.
 - A span that's above a neighbor's defect is drawn by itself, even if it has no finding of its own.
 - Only neighboring spans fold, so that the picture keeps the bridge's order.
 - Two spans match when they have as many members of each kind, and the first beam of one is connected like the first beam of the other, and so on. That covers what a member carries as well as what it rests on, so the end spans of a viaduct with shared piers are drawn by themselves. Spans whose members are listed in different orders don't match. The order of a member's groups, and of the supports in each, makes no difference.
