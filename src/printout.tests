@@ -1,7 +1,7 @@
 import ./listing
 import ./model { Model, Plan }
 import ./reading { read_back }
-import ./samples { Seeds, viaduct }
+import ./samples { Seeds, surveyed, viaduct }
 
 const last_line =
   "This shows listed routes only. It does not judge whether any route is strong enough.\n"
@@ -182,4 +182,17 @@ test "the ranking of a tangled bridge is true, and agrees with the picture" (see
 
 test "so is that of a bridge with repeated spans" (plan: Plan) {
   expect_true_ranking(model.of_plan(plan))
+}
+
+test "one defect's ranking has its entry from the full one, under a line that says so" (
+  seeds: Seeds,
+) {
+  bridge = model.of_seeds(seeds)
+  full = printed(bridge.list())
+  for at, defect in bridge.defects() {
+    entry = bridge.entry(defect).join("\n  ") + "\n"
+    expect full.contains(entry)
+    expect text(surveyed(bridge.list(), only: bridge.name_of(defect)))
+      == "Only defect {at + 1} of {bridge.defects().size} is shown.\n{entry}{last_line}"
+  }
 }

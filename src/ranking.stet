@@ -55,6 +55,25 @@ pub fn entries(survey: Survey) -> List<Entry> {
   })
 }
 
+// Returns the entries of the defects that are shown, each as it is among them all.
+pub fn shown_entries(survey: Survey) -> List<Entry> {
+  claim match survey.only {
+    none => result == entries(survey)
+    some(defect) => result.size == 1
+      and entries(survey).has(result[0])
+      and survey.defects[result[0].number - 1] == defect
+  }
+
+  all = entries(survey)
+  number = survey.only_number() else return all
+  [all.first_where(entry => entry.number == number) else panic("every defect has an entry")]
+}
+
+// The line that says which defect is shown, or none if they all are.
+pub fn only_notice(survey: Survey) -> Text? {
+  "Only defect {try survey.only_number()} of {survey.defects.size} is shown."
+}
+
 fn tally(dependents: [Dependent]) -> Tally {
   claim result.needing == count_of(dependents, :sole) + count_of(dependents, :needed)
   claim result.no_way_around == count_of(dependents, :no_way_around)

@@ -1,8 +1,19 @@
 // Bridges for the other modules' tests.
 import ./bridge { Bridge, Kind, MemberId }
+import ./listing
+import ./survey { Survey }
 
 pub fn id_of(bridge: Bridge, name: Str) -> MemberId {
   bridge.members.find_where(member => member.name == name) else panic("no member is named {name}")
+}
+
+// Surveys a list, to show just the defect that has this name, or all of them.
+pub fn surveyed(list: Str, only: Str? = none) -> Survey {
+  bridge = listing.parse(list)
+  name = only else return Survey(bridge)
+  defect = id_of(bridge, name)
+  if not bridge.members[defect].is_damaged() { panic("{name} has no finding") }
+  Survey(bridge, only: defect)
 }
 
 // A generated member. Each support counts back through the members before it, and past them is the

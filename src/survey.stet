@@ -14,7 +14,9 @@ pub type Survey {
   pub readonly folds: List<Fold>,
   pub readonly defects: List<MemberId>,  // These are in the order that the members were listed.
   numbers: Map<MemberId, Int>,
+  pub readonly only: MemberId?,  // The one defect that's shown. If it's none, they all are.
 }
+  claim if @only is some(defect) { routes.is_defect(@bridge.members, defect) }
   claim routes.are_exposures_of(@bridge, @exposures)
   claim every exposure in @exposures { routes.is_worst_mark(exposure) }
   claim are_defects_of(@bridge, @defects) and are_numbers_of(@defects, @numbers)
@@ -30,7 +32,10 @@ pub type Survey {
     folds.folded_total(@folds, @spans, kind) == @bridge.members.count(member => member.kind == kind)
   }
 
-pub fn Survey.new(take bridge: Bridge) -> Survey {
+// `only` changes nothing that's worked out here, since the defects that aren't shown still count.
+pub fn Survey.new(take bridge: Bridge, only: MemberId? = none) -> Survey {
+  proved require if only is some(defect) { routes.is_defect(bridge.members, defect) }
+
   exposures = routes.exposures(bridge)
   prove every id, exposure in exposures { routes.is_worst_mark(exposure) } by {
     routes.overall_mark_is_the_worst(bridge, id)
@@ -50,6 +55,7 @@ pub fn Survey.new(take bridge: Bridge) -> Survey {
     folds: all_folds,
     defects,
     numbers: numbers_of(defects),
+    only,
   }
 }
 
@@ -86,6 +92,16 @@ pub fn Survey.defect_number(self, id: MemberId) -> Int? {
   claim if result is some(number) { 1 <= number <= @defects.size and @defects[number - 1] == id }
 
   @numbers.get(id)
+}
+
+// The number of the one defect that's shown, or none if they all are.
+pub fn Survey.only_number(self) -> Int? {
+  claim (result is none) == (@only is none)
+  claim if result is some(number) {
+    1 <= number <= @defects.size and @defects[number - 1] == @only
+  }
+
+  @defect_number(try @only)
 }
 
 // How a member depends on the defect with this number.
