@@ -87,7 +87,7 @@ fn draw_link(link: Link) -> Html {
 fn draw_tile(survey: Survey, tile: Tile, y: Int) -> Html {
   // The first member speaks for a fold, in which the groups match and nothing is shaded or damaged.
   id = tile.members[0]
-  look = ink.shade(survey.exposures[id].dependence())
+  look = ink.shade(survey.shown_dependence(id))
   whole = Rect { x: tile.x, y, width: tile.width, height: tile.height }
   top = Rect { ..whole, height: name_height }
 
@@ -111,18 +111,18 @@ fn draw_tile(survey: Survey, tile: Tile, y: Int) -> Html {
     parts.push(ink.and_sign(tile.center(), y + tile.height + 7))
   }
 
-  if survey.defect_number(id) is some(number) {
+  if survey.shown_number(id) is some(number) {
     parts.push("{ink.damage_frame(whole)}{ink.defect_disc(whole.x, y - 3, number)}")
   }
 
   "<g class=\"member {look.name}\"><title>{tooltip(survey, tile)}</title>{parts}</g>\n"
 }
 
-// Draws the number of each defect that the member is above, shaded by how it depends on that one.
+// Draws the number of each shown defect that the member is above, shaded by how it depends on it.
 fn draw_marks(survey: Survey, tile: Tile, top: Int) -> List<Html> {
   left = tile.center() - tile.marks_across * tile.mark_width / 2
   var chips = List<Html>()
-  for at, mark in survey.marks(tile.members[0]) {
+  for at, mark in survey.shown_marks(tile.members[0]) {
     place = Rect {
       x: left + at % tile.marks_across * tile.mark_width + 1,
       y: top + at / tile.marks_across * mark_height + 3,

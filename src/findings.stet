@@ -1,5 +1,5 @@
-// Lists each defect with the parts of the deck that depend on it, in words and as a strip of deck
-// that lines up with the diagram.
+// Lists each shown defect with the parts of the deck that depend on it, in words and as a strip of
+// deck that lines up with the diagram.
 import markup
 import ./diagram { gutter }
 import ./ink { Rect }
@@ -17,7 +17,7 @@ pub fn add_to(edit page: Page, survey: Survey, grid: Layout) {
   }
 
   page.add_heading("What the deck depends on", 16)
-  for entry in ranking.entries(survey) {
+  for entry in ranking.shown_entries(survey) {
     page.skip(12)
     page.add(ink.defect_disc(gutter - 34, 8, entry.number), 0)
     page.add_heading(entry.heading(survey), 13, indent: gutter)

@@ -12,12 +12,13 @@ const second_column = 480
 
 const and_meaning = "Needs a support from each of its groups: point at the member to see them"
 
-table shade_meaning(shade: Shade) -> Str {
-  :sole          => "Solely dependent: every listed route passes through the defect"
-  :needed        => "Needs it: not held with that defect alone taken away"
-  :no_way_around => "No way around all the defects: not held with them all taken away"
-  :other_route   => "Another listed route meets no defect: still held with them all taken away"
-  :unshaded      => "Not above any defect"
+// `shown` names the defects that are shaded for.
+table shade_meaning(shade: Shade, shown: Str) -> Text {
+  :sole          | _ => "Solely dependent: every listed route passes through the defect"
+  :needed        | _ => "Needs it: not held with that defect alone taken away"
+  :no_way_around | _ => "No way around all the defects: not held with them all taken away"
+  :other_route   | _ => "Another listed route meets no defect: still held with them all taken away"
+  :unshaded      | _ => "Not above {shown}"
 }
 
 table tone_meaning(tone: Tone) -> Str {
@@ -27,12 +28,14 @@ table tone_meaning(tone: Tone) -> Str {
   :plain      => "Rests on: no route this way meets a defect, from any other member"
 }
 
-pub fn draw() -> Html {
+// `only` is the number of the one defect that's shown, or none if they all are.
+pub fn draw(only: Int?) -> Html {
+  shown: Text = if only is some(number) { "defect {number}" } else { "any defect" }
   var parts = List<Html>()
   for at, shade in Shade.all.reversed() {
     y = at * line_height
     parts.push(ink.box(Rect { x: 0, y, width: 28, height: 15 }, shade.fill, shade.outline))
-    parts.push(ink.text(38, y + 12, shade_meaning(shade), size))
+    parts.push(ink.text(38, y + 12, shade_meaning(shade, shown), size))
   }
 
   for at, tone in [Tone.to_defect, :both, :way_around, :plain] {

@@ -140,7 +140,7 @@ fn new_tile(survey: Survey, column: Size, at: Size) -> Tile {
   label_width =
     max(lettering.width(label, name_size), lettering.width(last_label else "", name_size))
 
-  mark_count = survey.exposures[first].on_some_route.size
+  mark_count = survey.shown_mark_count(first)
   mark_width = max(lettering.width("{survey.defects.size}", mark_size) + 12, mark_height)
 
   // A member that's above very many defects grows in both directions.

@@ -15,8 +15,9 @@ pub data Piece {
 
 pub fn Piece.groups(self) -> List<List<Int?>> { grouped(@supports, @ands) }
 
-// The pieces are listed by span, and in this order within each.
-pub data Model { pieces: List<Piece> }
+// The pieces are listed by span, and in this order within each. `only` is the one defect that's
+// shown, or none if they all are.
+pub data Model { pieces: List<Piece>, only: Int? = none }
 
 // One design that's repeated along a bridge, so that spans fold, with a few exceptions.
 pub data Plan { design: Design, span_count: SpanCount, damage: Spots, extra: ExtraJoints }
@@ -105,6 +106,10 @@ pub fn Model.name_of(self, support: Int?) -> Text {
 
 pub fn Model.defects(self) -> List<Int> { @listed().filter(at => @pieces[at].is_damaged) }
 
+pub fn Model.shows(self, defect: Int) -> Bool {
+  @pieces[defect].is_damaged and (@only is none or @only == defect)
+}
+
 // Every route down from a piece, without the piece itself.
 fn Model.routes(self, start: Int) -> List<List<Int>> {
   @pieces[start].supports.flat_map(support => @routes_by(support))
@@ -142,7 +147,14 @@ pub fn Model.verdict(self, start: Int, defect: Int) -> Verdict {
 }
 
 pub fn Model.worst_verdict(self, start: Int) -> Verdict {
-  @defects().map(defect => @verdict(start, defect)).min_by(verdict => Int(verdict)) else :not_above
+  shown = @defects().filter(defect => @shows(defect))
+  shown.map(defect => @verdict(start, defect)).min_by(verdict => Int(verdict)) else :not_above
+}
+
+// On one defect's page, a white member may be above another.
+pub fn Model.shade_meaning(self, verdict: Verdict) -> Text {
+  if verdict is :not_above and @only is some(defect) { return "Not above defect {@number(defect)}" }
+  verdict.in_key
 }
 
 // What the key should say of the line from a piece to one of its supports.
@@ -150,7 +162,7 @@ pub fn Model.line_meaning(self, start: Int, support: Int?) -> Text {
   routes = @routes_by(support)
   damaged = routes.count(route => @meets_defect(route))
   if damaged == 0 {
-    from = if @worst_verdict(start) is :has_clear {
+    from = if Model { pieces: @pieces }.worst_verdict(start) is :has_clear {
       "a member with a way around"
     } else {
       "any other member"
@@ -186,8 +198,13 @@ fn Model.rank(self, defect: Int) -> Int {
   1 + @defects().count(other => @weight(other) > weight)
 }
 
+// The defects that have an entry, in order.
 pub fn Model.ranked(self) -> List<Int> {
-  @defects().map(defect => (@rank(defect), @number(defect), defect)).sorted().map(each => each.2)
+  @defects()
+    .filter(defect => @shows(defect))
+    .map(defect => (@rank(defect), @number(defect), defect))
+    .sorted()
+    .map(each => each.2)
 }
 
 // What a defect's entry should say, a line at a time.

@@ -7,12 +7,13 @@ import ./ink { Rect }
 import ./key
 import ./layout
 import ./page { Page }
+import ./ranking
 import ./survey { Survey }
 
 const margin = 28
 
-const reading_note = """
-  A damaged member has a heavy frame and a number. The numbers under a name are the defects that it is above, each shaded by how it depends on that one. A member is held if each group of its supports has the ground, or a member that remains and is held.
+const held_note = """
+  A member is held if each group of its supports has the ground, or a member that remains and is held.
   """
 
 pub const caution =
@@ -25,11 +26,12 @@ pub fn svg(survey: Survey) -> Text {
 
   page.add_heading(title, 22)
   page.add_paragraph(inventory(survey), color: ink.muted)
+  if ranking.only_notice(survey) is some(notice) { page.add_heading(notice, 13) }
   page.skip(14)
   page.add(diagram.draw(survey, grid), diagram.height(grid))
   page.skip(20)
-  page.add(key.draw(), key.height)
-  page.add_paragraph(reading_note, size: 12)
+  page.add(key.draw(survey.only_number()), key.height)
+  page.add_paragraph("{marks_note(survey.only_number())} {held_note}", size: 12)
   page.skip(20)
   findings.add_to(edit page, survey, grid)
   page.skip(20)
@@ -45,6 +47,19 @@ pub fn svg(survey: Survey) -> Text {
 
     """
   document.xml()
+}
+
+// `only` is the number of the one defect that's shown, or none if they all are.
+fn marks_note(only: Int?) -> Text {
+  if only is some(number) {
+    """
+      Defect {number} has a heavy frame, and its number is under the name of each member that is above it. Any other defects are not marked, so a member with no frame may still be damaged, and a white one may be above damage. They still count wherever this page says “a defect”, “no defect” or “all the defects”.
+      """
+  } else {
+    """
+      A damaged member has a heavy frame and a number. The numbers under a name are the defects that it is above, each shaded by how it depends on that one.
+      """
+  }
 }
 
 // The counts come from the folds, and not from the list, so they say what the picture stands for.

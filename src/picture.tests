@@ -2,7 +2,7 @@ import ./lettering
 import ./listing
 import ./model { Model, Piece, Plan }
 import ./reading { Seen, read_back }
-import ./samples { Seeds, tangle, viaduct }
+import ./samples { Seeds, surveyed, tangle, viaduct }
 
 fn drawn(list: Str) -> Text { svg(Survey(listing.parse(list))) }
 
@@ -212,6 +212,9 @@ fn expect_true_counts(bridge: Model, seen: Seen) {
   )
   expect seen.inventory
     == "{bridge.span_count().with_noun("span", "spans")}{sum}: {totals.join(", ")}."
+  expect seen.notice == bridge.only.map(
+    defect => "Only defect {bridge.number(defect)} of {bridge.defects().size} is shown."
+  )
 }
 
 fn tooltip_of(bridge: Model, piece: Piece) -> Text {
@@ -247,18 +250,21 @@ fn expect_true_tiles(bridge: Model, seen: Seen) {
       expect not tile.marks.any(mark => mark.area.overlaps(sign.area))
     }
 
-    expect tile.has_frame == piece.is_damaged
-    expect tile.number == bridge.defects().find(at).map(position => "{position + 1}")
-    expect tile.face.meaning == bridge.worst_verdict(at).in_key
+    expect tile.has_frame == bridge.shows(at)
+    expect tile.number == if bridge.shows(at) { some("{bridge.number(at)}") } else { none }
+    expect tile.face.meaning == bridge.shade_meaning(bridge.worst_verdict(at))
 
     var marks = List<Text>()
     for position, defect in bridge.defects() {
       verdict = bridge.verdict(at, defect)
-      if verdict is not :not_above { marks.push("{position + 1} {verdict.in_key}") }
+      if bridge.shows(defect) and verdict is not :not_above {
+        marks.push("{position + 1} {verdict.in_key}")
+      }
     }
 
     expect tile.marks.map(mark => "{mark.label} {mark.meaning}") == marks
     expect tile.marks.all(mark => tile.area.encloses(mark.area))
+    expect (tile.area == tile.face.area or tile.last_label is not none) == marks.is_empty()
   }
 }
 
@@ -352,7 +358,8 @@ fn expect_all_in_view(picture: Str) {
 }
 
 fn expect_true_picture(bridge: Model) {
-  picture = drawn(bridge.list())
+  only = bridge.only.map(defect => bridge.name_of(defect))
+  picture = svg(surveyed(bridge.list(), only))
   expect_all_in_view(picture)
   seen = read_back(picture)
   expect_true_counts(bridge, seen)
@@ -369,6 +376,41 @@ test "all that the picture says of a bridge with repeated spans is true" (plan: 
 
 test "all that the picture says of a tangled bridge is true" (seeds: Seeds) {
   expect_true_picture(model.of_seeds(seeds))
+}
+
+// The defect is picked by a number, which counts around them.
+fn expect_true_page(bridge: Model, pick: u8) {
+  defects = bridge.defects()
+  if defects.is_empty() { return }
+  expect_true_picture(Model { ..bridge, only: defects[Int(pick) % defects.size] })
+}
+
+test "all that one defect's page says of a bridge with repeated spans is true" (
+  plan: Plan,
+  pick: u8,
+) {
+  expect_true_page(model.of_plan(plan), pick)
+}
+
+test "all that one defect's page says of a tangled bridge is true" (seeds: Seeds, pick: u8) {
+  expect_true_page(model.of_seeds(seeds), pick)
+}
+
+test "a defect that isn't shown still leaves no way around, and keeps its span out of a fold" {
+  list = viaduct(9, ["L2", "R2", "G6"])
+  picture = svg(surveyed(list, only: "R2"))
+  expect names_shaded(picture, "no_way_around") == ["D2", "G2"]
+  expect names_shaded(picture, each("sole", "needed", "other_route")) == []
+  expect read_back(picture).inventory == read_back(drawn(list)).inventory
+  expect read_back(picture).tiles.filter_map(tile => tile.number) == ["2"]
+}
+
+test "one defect's page doesn't say that every damaged member has a frame" {
+  list = viaduct(2, ["L1", "R2"])
+  expect drawn(list).contains("A damaged member has a heavy frame")
+  picture = svg(surveyed(list, only: "R2"))
+  expect picture.contains("Defect 2 has a heavy frame") and picture.contains("are not marked")
+  expect not picture.contains(each("A damaged member has a heavy frame", "Not above any defect"))
 }
 
 test "long names fit their boxes, and long words stay in view" {

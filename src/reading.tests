@@ -59,6 +59,7 @@ pub data SeenLine { from: Int, to: Int?, meaning: Text, is_dashed: Bool }
 
 pub data Seen {
   inventory: Text,
+  notice: Text?,  // The bold line under the inventory.
   columns: List<SeenColumn>,
   tiles: List<SeenTile>,
   lines: List<SeenLine>,
@@ -71,10 +72,12 @@ pub fn read_back(svg: Str) -> Seen {
   key = read_key(rest)
   tiles = groups(svg, "member").map(source => read_tile(source, key))
   ground = first_area(line_with(svg, ">GROUND<")).top
-  (_, some(from_key)) = svg.cut_text("Not above any defect") else panic("there's no key")
+  (_, some(from_key)) = svg.cut_text(">Not above ") else panic("there's no key")
   (_, some(foot)) = from_key.cut_text("<g font-weight=\"bold\">") else panic("no heading follows")
+  headings = head.split_text("<g font-weight=\"bold\">").list()
   Seen {
-    inventory: texts(head)[1..].join(" "),
+    inventory: texts(headings[1])[1..].join(" "),
+    notice: headings.get(2).map(source => texts(source).join(" ")),
     columns: groups(svg, "column").map(source => read_column(source)),
     tiles,
     lines: svg.lines()
@@ -164,7 +167,7 @@ fn Element.look(self) -> Text {
 }
 
 fn read_key(svg: Str) -> Key {
-  all = elements(line_with(svg, "Not above any defect"))
+  all = elements(line_with(svg, ">Not above "))
   var key = Key()
   for at, sample in all {
     if not (sample.has_name("rect") or sample.has_name("path")) { continue }

@@ -139,6 +139,57 @@ pub fn Survey.marks(self, id: MemberId) -> List<Mark> {
     .sorted_by(mark => mark.number)
 }
 
+// The number on a member's heavy frame. It's none unless the member is a defect that's shown.
+pub fn Survey.shown_number(self, id: MemberId) -> Int? {
+  claim (result is not none)
+    == (routes.is_defect(@bridge.members, id) and (@only is none or @only == id))
+  claim if result is some(number) { 1 <= number <= @defects.size and @defects[number - 1] == id }
+
+  if @only is some(defect) and defect != id { none } else { @defect_number(id) }
+}
+
+// Returns the member's marks for the defects that are shown.
+pub fn Survey.shown_marks(self, id: MemberId) -> List<Mark> {
+  require id < @bridge.members.size
+  claim if @only is none { result == @marks(id) }
+  claim if @only is some(defect) {
+    match routes.dependence_by_routes(@bridge.members, id, defect) {
+      some(dependence) => result.size == 1
+        and result[0].number == @defect_number(defect)
+        and result[0].dependence == dependence
+      none => result.size == 0
+    }
+  }
+
+  number = @only_number() else return @marks(id)
+  dependence = @shown_dependence(id) else return []
+  [Mark { number, dependence }]
+}
+
+// The size of `shown_marks`, without the work of sorting them.
+pub fn Survey.shown_mark_count(self, id: MemberId) -> Size {
+  below = @exposures[id].on_some_route
+  defect = @only else return below.size
+  if below.has(defect) { 1 } else { 0 }
+}
+
+// What the member is shaded for, which is the worst of its shown marks.
+pub fn Survey.shown_dependence(self, id: MemberId) -> Dependence? {
+  require id < @bridge.members.size
+  claim result == match @only {
+    some(defect) => routes.dependence_by_routes(@bridge.members, id, defect)
+    none => @exposures[id].dependence()
+  }
+
+  // Whichever defects are shown, a part that they'd all bring down together isn't yellow.
+  claim if result is some(:other_route) { routes.is_held(@bridge.members, id, :every_defect) }
+
+  proof routes.marks_follow_routes(@bridge, @exposures, id)
+  proof routes.overall_mark_follows_routes(@bridge, @exposures, id)
+  defect = @only else return @exposures[id].dependence()
+  @exposures[id].dependence_on(defect)
+}
+
 // How many members of a kind the folds stand for.
 pub fn Survey.total(self, kind: Kind) -> Int {
   claim result == @bridge.members.count(member => member.kind == kind)
