@@ -1,15 +1,15 @@
 // Finds a path for the line from each tile to each thing that it rests on.
 import ./bridge { Member, MemberId }
 import ./layout { Layout, Tile, row_gap }
-import ./routes { has_route_by }
+import ./routes { has_route_by, has_route_by_through }
 import ./survey { Survey }
 
 // What following a line down leads to. Later tones are drawn over earlier ones.
 pub type Tone =
-  | plain       // No route this way meets a defect, and the member isn't yellow.
-  | to_defect   // Every route this way meets a defect.
-  | both        // Some routes this way meet a defect, and some don't.
-  | way_around  // No route this way meets a defect, and the member is yellow.
+  | plain       // No route this way meets a shown defect, and it's no way around.
+  | to_defect   // Every route this way meets a shown defect.
+  | both        // Some routes this way meet a shown defect, and some don't.
+  | way_around  // No route this way meets a defect, shown or not, and the member is yellow.
 
 pub data Point { x: Int, y: Int }
 
@@ -136,22 +136,31 @@ fn targets_of(survey: Survey, grid: Layout, tile_of: [Size], from: Size) -> Map<
 
 fn tone(survey: Survey, id: MemberId, support: MemberId?) -> Tone {
   proved require is_listed(survey.bridge.members, id, support)
-  claim is_tone_of(survey.bridge.members, id, support, result)
+  claim is_tone_of(survey, id, support, result)
 
   proof routes.overall_mark_follows_routes(survey.bridge, survey.exposures, id)
   prove if support is none { routes.is_route(survey.bridge.members, id, []) }
-  clear: Tone = if survey.exposures[id].dependence() is some(:other_route) {
-    :way_around
-  } else {
-    :plain
-  }
+  clear: Tone = if survey.shown_dependence(id) is some(:other_route) { :way_around } else { :plain }
 
   below = support else return clear
   proof routes.overall_mark_follows_routes(survey.bridge, survey.exposures, below)
   proof routes.routes_by_support(survey.bridge, id, below)
-  if survey.bridge.members[below].is_damaged() { return :to_defect }
-  if survey.exposures[below].dependence() is none { return clear }
-  if survey.exposures[below].has_clear_route { :both } else { :to_defect }
+  is_damaged = survey.bridge.members[below].is_damaged()
+  exposure = survey.exposures[below]
+  if not is_damaged and exposure.dependence() is none { return clear }
+
+  if survey.only is some(defect) {
+    proof routes.marks_follow_routes(survey.bridge, survey.exposures, below)
+    proof routes.routes_by_support_through(survey.bridge, id, below, defect)
+    if below == defect { return :to_defect }
+    return match exposure.dependence_on(defect) {
+      none => :plain
+      some(:sole) => :to_defect
+      else => :both
+    }
+  }
+
+  if not is_damaged and exposure.has_clear_route { :both } else { :to_defect }
 }
 
 fn path(grid: Layout, tile: Tile, to: Size?) -> List<Point> {
@@ -192,7 +201,19 @@ spec fn is_listed(members: [Member], id: MemberId, support: MemberId?) -> Bool {
 }
 
 // Whether what the key says of this tone is true of the routes from a member by way of a support.
-spec fn is_tone_of(members: [Member], id: MemberId, support: MemberId?, line_tone: Tone) -> Bool {
+spec fn is_tone_of(survey: Survey, id: MemberId, support: MemberId?, line_tone: Tone) -> Bool {
+  match survey.only {
+    some(defect) => is_tone_for_one(survey.bridge.members, id, support, defect, line_tone)
+    none => is_tone_for_all(survey.bridge.members, id, support, line_tone)
+  }
+}
+
+spec fn is_tone_for_all(
+  members: [Member],
+  id: MemberId,
+  support: MemberId?,
+  line_tone: Tone,
+) -> Bool {
   is_above_defect = routes.has_damaged_route(members, id)
   is_yellow = is_above_defect and routes.is_held(members, id, :every_defect)
   some_meet_defect = has_route_by(members, id, support, meets_defect: true)
@@ -202,6 +223,25 @@ spec fn is_tone_of(members: [Member], id: MemberId, support: MemberId?, line_ton
     :to_defect => is_above_defect and some_meet_defect and not some_are_clear
     :both => is_above_defect and some_meet_defect and some_are_clear
     :way_around => is_yellow and not some_meet_defect and some_are_clear
+  }
+}
+
+spec fn is_tone_for_one(
+  members: [Member],
+  id: MemberId,
+  support: MemberId?,
+  defect: MemberId,
+  line_tone: Tone,
+) -> Bool {
+  is_way_around = routes.has_route_through(members, id, defect)
+    and is_tone_for_all(members, id, support, :way_around)
+  some_meet_it = has_route_by_through(members, id, support, defect, meets_it: true)
+  some_miss_it = has_route_by_through(members, id, support, defect, meets_it: false)
+  match line_tone {
+    :plain => not is_way_around and not some_meet_it and some_miss_it
+    :to_defect => some_meet_it and not some_miss_it
+    :both => some_meet_it and some_miss_it
+    :way_around => is_way_around
   }
 }
 
@@ -219,7 +259,7 @@ spec fn is_true_line(survey: Survey, grid: Layout, from: Size, to: Size?, line_t
     any support: MemberId? {
       is_listed(survey.bridge.members, id, support)
         and is_end(grid, to, support)
-        and is_tone_of(survey.bridge.members, id, support, line_tone)
+        and is_tone_of(survey, id, support, line_tone)
     }
   }
 }
@@ -288,7 +328,7 @@ proof fn dashed_line_ends_clear(survey: Survey, grid: Layout, from: Size, to: Si
     routes.overall_mark_follows_routes(survey.bridge, survey.exposures, id)
     prove every upper in grid.tiles[from].members {
       if survey.bridge.members[upper].supports.has(id)
-          and is_tone_of(survey.bridge.members, upper, id, :way_around) {
+          and is_tone_of(survey, upper, id, :way_around) {
         is_clear(survey.bridge.members, id)
       }
     } by {

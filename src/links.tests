@@ -1,9 +1,9 @@
 import ./listing
 import ./model { Plan }
-import ./samples { Seeds, seed_supports, tangle, viaduct }
+import ./samples { Seeds, seed_supports, surveyed, tangle, viaduct }
 
-fn lines(list: Str) -> List<Text> {
-  survey = Survey(listing.parse(list))
+fn lines(list: Str, only: Str? = none) -> List<Text> {
+  survey = surveyed(list, only)
   grid = layout.arrange(survey)
   connect(survey, grid).map(link => {
     to: Text = if link.to is some(at) { grid.tiles[at].label } else { "ground" }
@@ -28,6 +28,13 @@ test "only a member with a way around has dashed lines" {
     == ["D1 > G1 both", "G1 > L1 to_defect", "G1 > R1 plain"]
   expect lines("span 1\nbeam G on P and ground\npier P on ground\nfinding P: scour")[..2]
     == ["G > ground plain", "G > P to_defect"]
+}
+
+test "on one defect's page, a line to another defect is neither colored nor dashed" {
+  piers = ["P", "Q", "R"].map(name => "pier {name} on ground\n").join("")
+  list = "span 1\nbeam G on P Q R\nbeam H on Q R\n{piers}finding P: scour\nfinding Q: scour"
+  expect lines(list, only: "P")[..5]
+    == ["G > P to_defect", "G > Q plain", "G > R way_around", "H > Q plain", "H > R plain"]
 }
 
 test "a fold is joined to its neighbors as each of its spans is" {

@@ -161,8 +161,19 @@ pub fn Model.shade_meaning(self, verdict: Verdict) -> Text {
 pub fn Model.line_meaning(self, start: Int, support: Int?) -> Text {
   routes = @routes_by(support)
   damaged = routes.count(route => @meets_defect(route))
+  if @only is some(defect) and (damaged > 0 or @worst_verdict(start) is not :has_clear) {
+    name = "defect {@number(defect)}"
+    through = routes.count(route => route.has(defect))
+    if through == 0 {
+      return "Rests on: no route this way meets {name}, but one may meet another"
+    }
+
+    if through < routes.size { return "Rests on: some routes this way meet {name}" }
+    return "Rests on: every route this way meets {name}"
+  }
+
   if damaged == 0 {
-    from = if Model { pieces: @pieces }.worst_verdict(start) is :has_clear {
+    from = if @worst_verdict(start) is :has_clear {
       "a member with a way around"
     } else {
       "any other member"

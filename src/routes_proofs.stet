@@ -139,6 +139,30 @@ pub proof fn routes_by_support(bridge: Bridge, start: MemberId, support: MemberI
   }
 }
 
+// The same, for the routes that meet or miss one member.
+pub proof fn routes_by_support_through(
+  bridge: Bridge,
+  start: MemberId,
+  support: MemberId,
+  id: MemberId,
+) {
+  require start < bridge.members.size, bridge.members[start].supports.has(support)
+  claim has_route_by_through(bridge.members, start, support, id, meets_it: false)
+    == (support != id and has_route_around(bridge.members, support, id))
+  claim has_route_by_through(bridge.members, start, support, id, meets_it: true)
+    == (has_route_through(bridge.members, support, id)
+      or (support == id and has_route_around(bridge.members, support, id)))
+
+  prove every route: List<MemberId> {
+    if is_route(bridge.members, support, route) {
+      has_route_by_through(bridge.members, start, support, id, support == id or route.has(id))
+    }
+  } by {
+    route_is_short(bridge, support, route)
+    prove is_route(bridge.members, start, [support] + route)
+  }
+}
+
 // ## Their terms
 // A route from `start` lists the members below it, down to one that stands on the ground. It's
 // empty if `start` stands there itself.
@@ -189,6 +213,19 @@ pub spec fn has_route_by(
     is_route(members, start, route)
       and route.first() == first
       and is_damaged_route(members, route) == meets_defect
+  }
+}
+
+// The same, for a route that does or doesn't pass through one member.
+pub spec fn has_route_by_through(
+  members: [Member],
+  start: Int,
+  first: MemberId?,
+  id: MemberId,
+  meets_it: Bool,
+) -> Bool {
+  any route: List<MemberId> {
+    is_route(members, start, route) and route.first() == first and route.has(id) == meets_it
   }
 }
 
