@@ -2,6 +2,7 @@
 import cli
 import io
 import system
+import ./bridge { MemberId }
 import ./listing
 import ./picture
 import ./printout
@@ -14,9 +15,12 @@ data Options {
   list: cli.FileOrDash?,  // the spans, members and findings (default: standard input)
   out: cli.FileOrDash?,   // where to save the picture (default: standard output)
   rank: Bool,             // print the defects in order of rank, in place of the picture
+  only: cli.AnyText?,     // show just this member's defect, with its usual number and rank
 }
 
-Options is cli.Cli { list as "LIST", out as "-o --out FILE" }
+Options is cli.Cli {
+  list as "LIST", out as "-o --out FILE", only as "--only NAME"
+}
 
 fn main() -> u8 {
   // The picture goes to no file that wasn't checked first, and nothing else changes a file.
@@ -39,7 +43,15 @@ fn main() -> u8 {
     return report(1, "line {line}: {mistake.message}")
   }
 
-  survey = Survey(bridge)
+  var only: MemberId? = none
+  if options.only?.text() is some(name) {
+    id = bridge.members.find_where(member => member.name == name)
+      else return report(2, "no member is named {name}")
+    if not bridge.members[id].is_damaged() { return report(2, "{name} has no finding") }
+    only = id
+  }
+
+  survey = Survey(bridge, only)
   if out is not none or not options.rank {
     // A large picture takes seconds to draw, so the file is looked at only just before it's
     // replaced.

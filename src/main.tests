@@ -1,6 +1,7 @@
 // These tests run the real main on a simulated machine.
 import file_details
 import server/scenarios { CommandResult, check_all_or_nothing, read_file, run_command, write_file }
+import ./samples { surveyed }
 
 const footbridge = "span 1\npanel D on P\npier P on ground\nfinding P: scour\n"
 
@@ -249,5 +250,107 @@ test "a misplaced and exits with 1, with or without --rank" with scenarios {
         exit_code: 1,
         stderr: "loadpath: line 2: and needs a support on each side\n",
       }
+  })
+}
+
+const three_defects = """
+  span 1
+  panel A on G
+  panel B on G H
+  beam G on W and E
+  beam H on P
+  bearing W on P
+  bearing E on P
+  pier P on ground
+  span 2
+  panel C on Q
+  panel D on Q
+  pier Q on ground
+  finding Q: scour
+  finding W: cracked
+  finding C: rut
+  finding Q: spall
+
+  """
+
+fn ranking_of(lines: [Str]) -> CommandResult {
+  CommandResult { stdout: "{lines.join("\n")}\n{picture.caution}\n" }
+}
+
+test "--only prints one entry, with the number and rank that it has among them all" with scenarios {
+  with_tool(() => {
+    expect run_command("--rank --only W", input: three_defects) == ranking_of([
+      "Only defect 1 of 3 is shown.",
+      "Rank 2, defect 1. Span 1, bearing W: cracked",
+      "  Needs it (1 panel): A",
+      "  Another listed route meets no defect (1 panel): B",
+    ])
+    expect run_command(
+      "--only A --rank",
+      input: "span 1\npanel A on P\npier P on ground\nfinding A: rut\n",
+    )
+      == ranking_of([
+        "Only defect 1 of 1 is shown.",
+        "Rank 1, defect 1. Span 1, deck panel A: rut",
+        "  No deck panel is above it.",
+      ])
+  })
+}
+
+test "--only prints or saves that defect's picture" with scenarios {
+  with_tool(() => {
+    write_file("list.txt", three_defects)
+    expect run_command("list.txt --only Q --rank --out page.svg") == ranking_of([
+      "Only defect 3 of 3 is shown.",
+      "Rank 1, defect 3. Span 2, pier Q: scour; spall",
+      "  Solely dependent (2 panels): C, D",
+    ])
+    expect read_file("page.svg") == picture.svg(surveyed(three_defects, only: "Q"))
+
+    page = picture.svg(surveyed(three_defects, only: "C"))
+    expect run_command("list.txt --only C --out page.svg") == CommandResult {}
+    expect read_file("page.svg") == page
+    expect run_command("--only C list.txt") == CommandResult { stdout: page }
+    expect run_command("list.txt --only C --out list.txt") == not_a_picture("list.txt")
+  })
+}
+
+test "--only takes a member's name, even one that looks like a number or an option" with scenarios {
+  name = each("1", "-o")
+  list = "span 1\npanel A on 2\npanel B on {name}\npier 2 on ground\npier {name} on ground\n"
+    + "finding {name}: spall\nfinding 2: scour\n"
+  with_tool(() => {
+    expect run_command("--rank --only {name}", input: list) == ranking_of([
+      "Only defect 2 of 2 is shown.",
+      "Rank 1, defect 2. Span 1, pier {name}: spall",
+      "  Solely dependent (1 panel): B",
+    ])
+  })
+}
+
+test "--only exits with 2 unless it names a defect, and nothing is saved or printed"
+    with scenarios {
+  (name, message) = each(
+    ("w", "no member is named w"),
+    ("1", "no member is named 1"),
+    ("ground", "no member is named ground"),
+    ("E", "E has no finding"),
+  )
+  options = each("", "--rank", "-o new.svg", "--rank -o old.svg", "-o list")
+  with_tool(() => {
+    write_file("old.svg", "<svg/>")
+    expect run_command("{options} --only {name}", input: "{three_defects}# finding E: repaired\n")
+      == CommandResult { exit_code: 2, stderr: "loadpath: {message}\n" }
+    expect read_file("new.svg") is none and read_file("old.svg") == "<svg/>"
+  })
+}
+
+test "a mistake in the list is reported before a wrong --only" with scenarios {
+  name = each("Z", "A")
+  with_tool(() => {
+    expect run_command(
+      "--only {name}",
+      input: "span 1\npanel A on P\npier P on ground\nfinding R: scour\n",
+    ) == CommandResult { exit_code: 1, stderr: "loadpath: line 4: no member is named R\n" }
   })
 }

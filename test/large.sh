@@ -38,6 +38,13 @@ expect_lines 99999 'Rank 1, ' ranking
 expect_lines 99999 '  Needs it (2 panels): ' ranking
 expect_lines 1 'Rank 100000, defect 100000. ' ranking
 
+# The last pier carries just one panel, so it ranks below all the others.
+viaduct 100000 1 | "$PROGRAM" --only P100000 --rank -o out.svg > ranking
+expect_lines 1 'Only defect 100000 of 100000 is shown.'
+expect_lines 1 'Rank 100000, defect 100000. '
+expect_lines 1 'Rank ' ranking
+expect_lines 1 'class="member sole"'
+
 # One route that's 50,000 members long.
 awk 'BEGIN {
   print "span 1"

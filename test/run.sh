@@ -62,6 +62,12 @@ expect_exit 0 "$PROGRAM" list --rank --out /dev/stdout
 cmp both out
 expect_exit 3 sh -c '"$PROGRAM" list --rank > /dev/full'
 
+# The name isn't taken for the list, which is the only file that may be read.
+expect_exit 0 "$PROGRAM" --only P list --out page.svg
+expect_text page.svg 'Only defect 1 of 1 is shown.'
+expect_exit 2 "$PROGRAM" --only -P list
+expect_text err 'no member is named -P'
+
 ln -s loop loop
 expect_exit 3 "$PROGRAM" list --out loop
 
