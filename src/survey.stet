@@ -35,6 +35,8 @@ pub type Survey {
 // `only` changes nothing that's worked out here, since the defects that aren't shown still count.
 pub fn Survey.new(take bridge: Bridge, only: MemberId? = none) -> Survey {
   proved require if only is some(defect) { routes.is_defect(bridge.members, defect) }
+  claim result.only == only
+  claim result.defects == listed_defects(bridge)
 
   exposures = routes.exposures(bridge)
   prove every id, exposure in exposures { routes.is_worst_mark(exposure) } by {
