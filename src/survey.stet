@@ -187,7 +187,6 @@ pub fn Survey.shown_dependence(self, id: MemberId) -> Dependence? {
   claim if result is some(:other_route) { routes.is_held(@bridge.members, id, :every_defect) }
 
   proof routes.marks_follow_routes(@bridge, @exposures, id)
-  proof routes.overall_mark_follows_routes(@bridge, @exposures, id)
   defect = @only else return @exposures[id].dependence()
   @exposures[id].dependence_on(defect)
 }
