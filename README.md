@@ -5,10 +5,11 @@ Draws what rests on what in a bridge, as an SVG. It arranges the members from th
     stet build -o tmp/loadpath
     tmp/loadpath examples/viaduct.txt --out tmp/viaduct.svg
     tmp/loadpath examples/viaduct.txt --rank
+    tmp/loadpath examples/viaduct.txt --only W10a --out tmp/W10a.svg
 
 That example has two bearings with the same crack. One panel depends solely on the second. Another needs the first, since its beam needs both ends.
 
-Without a file, it reads standard input, and without `--out`, it prints. It exits with 1 for a mistake in the list, with 2 for a wrong option, a list that can't be read or an `--out` that isn't a picture, and with 3 if the picture can't be saved or the ranking can't be printed.
+Without a file, it reads standard input, and without `--out`, it prints. It exits with 1 for a mistake in the list, with 2 for a wrong option, a list that can't be read, an `--only` that names no defect or an `--out` that isn't a picture, and with 3 if the picture can't be saved or the ranking can't be printed.
 
 `--out` replaces an ordinary file only if it's empty or begins with exactly `<svg`, and leaves any other untouched. Through a link, it judges the file that the link leads to. If the file can't be read to tell, it's kept, and the exit code is 3. A mistake in the list is reported first.
 
@@ -75,6 +76,14 @@ Defects rank by how many panels are red or purple for them, added together, most
 
 `--rank --out FILE` saves the picture first, and prints no ranking if that fails. `--rank --out -` exits with 2.
 
+## One defect's page
+
+`--only NAME` shows just the defect of the member that has that name. It's never a defect's number, and capitals matter. Only that defect has a frame, a number and an entry, and only the members above it are shaded. Its number, its rank and their shades are the ones that the full picture gives it, so the other defects still count for orange and yellow, and their spans still don't fold.
+
+Under the counts, a line says `Only defect 2 of 3 is shown.` Red and gold lines go by that defect, and a dashed line still meets no defect at all. A white member may be damaged or above other damage, and a gray line may lead to it, as the page says. With `--rank`, the same `Only` line comes first, and then the one entry.
+
+If no member has that name, or it has no finding, the exit code is 2, and nothing is saved or printed on standard output. A mistake in the list is reported first.
+
 ## How far it's checked
 
 **Proved,** for any bridge once its list has been read:
@@ -82,7 +91,8 @@ Defects rank by how many panels are red or purple for them, added together, most
 - **Numbers.** Just the members that have a finding are numbered, from 1, in the order of the list. A member has one mark for each defect that it's above, with that defect's number.
 - **Panels under a defect.** They are exactly the panels above it, once each, and each with its mark for that defect.
 - **Ranks.** Each defect has one entry, with those panels. The entries are in the order that's given above, and each one's rank is one more than the number that outrank it.
-- **Lines.** Each line is a listed connection, and what the key says of its tone is true of the routes that way. For a line from a fold, that's proved of at least one of its spans. A dashed line only comes from a member that's held with every defect taken away, and never ends at a member that's damaged or above a defect. Every listed connection has a line, unless it's between two spans of one fold.
+- **One defect's page.** With `--only`, just that defect gets a number for its frame. Just the members above it are shaded, each with its one mark for that defect, and none is yellow unless it's held with every defect taken away. The one entry is that defect's. Its number and rank follow the rules above among all of the list's defects, as they do without `--only`.
+- **Lines.** Each line is a listed connection, and what the key says of its tone is true of the routes that way, on one defect's page too. For a line from a fold, that's proved of at least one of its spans. A dashed line only comes from a member that's held with every defect taken away, and never ends at a member that's damaged or above a defect. Every listed connection has a line, unless it's between two spans of one fold.
 - **Folds.** Each span is in exactly one fold. Spans that are folded together match member for member: in kind, in listed order, in standing on the ground, in what each rests on and carries, and in how `and` groups its supports. Two connections match when their other ends are as many spans away, of one kind, and as far along among that kind, counting from the last in an earlier span. No folded member has a finding or is above one.
 - **Counts.** The totals that the folds give for the heading are the number of spans listed, and the number of members of each kind.
 - **Boxes.** Every member has a box, which is assigned to its own span's column, and ends higher on the page than the boxes that it rests on begin. A fold's box stands for the matching member of each of its spans.
@@ -100,7 +110,8 @@ Those proofs begin after the list is read, and stop at the marks, boxes, lines a
 - Left-to-right positions, the paths that lines take, and that no box or line is drawn twice. That covers columns under their cap and an abutment's straight line, for a cap on up to three columns.
 - That a line within a fold is true of each of its spans, and that the lines at its edges show the connections between them.
 - That names fit their boxes, and that no section or text is cut off or runs into another. The width of text is an estimate, for Helvetica or Arial.
-- Turning all this into the SVG's shapes, colors and words. On generated bridges, with and without folds, the SVG is read back by its own key. Its counts, shades, numbers, signs, lines, ranks and lists of panels are compared with a model that walks every route and takes the defects away. The shades' grays are compared too.
+- Turning all this into the SVG's shapes, colors and words. On generated bridges, with and without folds and `--only`, the SVG is read back by its own key. Its counts, shades, numbers, signs, lines, ranks and lists of panels are compared with a model that walks every route and takes the defects away. The shades' grays are compared too.
 - That the printed ranking and the picture agree, and the order of the panels in each. Both are made from the same entries, and on generated bridges their words are compared with each other and with the model.
+- Finding the member that `--only` names, and the words of the `Only` line.
 - That the check of `--out` keeps just the files that aren't pictures, for generated contents and through links. It's made just before the save, and doesn't see what another program writes after that.
 - The command's files and exit codes. A script runs a list of 500,000 members.
