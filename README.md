@@ -87,19 +87,18 @@ If no member has that name, or it has no finding, the exit code is 2, and nothin
 ## How far it's checked
 
 **Proved,** for any bridge once its list has been read:
-- **Shades.** A member is marked as above a defect exactly when one of its routes passes through it, and as solely dependent exactly when they all do. Its mark is red or purple exactly when it isn't held with that defect alone taken away. One that's above a defect gets the yellow mark exactly when it's held with every defect taken away, and it then has a route that meets none. Its overall mark is the worst of its marks. Splitting supports into groups changes neither what's red nor what's shaded.
+- **Shades.** A member has a mark for a defect exactly when one of its routes passes through it, and the mark's shade is the one that the table above gives. So a yellow member is held with every defect taken away, and has a route that meets none. A member's own shade is the worst of its marks. Adding `and` changes neither what's red nor what's shaded.
 - **Numbers.** Just the members that have a finding are numbered, from 1, in the order of the list. A member has one mark for each defect that it's above, with that defect's number.
-- **Panels under a defect.** They are exactly the panels above it, once each, and each with its mark for that defect.
-- **Ranks.** Each defect has one entry, with those panels. The entries are in the order that's given above, and each one's rank is one more than the number that outrank it.
+- **Ranks.** Each defect has one entry. It lists exactly the panels above that defect, once each, and each in its shade for that defect. The entries are in the order that "The ranking" gives, and each one's rank is one more than the number that outrank it.
 - **One defect's page.** With `--only`, just that defect gets a number for its frame. Just the members above it are shaded, each with its one mark for that defect, and none is yellow unless it's held with every defect taken away. The one entry is that defect's. Its number and rank follow the rules above among all of the list's defects, as they do without `--only`.
-- **Lines.** Each line is a listed connection, and what the key says of its tone is true of the routes that way, on one defect's page too. For a line from a fold, that's proved of at least one of its spans. A dashed line only comes from a member that's held with every defect taken away, and never ends at a member that's damaged or above a defect. Every listed connection has a line, unless it's between two spans of one fold.
-- **Folds.** Each span is in exactly one fold. Spans that are folded together match member for member: in kind, in listed order, in standing on the ground, in what each rests on and carries, and in how `and` groups its supports. Two connections match when their other ends are as many spans away, of one kind, and as far along among that kind, counting from the last in an earlier span. No folded member has a finding or is above one.
+- **Lines.** Each line stands for a listed connection, and what the key says of its color is true, on one defect's page too. Every listed connection has a line, unless it's between two spans of one fold. A dashed line only comes from a member that's held with every defect taken away, and never leads to one that's damaged or above a defect. A line from a fold is proved true for at least one of the fold's spans, and only tested for the others.
+- **Folds.** Each span is drawn by itself or in exactly one fold. No folded member has a finding or is above one. Folded spans match member for member: in kind, in listed order, in standing on the ground, in what each rests on and carries, and in its `and` groups. A member of another span is matched by how many spans away it is, its kind and its place among that kind, as in "the last pier of the span before".
 - **Counts.** The totals that the folds give for the heading are the number of spans listed, and the number of members of each kind.
 - **Boxes.** Every member has a box, which is assigned to its own span's column, and ends higher on the page than the boxes that it rests on begin. A fold's box stands for the matching member of each of its spans.
 
-Those proofs begin after the list is read, and stop at the marks, boxes, lines and lists that are handed to the code that draws and prints. They don't show that a run finishes without a crash.
+Those proofs begin after the list is read, and stop before anything is drawn or printed. So the names on the boxes and spans, and that a line is drawn between the right two boxes, are only tested. The proofs don't show that a run finishes without a crash.
 
-**Proved of the command:** the picture is saved only after the check of that `--out` has passed, and nothing else changes a file.
+**Proved of the command:** it changes a file only by saving the picture, and only after its check has found that the file may be replaced. That the check judges rightly is only tested.
 
 **Checked on every run:** every member is in a listed span and rests on something, its groups hold just its supports and none is empty, and no route goes in a circle.
 
@@ -108,7 +107,7 @@ Those proofs begin after the list is read, and stop at the marks, boxes, lines a
 - That a finding is read or the list is refused when the line break before it is lost. That's tried after every line of generated lists, and the lines that are refused for it are compared with a model of the rule.
 - That matching spans do fold, against plain models.
 - Left-to-right positions, the paths that lines take, and that no box or line is drawn twice. That covers columns under their cap and an abutment's straight line, for a cap on up to three columns.
-- That a line within a fold is true of each of its spans, and that the lines at its edges show the connections between them.
+- That the lines at a fold's edges show the connections between its spans.
 - That names fit their boxes, and that no section or text is cut off or runs into another. The width of text is an estimate, for Helvetica or Arial.
 - Turning all this into the SVG's shapes, colors and words. On generated bridges, with and without folds and `--only`, the SVG is read back by its own key. Its counts, shades, numbers, signs, lines, ranks and lists of panels are compared with a model that walks every route and takes the defects away. The shades' grays are compared too.
 - That the printed ranking and the picture agree, and the order of the panels in each. Both are made from the same entries, and on generated bridges their words are compared with each other and with the model.
