@@ -1,5 +1,40 @@
 # Reviews
 
+## 2027-01-09, a second look (25da2b2)
+**No bug was found.** This review looked where the one below didn't, and that one's three questions are still open.
+
+What was tried, all on the built program:
+- 4,000 generated bridges with supports up to three spans away, of which 2,461 had folds. A new model agreed on just which spans fold, on each box's names, and on the two boxes that each line joins, including at a fold's edges.
+- Those bridges, and 12,000 copies with lines and words changed at random, against a build from before `--only` (80cb4d0). Pictures, refusals and exit codes were the same byte for byte, as were the 4,000 rankings. Nothing crashed.
+- A save that fails partway, which kept the old picture and printed no ranking. Also 80 saves to one file at once, a private file, a hard link to the list, pipes, full or closed output, long or non-UTF-8 file names, and options in other orders and forms.
+- Text as Chromium measures it, in five pictures with capitals, Russian, Hebrew, symbols and 26 defects. None left its box or the page, or ran into other text.
+- A causeway of 2,200 spans with seven beams each took 0.2 s. Ranking 2,000 defects under continuous beams of 1,000 spans took 2.4 s and 1.5 GB.
+
+### For the owner to decide
+Each exits with 0 and gives no warning. The first two follow README.md's rules, so they don't count as bugs.
+
+1. **A run-on finding with a slip in it is lost, and a panel can look safer than it is.**
+
+       span 1
+       panel D on P Q
+       pier P on ground
+       pier Q on ground
+       finding P: scour. Finding Q: crack
+
+   Q isn't a defect, and D is yellow: `Another listed route meets no defect`. With both findings it's orange. `finding P: scourfinding q: crack` does the same. On a line of its own, either slip is refused. Should the check for run-on findings ignore capitals?
+2. **A finding that's wrapped onto a line that begins with `span` or `bridge` changes the bridge.** Mail or an editor may wrap it so:
+
+       span 1
+       panel D on P Q
+       pier P on ground
+       finding P: crack on the side facing
+       span 2, 3 mm wide
+       pier Q on ground
+
+   The finding loses its end, the heading counts 2 spans, and Q is in a span named `2, 3 mm wide`. In a list with no title, `finding P: scour under the` and then `bridge has exposed the piles` gives the title `has exposed the piles`. Should README.md warn of it?
+3. **A Hebrew name is drawn far from its kind, if its finding is in Hebrew too.** They're laid out as one run from right to left, so `finding ז1: ראו תמונה 12` reads `bearing 12` at the left, with the name at the far right. No text is lost. Does it matter for your reports?
+4. **A long run of NUL bytes in a finding is slow to draw.** A copy that was cut short and filled with zeros could have one. 4 KB took 0.01 s, 64 KB took 2.7 s and 256 KB took 45 s, though `--rank` answers at once. It isn't counted as a bug, since the cut has to fall inside a finding, with hundreds of kilobytes still to come. Should a list with a NUL in it be refused?
+
 ## 2027-01-09, after `--only` was added (da9eeaf)
 **No bug was found.**
 
