@@ -69,6 +69,12 @@ test "no finding is lost behind an unusual line break" {
   expect refusal("{start}finding G: bent{end}badly").starts_with("5: expected")
 }
 
+test "a page break doesn't count as a line" {
+  expect refusal("span 1\n\u{c}\npier P on ground\nfinding Q: crack\n") == "4: no member is named Q"
+  expect refusal("span 1\r\n\u{c}\npanel a on ground\u{2028}finding a: rut\rpanel a on ground\n")
+    == "4: a is already listed on line 3"
+}
+
 const two_piers = "span 1\npanel D on P Q\npier P on ground\npier Q on ground\n"
 
 test "and splits the supports into groups, and the ground may be in any of them" {
