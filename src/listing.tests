@@ -406,6 +406,54 @@ test "that holds for every order of a few lines" {
   }
 }
 
+table Break           | written: Str {
+  lf                  | "\n"
+  cr_lf               | "\r\n"
+  cr                  | "\r"
+  vertical_tab        | "\u{b}"
+  form_feed           | "\u{c}"
+  next_line           | "\u{85}"
+  line_separator      | "\u{2028}"
+  paragraph_separator | "\u{2029}"
+}
+
+type Breaks = List<Break> where it.size > 0
+
+// Ends each line with the next of the breaks, and starts on them again when they run out.
+fn ended_by(lines: [Text], breaks: Breaks) -> Text {
+  List.filled_by(lines.size, at => lines[at] + breaks[at % breaks.size].written).join("")
+}
+
+// The number that an editor shows for what comes after this text.
+fn line_after(text: Str) -> Int { 1 + text.count("\n") + text.count("\r") - text.count("\r\n") }
+
+test "every line that a message names is counted by LF, CR LF and CR alone" (
+  rest: Lines,
+  breaks: Breaks,
+) {
+  lines = each(List<Line>(), [:span(:a), :member(:a, [none])]) + rest
+  texts = lines.map(line => line.written())
+  numbers = List.filled_by(lines.size, at => line_after(ended_by(texts[..at], breaks)))
+  wrong = List.filled_by(lines.size, at => at).filter(at => is_wrong(lines, at))
+  first = wrong.first() else return
+
+  // Of mistakes that share a number, any may be reported.
+  outcome = refusal(ended_by(texts, breaks))
+  expect outcome.cut(':').0 == "{numbers[first]}"
+  if wrong.count(at => numbers[at] == numbers[first]) > 1 { return }
+
+  plain = refusal(texts.join("\n"))
+  (_, some(digits)) = plain.cut_text(" on line ") else return
+  earlier = digits.to_int() else panic("{digits} isn't a number")
+  expect outcome.ends_with(" is already listed on line {numbers[earlier - 1]}")
+}
+
+// Members that share a line's number still have to keep their order.
+test "a list reads the same whichever breaks end its lines" (seeds: Seeds, breaks: Breaks) {
+  lines: List<Text> = "bridge Ash\n# A note\n{tangle(seeds)}".lines().map(line => "{line}")
+  expect parse(ended_by(lines, breaks)) == parse(lines.join("\n"))
+}
+
 test "a damaged list is read or refused, and never crashes" (position: u16, new_byte: u8?) {
   var input = copy sample.bytes
   index = Int(position) % input.size
