@@ -17,8 +17,8 @@ pub data Group { supports: List<MemberId>, has_ground: Bool }
 pub data Member {
   name: Text,
   kind: Kind,
-  span: Size,  // This is an index in `Bridge.span_names`.
-  line: Size,  // The line that lists the member, which orders it among its neighbors.
+  span: Size,      // This is an index in `Bridge.span_names`.
+  position: Size,  // How many members are listed before it, which orders it among its neighbors.
   groups: List<Group>,
   // These two are all of the groups together, which is what routes go by.
   supports: List<MemberId>,

@@ -9,18 +9,10 @@ pub data Mistake { line: Size?, message: Text }
 const ground = "ground"
 const group_break = "and"
 
-// An editor or a word processor may show any of these as the end of a line. If one counted as a
-// space, a finding after it would be lost in the comment or the finding before. CR LF comes before
-// CR, so that it counts once.
-const other_line_breaks: List<Text> = [
-  "\r\n",
-  "\r",
-  "\u{b}",
-  "\u{c}",
-  "\u{85}",
-  "\u{2028}",
-  "\u{2029}",
-]
+// A word processor may show any of these as the end of a line, as it does a form feed. If one
+// counted as a space, a finding after it would be lost in the comment or the finding before. An
+// editor doesn't number lines by them.
+const soft_breaks: List<Text> = ["\u{b}", "\u{85}", "\u{2028}", "\u{2029}"]
 
 // A list whose lines have been read, but whose names haven't been looked up, since a line may name
 // a member that comes later.
@@ -51,14 +43,16 @@ type RunOn { name: Text, line: Size }
 pub fn parse(text: Str) -> Bridge {
   var draft = Draft {}, mistakes = List<Mistake>()
   for index, line in plain_text(text).lines() {
-    draft.read_line(index + 1, line) catch mistake {
-      if mistakes.is_empty() { mistakes.push(mistake) }
+    for piece in line.split('\u{c}') {
+      draft.read_line(index + 1, piece) catch mistake {
+        if mistakes.is_empty() { mistakes.push(mistake) }
+      }
     }
   }
 
   draft.check_run_ons(edit mistakes)
   draft.check_spans(edit mistakes)
-  members = sorted_ground_up(draft.linked_members(edit mistakes)) catch circle {
+  members = draft.sorted_ground_up(draft.linked_members(edit mistakes)) catch circle {
     mistakes.push(circle)
     []
   }
@@ -69,12 +63,13 @@ pub fn parse(text: Str) -> Bridge {
   Bridge { title: draft.title, span_names: draft.span_lines.keys(), members }
 }
 
-// Makes every line break an LF, and drops the byte-order marks. A list that was joined from several
-// files may have one where each began.
+// Makes each break that's counted an LF, and each other one a form feed. It also drops the
+// byte-order marks, since a list that was joined from several files may have one where each began.
 fn plain_text(text: Str) -> Text {
   var plain = text.replace("\u{feff}", "")
-  for line_break in other_line_breaks {
-    if plain.contains(line_break) { plain = plain.replace(line_break, "\n") }
+  if plain.has('\r') { plain = plain.replace("\r\n", "\n").replace("\r", "\n") }
+  for soft_break in soft_breaks {
+    if plain.contains(soft_break) { plain = plain.replace(soft_break, "\u{c}") }
   }
 
   plain
@@ -230,7 +225,7 @@ fn Draft.check_spans(self, edit mistakes: List<Mistake>) {
 // A name that isn't known is left out.
 fn Draft.linked_members(self, edit mistakes: List<Mistake>) -> List<Member> {
   var members = List<Member>()
-  for listed in @members {
+  for position, listed in @members {
     var groups = List<Group>()
     for names in listed.rests_on.split_where(word => word == group_break) {
       groups.push(Group {
@@ -245,7 +240,7 @@ fn Draft.linked_members(self, edit mistakes: List<Mistake>) -> List<Member> {
       name: listed.name,
       kind: listed.kind,
       span: listed.span,
-      line: listed.line,
+      position,
       supports: groups.flat_map(group => group.supports),
       groups,
       is_on_ground: listed.rests_on.has(ground),
@@ -271,12 +266,12 @@ fn Draft.find(self, name: Str, line: Size, edit mistakes: List<Mistake>) -> Size
 }
 
 // Puts each member after all that it rests on, and renumbers the supports to match.
-fn sorted_ground_up(members: [Member]) -> List<Member> {
+fn Draft.sorted_ground_up(self, members: [Member]) -> List<Member> {
   rests_on = graph.Graph.of(members, (edges, member) => {
     for support in member.supports { edges.add(support) }
   })
 
-  order = rests_on.reverse_toposort() catch _ { fail first_circle(members, rests_on) }
+  order = rests_on.reverse_toposort() catch _ { fail @first_circle(rests_on) }
 
   var ids = List<MemberId>.filled(members.size, 0)
   for id, index in order { ids[index] = id }
@@ -290,10 +285,10 @@ fn sorted_ground_up(members: [Member]) -> List<Member> {
 }
 
 // Blames the earliest member that's on any circle, which needn't be the one that the sort met.
-fn first_circle(members: [Member], rests_on: graph.Graph) -> Mistake {
+fn Draft.first_circle(self, rests_on: graph.Graph) -> Mistake {
   first =
     rests_on.cycles().find_where(circle => circle is not none) else panic("the sort met a circle")
   circle = rests_on.shortest_path(first, index => index == first) else panic("it's on a circle")
-  names = circle.map(index => members[index].name).join(" on ")
-  Mistake { line: members[first].line, message: "a member rests on itself: {names}" }
+  names = circle.map(index => @members[index].name).join(" on ")
+  Mistake { line: @members[first].line, message: "a member rests on itself: {names}" }
 }

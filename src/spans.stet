@@ -85,7 +85,7 @@ fn sort_group(bridge: Bridge, span: Size, edit group: [MemberId]) {
   claim is_permutation(group, old group)
   claim is_group_of(bridge.members, span, group)
 
-  group.sort_by(id => (Int(bridge.members[id].kind), bridge.members[id].line, id))
+  group.sort_by(id => (Int(bridge.members[id].kind), bridge.members[id].position, id))
 }
 
 // Whether the groups hold the first `count` members, each in its own span.

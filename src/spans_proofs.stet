@@ -178,7 +178,8 @@ spec fn precedes(members: [Member], a: Int, b: Int) -> Bool {
     and 0 <= b < members.size
     and (Int(members[a].kind) < Int(members[b].kind)
       or (members[a].kind == members[b].kind
-        and (members[a].line < members[b].line or (members[a].line == members[b].line and a < b))))
+        and (members[a].position < members[b].position
+          or (members[a].position == members[b].position and a < b))))
 }
 
 // Whether these are of one kind and in one span, and `a` is listed first.

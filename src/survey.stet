@@ -74,7 +74,7 @@ fn listed_defects(bridge: Bridge) -> List<MemberId> {
     if member.is_damaged() { defects.push(id) }
   }
 
-  defects.sort_by(id => bridge.members[id].line)
+  defects.sort_by(id => bridge.members[id].position)
   defects
 }
 
@@ -237,7 +237,7 @@ pub proof fn folded_members_are_clear(survey: Survey, fold: Fold, id: MemberId, 
 }
 
 // ## The claims' terms
-// Whether these are the members that have a finding, once each, in the order of their lines.
+// Whether these are the members that have a finding, once each, in the order of the list.
 spec fn are_defects_of(bridge: Bridge, defects: [MemberId]) -> Bool {
   (every id in defects { routes.is_defect(bridge.members, id) })
     and (every id, member in bridge.members {
@@ -245,7 +245,7 @@ spec fn are_defects_of(bridge: Bridge, defects: [MemberId]) -> Bool {
     })
     and defects.all_distinct(id => id)
     and every at in 1..defects.size {
-      bridge.members[defects[at - 1]].line <= bridge.members[defects[at]].line
+      bridge.members[defects[at - 1]].position <= bridge.members[defects[at]].position
     }
 }
 
