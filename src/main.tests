@@ -200,6 +200,25 @@ test "nothing is drawn from files whose join hides a finding" with scenarios {
   })
 }
 
+test "nothing is drawn or ranked from a copy that was filled with NUL bytes" with scenarios {
+  list = each(
+    "span 1\npanel D on P Q\npier P on ground\npier Q on ground\nfinding P: sco"
+      + "\u{0}".repeat(21),
+    "span 1\npanel D on P Q\n\u{c}\npier P on ground\n# east si\u{0}\u{0}\u{0}\n\u{0}",
+  )
+  options = each("", "--rank", "-o a.svg", "--only Q")
+  with_tool(() => {
+    expect run_command(options, input: list) == CommandResult {
+      exit_code: 1,
+      stderr: "loadpath: line 5: the list has a NUL byte, so it may be damaged\n",
+    }
+
+    expect read_file("a.svg") is none
+    expect run_command(options, input: concat([list, [0xe9]]))
+      == CommandResult { exit_code: 1, stderr: "loadpath: the list isn't UTF-8 text\n" }
+  })
+}
+
 const footbridge_ranking = """
   Rank 1, defect 1. Span 1, pier P: scour
     Solely dependent (1 panel): D
