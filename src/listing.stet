@@ -41,6 +41,9 @@ type RunOn { name: Text, line: Size }
 // Fails with the Mistake that's on the earliest line. Whether a line is wrong can depend on those
 // after it, so every check runs before one is chosen.
 pub fn parse(text: Str) -> Bridge {
+  // No bridge comes from a list that has a NUL.
+  claim if text.has(0) { fails }
+
   var draft = Draft {}, mistakes = List<Mistake>()
   for index, line in plain_text(text).lines() {
     for piece in line.split('\u{c}') {

@@ -455,6 +455,18 @@ test "a list reads the same whichever breaks end its lines" (seeds: Seeds, break
   expect parse(ended_by(lines, breaks)) == parse(lines.join("\n"))
 }
 
+test "a NUL anywhere is reported with its line, before any other mistake" (
+  lines: Lines,
+  breaks: Breaks,
+  rest: Text,
+) {
+  list = each(sample, ended_by(lines.map(line => line.written()), breaks))
+  for (at, _) in unicode.char_indices("{list} ") {
+    expect refusal("{list[..at]}\u{0}{list[at..]}{rest}\n\u{0}")
+      == "{line_after(list[..at])}: the list has a NUL byte, so it may be damaged"
+  }
+}
+
 test "a damaged list is read or refused, and never crashes" (position: u16, new_byte: u8?) {
   var input = copy sample.bytes
   index = Int(position) % input.size
