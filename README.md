@@ -44,6 +44,8 @@ Without a file, it reads standard input, and without `--out`, it prints. It exit
 
 A finding that runs on from another line would be lost. So a line is a mistake if, anywhere but at its start, it holds the letters `finding`, white space, the name of any listed member and a colon, with or without white space before the colon. Capitals matter, and a comment starts after its leading `#` signs and spaces. `see finding Q: same crack` is refused, but `see finding Q, same crack` is drawn, and so is `see finding 12: same crack` if no member is named 12.
 
+A list with a NUL byte anywhere, even in a comment, is refused as a copy that may be damaged. That's reported before any other mistake, unless the list isn't UTF-8.
+
 **End each file that you join with a line break.** A span's or a member's line that runs on from another isn't always caught, and a finding that runs on from a bare `#` is switched off.
 
 ## The picture
@@ -97,6 +99,8 @@ If no member has that name, or it has no finding, the exit code is 2, and nothin
 - **Boxes.** Every member has a box, which is assigned to its own span's column, and ends higher on the page than the boxes that it rests on begin. A fold's box stands for the matching member of each of its spans.
 
 Those proofs begin after the list is read, and stop before anything is drawn or printed. So the names on the boxes and spans, and that a line is drawn between the right two boxes, are only tested. The proofs don't show that a run finishes without a crash.
+
+**Proved of reading:** a list with a NUL in it is refused. The message and its line are only tested.
 
 **Proved of the command:** it changes a file only by saving the picture, and only after its check has found that the file may be replaced. That the check judges rightly is only tested.
 

@@ -38,11 +38,20 @@ type ListedFinding { member: Text, text: Text, line: Size }
 // a remark if no member has that name.
 type RunOn { name: Text, line: Size }
 
-// Fails with the Mistake that's on the earliest line. Whether a line is wrong can depend on those
-// after it, so every check runs before one is chosen.
+// Fails with the Mistake that's on the earliest line, unless there's a NUL. Whether a line is wrong
+// can depend on those after it, so every check runs before one is chosen.
 pub fn parse(text: Str) -> Bridge {
   // No bridge comes from a list that has a NUL.
   claim if text.has(0) { fails }
+
+  // A copy that was cut short may have been filled out with them, and its other mistakes may come
+  // from that.
+  if text.find(0) is some(at) {
+    fail Mistake {
+      line: plain_text(text[..at]).count("\n") + 1,
+      message: "the list has a NUL byte, so it may be damaged",
+    }
+  }
 
   var draft = Draft {}, mistakes = List<Mistake>()
   for index, line in plain_text(text).lines() {
