@@ -53,3 +53,18 @@ awk 'BEGIN {
   print "finding G50000: scour"
 }' | "$PROGRAM" -o out.svg
 expect_lines 50000 'class="member sole"'
+
+# Prints $1 2^$2 times over.
+doubled() {
+  TEXT=$1 awk -v times="$2" 'BEGIN {
+    text = ENVIRON["TEXT"]
+    for (n = 0; n < times; n++) text = text text
+    printf "%s", text
+  }'
+}
+
+# A million zero-width spaces fit on one line. If the time grew with the square of their number,
+# they would take half an hour.
+printf 'span 1\npier P on ground\nfinding P: %s\n' "$(doubled "$(printf '\342\200\213')" 20)" > list
+timeout 30 "$PROGRAM" list -o out.svg || { echo "zero-width spaces weren't drawn in time"; exit 1; }
+expect_lines 1 'pier P: '
