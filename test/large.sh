@@ -68,3 +68,15 @@ doubled() {
 printf 'span 1\npier P on ground\nfinding P: %s\n' "$(doubled "$(printf '\342\200\213')" 20)" > list
 timeout 30 "$PROGRAM" list -o out.svg || { echo "zero-width spaces weren't drawn in time"; exit 1; }
 expect_lines 1 'pier P: '
+
+# The same goes for any long text, wherever it's drawn. These are a letter, a word, a control
+# character, an accent, a joiner, half of a flag, a Hangul vowel, and two direction controls.
+for unit in 'a' 'a ' '\001' '\314\201' '\342\200\215' '\360\237\207\246' '\341\205\241' \
+  '\342\200\217' '\342\201\247'; do
+  text=$(doubled "$(printf "$unit")" 19)
+  name=$(printf '%s' "$text" | tr ' ' '-')
+  printf 'bridge %s\nspan %s\npanel D%s on P%s\npier P%s on ground\nfinding P%s: %s\n' \
+    "$text" "$text" "$name" "$name" "$name" "$name" "$text" > list
+  timeout 30 "$PROGRAM" list -o out.svg || { printf '%s %s\n' "$unit" "wasn't drawn in time"; exit 1; }
+  expect_lines 1 'Solely dependent (1 panel):'
+done
