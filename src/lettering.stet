@@ -4,10 +4,16 @@ import unicode
 import unicode/wrapping
 
 // The width in pixels of text in the picture's sans-serif font.
-pub fn width(text: Str, font_size: Int) -> Int {
-  var hundredths = 0
-  for c in text.chars { hundredths += advance(c) }
-  (hundredths * font_size).ceil_div(100)
+pub fn width(text: Str, font_size: Int) -> Int { pixels(hundredths(text), font_size) }
+
+fn pixels(size_hundredths: Int, font_size: Int) -> Int {
+  (size_hundredths * font_size).ceil_div(100)
+}
+
+fn hundredths(text: Str) -> Int {
+  var total = 0
+  for c in text.chars { total += advance(c) }
+  total
 }
 
 // A character's width in hundredths of the font's size, with room for bold type.
@@ -26,13 +32,17 @@ fn advance(c: Char) -> Int {
 pub fn wrap(text: Str, font_size: Int, max_width: Int) -> List<Text> {
   var lines = List<Text>()
   for line in wrapping.at_spaces(text, F64(max_width), piece => F64(width(piece, font_size))) {
-    var part = ""
+    // A line can hold any number of letters that have no width, so each is measured just once.
+    var part = "", filled = 0
     for letter in unicode.graphemes(line) {
-      if not part.is_empty() and width(part + letter, font_size) > max_width {
+      needed = hundredths(letter)
+      if not part.is_empty() and pixels(filled + needed, font_size) > max_width {
         lines.push(replace(edit part, ""))
+        filled = 0
       }
 
       part.add(letter)
+      filled += needed
     }
 
     lines.push(part)
