@@ -108,6 +108,20 @@ test "a finding that runs on from another line is refused" {
     == "1: a finding on Q needs a line of its own"
 }
 
+test "the end of a wrapped finding doesn't become the title" {
+  wrapped = "finding P: scour under the\nbridge has exposed the piles\n"
+  expect refusal("{two_piers}{wrapped}{each("", "finding R: crack\n")}")
+    == "6: the title must come before the first span"
+  expect refusal("bridge Ash River\n{two_piers}{wrapped}") == "7: the bridge already has a title"
+}
+
+test "the title may follow comments and findings" {
+  list = "# findings first\nfinding P: scour\u{c}finding Q: crack\nbridge Ash River\n{two_piers}"
+  expect parse(list).title == "Ash River"
+  expect summary(list)
+    == ["1/panel D: P+Q ()", "1/pier P: ground (scour)", "1/pier Q: ground (crack)"]
+}
+
 test "a finding may be switched off, or mentioned in a remark" {
   remark = "see finding Q, and finding 12: same crack, and finding q: none"
   expect summary("{two_piers}  ## finding Q: repaired\n#finding D: patched\nfinding P: {remark}\n")
