@@ -147,6 +147,19 @@ test "a finding is read or the list is refused, even if the line break before it
   }
 }
 
+test "after the first span, a finding that's wrapped before bridge or a kind of member is refused" (
+  seeds: Seeds,
+) {
+  title = each("", "bridge Ash\n")
+  word = each("bridge", "Bridge", "finding", "panel", "beam", "bearing", "pier", "on", "deck")
+  end = each("", " has exposed the piles")
+  lines: List<Text> = tangle(seeds).lines().map(line => "{line}\n")
+  for at in 1..=lines.size {
+    wrapped = "finding M0: scour under the\n{word}{end}\n"
+    expect refusal("{title}{lines[..at].join("")}{wrapped}{lines[at..].join("")}") != "accepted"
+  }
+}
+
 // The next tests make a line from these, in a bridge whose members are P, Q and finding.
 table Scrap       | written: Str {
   keyword         | "finding "
@@ -302,6 +315,7 @@ type Name = a | b | c | d
 type Supports = List<Name?> where 1 <= it.size <= 2  // None is the ground.
 
 type Line =
+  | title
   | span(Name)
   | member(Name, Supports)
   | with_and(Name, Supports, Supports?)  // The second group may be missing.
@@ -318,6 +332,7 @@ fn written(supports: [Name?]) -> Text {
 
 fn Line.written(self) -> Text {
   match self {
+    :title => "bridge Ash"
     :span(name) => "span {name}"
     :member(name, supports) => "beam {name} on {written(supports)}"
     :with_and(name, first, second) =>
@@ -363,6 +378,7 @@ fn is_wrong(lines: [Line], at: Int) -> Bool {
   earlier = lines[..at]
   supports = lines[at].supports()
   match lines[at] {
+    :title => earlier.any(line => line is :title | :span(_))
     :span(_) => {
       next = lines[at + 1..].first_where(line => {
         line.member_name() is not none or (line is :span(_) and not lines[..=at].has(line))
@@ -401,6 +417,7 @@ test "a list is refused at its first wrong line, and accepted if it has none" (l
 
 test "that holds for every order of a few lines" {
   choices: List<Line> = [
+    :title,
     :span(:a),
     :span(:b),
     :member(:a, [none]),
