@@ -35,7 +35,8 @@
 - A fold shows one span's own lines, and the lines that join the fold to its neighbors. The lines between its spans repeat those, and aren't drawn.
 - A damaged member isn't shaded for its own finding, only for defects below it.
 - Defects are numbered in the order that their members are listed. The number isn't a rank.
-- A list with no NUL is refused at its first mistake, with the line: an unknown or repeated name, a support that's named twice, a misplaced `and`, a member that rests on nothing or on itself, or a span with no members. The first is the one on the earliest line, and a circle of members counts at its earliest.
+- A list with no NUL is refused at its first mistake, with the line: an unknown or repeated name, a support that's named twice, a misplaced `and` or title, a member that rests on nothing or on itself, or a span with no members. The first is the one on the earliest line, and a circle of members counts at its earliest.
+- In a list with no title, `bridge` alone on a line after the first span is reported as a misplaced title, and not as an empty one.
 - A faulty line that may have been meant as a member, such as `girder G on P` or `pier cap G on P`, is blamed itself. Earlier lines aren't blamed for naming G, or any other word before its `on`, nor its span for being empty.
 - A line that holds several run-on findings is refused with the first one's member. A name that only a faulty line lists doesn't count as a member's there, so the faulty line is the one blamed. A line whose only fault is a repeated support, an unknown one or a misplaced `and` still lists its member.
 - A lone carriage return, a form feed or a word processor's soft line break ends a line too, so a finding's text can't go on past one. Messages count lines only by LF, CR LF and a lone CR, so several lines may share a number. If two of those have a mistake, either may be reported.

@@ -34,7 +34,7 @@ Without a file, it reads standard input, and without `--out`, it prints. It exit
     finding B2: cracked
     finding B3: cracked
 
-- `bridge TITLE` is optional.
+- `bridge TITLE` is optional, and has to come before the first span.
 - `span NAME` begins a span. List the spans in order along the bridge.
 - `panel`, `beam`, `bearing` or `pier` lists a member of that span, and what it rests `on`: `ground`, or other members, in any span and of any kind. List a shared pier once, and list an abutment, a cap or a footing as a pier.
 - `and` splits a member's supports into groups, and it needs one support from each. `beam G on W1 W2 and E` needs E, and either W1 or W2. Without `and` there's one group. `ground` may be in any group. No group may be empty, no support may appear twice on the line, and commas can't be mixed with `and`.
@@ -47,6 +47,8 @@ A finding that runs on from another line would be lost. So a line is a mistake i
 A list with a NUL byte anywhere, even in a comment, is refused as a copy that may be damaged. That's reported before any other mistake, unless the list isn't UTF-8.
 
 **End each file that you join with a line break.** A span's or a member's line that runs on from another isn't always caught, and a finding that runs on from a bare `#` is switched off.
+
+**Don't let mail or an editor wrap a finding.** One that's wrapped onto a line beginning with `span` or `#`, or with `bridge` before the first span, isn't always caught. Nor is one whose end reads as a member's line, such as `bearing sits on P`.
 
 ## The picture
 

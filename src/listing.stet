@@ -132,6 +132,11 @@ fn possible_names(words: [Str]) -> List<Text> {
 }
 
 fn Draft.read_title(edit self, line: Size, title: Str) {
+  // This may be the end of a finding that was wrapped. A second title has its own message.
+  if @title is none and not @span_lines.is_empty() {
+    fail Mistake { line, message: "the title must come before the first span" }
+  }
+
   if title.is_empty() { fail Mistake { line, message: "expected bridge TITLE" } }
   if @title is not none {
     fail Mistake { line, message: "the bridge already has a title" }

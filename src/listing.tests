@@ -99,7 +99,7 @@ test "a misplaced and is refused" {
 }
 
 test "a finding that runs on from another line is refused" {
-  before = each("finding P: scour", "# Found in May", "bridge Ash River", "span 2")
+  before = each("finding P: scour", "# Found in May", "span 2")
   expect refusal("{two_piers}{before}finding Q: crack\npanel E on Q")
     == "5: a finding on Q needs a line of its own"
   expect refusal("{two_piers}# finding P: repaired in Mayfinding Q :crack finding D: rut\n")
@@ -198,9 +198,9 @@ fn expect_run_on_rule(scraps: [Scrap]) {
   // Nothing else can be wrong with a line that has one of these starts.
   for start in ["#", " finding P: x", "bridge x"] {
     line = "{start}{scraps.map(scrap => scrap.written).join("")}"
-    outcome = refusal("span 1\npier P on ground\n{line}\npier Q on ground\npier finding on ground")
+    outcome = refusal("{line}\nspan 1\npier P on ground\npier Q on ground\npier finding on ground")
     if first_run_on(line) is some(name) {
-      expect outcome == "3: a finding on {name} needs a line of its own"
+      expect outcome == "1: a finding on {name} needs a line of its own"
     } else {
       expect outcome == "accepted"
     }
@@ -225,8 +225,10 @@ test "refuses a list with a mistake, and says where it is" {
   expect refusal("pier P on ground") == "1: P comes before the first span line"
   expect refusal("{start}girder G on P")
     == "3: expected bridge, span, panel, beam, bearing, pier or finding, but found girder"
-  expect refusal("{start}bridge") == "3: expected bridge TITLE"
-  expect refusal("{start}bridge A\nbridge B") == "4: the bridge already has a title"
+  expect refusal("bridge\n{start}") == "1: expected bridge TITLE"
+  expect refusal("bridge A\nbridge B\n{start}") == "2: the bridge already has a title"
+  expect refusal("{start}{each("bridge", "bridge A\nbridge B", "bridge Afinding P: scour")}")
+    == "3: the title must come before the first span"
   expect refusal("{start}span") == "3: expected span NAME"
   expect refusal("{start}span 1") == "3: span 1 is already listed on line 1"
   expect refusal("{start}span 2") == "3: span 2 has no members"
