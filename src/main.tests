@@ -373,3 +373,15 @@ test "a mistake in the list is reported before a wrong --only" with scenarios {
     ) == CommandResult { exit_code: 1, stderr: "loadpath: line 4: no member is named R\n" }
   })
 }
+
+fn given_twice(option: Str) -> CommandResult {
+  CommandResult { exit_code: 2, stderr: "loadpath: {option} was given twice (see --help)\n" }
+}
+
+test "a second --only or --out doesn't take the place of the first" with scenarios {
+  with_tool(() => {
+    expect run_command("--rank --only W --only Q", input: three_defects) == given_twice("--only")
+    expect run_command("-o a.svg --out b.svg", input: "{footbridge}finding R: scour\n")
+      == given_twice("--out")
+  })
+}
