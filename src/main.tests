@@ -385,3 +385,36 @@ test "a second --only or --out doesn't take the place of the first" with scenari
       == given_twice("--out")
   })
 }
+
+// The ways to write each option, after its long name.
+const spellings: List<(Text, List<Text>)> = [
+  ("--out", ["-o a.svg", "-oa.svg", "--out b.svg", "--out=a.svg", "-o -"]),
+  ("--rank", ["--rank"]),
+  ("--only", ["--only P", "--only=P", "--only D"]),
+]
+
+test "any option that's given twice exits with 2, before the list is read" with scenarios {
+  (option, ways) = spellings[each(0..spellings.size)]
+  others = spellings.filter(other => other.0 != option).map(other => other.1[0])
+  between = each("", "missing", "list {others.join(" ")}")
+  with_tool(() => {
+    write_file("a.svg", "<svg/>")
+    for first in ways {
+      for second in ways {
+        expect run_command("{first} {between} {second}", input: footbridge) == given_twice(option)
+      }
+    }
+
+    expect read_file("a.svg") == "<svg/>" and read_file("b.svg") is none
+  })
+}
+
+test "that covers every option that --help lists" with scenarios {
+  with_tool(() => {
+    listed = run_command("--help").stdout
+      .lines()
+      .filter(line => line.starts_with("  -"))
+      .filter_map(line => line.words().first_where(word => word.starts_with("--")))
+    expect listed.join(" ") == "{spellings.map(option => option.0).join(" ")} --help"
+  })
+}
