@@ -18,6 +18,7 @@
 12. A defect has the same number and rank on its own page as in the full picture.
 13. Without `--only`, every picture and ranking is as it was before that option was added.
 14. A list with a NUL in it is never drawn or ranked.
+15. No option that I give is silently ignored.
 
 ## Other rules
 - A part that isn't held with every defect taken away is at least orange for each defect below it, even one that it could do without. "Another route" would sound like good news.
@@ -26,6 +27,7 @@
 - With `--only`, the other defects still count. A member has the shade that its number for that defect has in the full picture, so it can be orange because of a defect that isn't shown.
 - With `--only`, red and gold lines go by the defect that's shown. A dashed line still has to miss every defect, and any other line is gray. The key and the note below it are reworded to say so.
 - With `--only`, spans fold just as in the full picture.
+- `--help` prints the usage and does nothing else. A repeated or unknown option is reported in its place, even one that comes after it.
 - A wrong `--only` is reported before an `--out` that isn't a picture.
 - A span that's above a neighbor's defect is drawn by itself, even if it has no finding of its own.
 - Only neighboring spans fold, so that the picture keeps the bridge's order.

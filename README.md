@@ -11,6 +11,8 @@ That example has two bearings with the same crack. One panel depends solely on t
 
 Without a file, it reads standard input, and without `--out`, it prints. It exits with 1 for a mistake in the list, with 2 for a wrong option, a list that can't be read, an `--only` that names no defect or an `--out` that isn't a picture, and with 3 if the picture can't be saved or the ranking can't be printed.
 
+An option that's given twice is wrong, in either spelling and even with the same value. Then no list is read, and nothing is saved or printed on standard output.
+
 `--out` replaces an ordinary file only if it's empty or begins with exactly `<svg`, and leaves any other untouched. Through a link, it judges the file that the link leads to. If the file can't be read to tell, it's kept, and the exit code is 3. A mistake in the list is reported first.
 
 ## The list

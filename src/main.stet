@@ -10,16 +10,31 @@ import ./survey { Survey }
 
 const picture_start = "<svg"
 
-// Draws what rests on what in a bridge as an SVG, and shades all that's above each defect.
+// std/cli's own help would say that a Flag can be repeated, and would skip the options
+// after --help.
+const usage = """
+  usage: loadpath [options] [LIST]
+  Draws what rests on what in a bridge as an SVG, and shades all that's above each defect.
+    LIST            the spans, members and findings (default: standard input)
+    -o, --out FILE  where to save the picture (default: standard output) (- for standard input or output)
+    --rank          print the defects in order of rank, in place of the picture
+    --only NAME     show just this member's defect, with its usual number and rank
+    -h, --help
+  """
+
+// Each use of an option that takes no value. `reject_repeats` would let a Bool be given twice.
+type Flag = List<Bool>
+
 data Options {
-  list: cli.FileOrDash?,  // the spans, members and findings (default: standard input)
-  out: cli.FileOrDash?,   // where to save the picture (default: standard output)
-  rank: Bool,             // print the defects in order of rank, in place of the picture
-  only: cli.AnyText?,     // show just this member's defect, with its usual number and rank
+  list: cli.FileOrDash?,
+  out: cli.FileOrDash?,
+  rank: Flag,
+  only: cli.AnyText?,
+  help: Flag,
 }
 
 Options is cli.Cli {
-  list as "LIST", out as "-o --out FILE", only as "--only NAME"
+  list as "LIST", out as "-o --out FILE", only as "--only NAME", help as "-h --help"
 }
 
 fn main() -> u8 {
@@ -30,9 +45,17 @@ fn main() -> u8 {
 
   claim never uses files except [files.read, io.save_or_print]
 
-  options = cli.read<Options>("loadpath") catch e { return cli.report(e) }
+  options = cli.read<Options>("loadpath", reject_repeats: true) catch e { return cli.report(e) }
+  if options.rank.size > 1 { return report(2, "--rank was given twice (see --help)") }
+  if options.help.size > 1 { return report(2, "--help was given twice (see --help)") }
+  if not options.help.is_empty() {
+    Console.print(usage)
+    return 0
+  }
+
+  prints_ranking = not options.rank.is_empty()
   out = options.out?.path()
-  if options.rank and options.out is not none and out is none {
+  if prints_ranking and options.out is not none and out is none {
     return report(2, "--rank and --out - can't both use standard output")
   }
 
@@ -52,7 +75,7 @@ fn main() -> u8 {
   }
 
   survey = Survey(bridge, only)
-  if out is not none or not options.rank {
+  if out is not none or not prints_ranking {
     // A large picture takes seconds to draw, so the file is looked at only just before it's
     // replaced.
     svg = picture.svg(survey)
@@ -66,7 +89,7 @@ fn main() -> u8 {
     io.save_or_print(out, add => add(svg)) catch e { return report(3, "{e}") }
   }
 
-  if options.rank {
+  if prints_ranking {
     io.with_stdout(add => add(printout.text(survey))) catch e { return report(3, "{e}") }
   }
 

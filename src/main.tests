@@ -391,6 +391,7 @@ const spellings: List<(Text, List<Text>)> = [
   ("--out", ["-o a.svg", "-oa.svg", "--out b.svg", "--out=a.svg", "-o -"]),
   ("--rank", ["--rank"]),
   ("--only", ["--only P", "--only=P", "--only D"]),
+  ("--help", ["-h", "--help"]),
 ]
 
 test "any option that's given twice exits with 2, before the list is read" with scenarios {
@@ -415,6 +416,6 @@ test "that covers every option that --help lists" with scenarios {
       .lines()
       .filter(line => line.starts_with("  -"))
       .filter_map(line => line.words().first_where(word => word.starts_with("--")))
-    expect listed.join(" ") == "{spellings.map(option => option.0).join(" ")} --help"
+    expect listed.join(" ") == spellings.map(option => option.0).join(" ")
   })
 }
