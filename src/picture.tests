@@ -3,6 +3,7 @@ import ./listing
 import ./model { Model, Piece, Plan }
 import ./reading { Seen, read_back }
 import ./samples { Seeds, surveyed, tangle, viaduct }
+import ./viewer
 
 fn drawn(list: Str) -> Text { svg(Survey(listing.parse(list))) }
 
@@ -423,4 +424,15 @@ test "long names fit their boxes, and long words stay in view" {
       expect lettering.width(label, layout.name_size) < tile.area.right - tile.area.left
     }
   }
+}
+
+// ## Right-to-left text, as a browser shows it
+test "an entry's parts stand from left to right, and each reads in its own direction" {
+  list = "span 1\npanel א1 on ז1\npanel ב2 on ז1\nbearing ז1 on ground\n"
+    + "finding ז1: ראו תמונה 12\nfinding ז1: סדק\n"
+  (name, photo, crack) = (viewer.alone("ז1"), viewer.alone("ראו תמונה 12"), viewer.alone("סדק"))
+  expect findings_text(list)[1..3].map(line => viewer.shown(line)) == [
+    "Rank 1, defect 1. Span 1, bearing {name}: {photo}; {crack}",
+    "Solely dependent (2 panels): {viewer.alone("א1")}, {viewer.alone("ב2")}",
+  ]
 }
