@@ -58,6 +58,7 @@ pub data SeenTile {
 pub data SeenLine { from: Int, to: Int?, meaning: Text, is_dashed: Bool }
 
 pub data Seen {
+  title: Text,
   inventory: Text,
   notice: Text?,  // The bold line under the inventory.
   columns: List<SeenColumn>,
@@ -76,6 +77,7 @@ pub fn read_back(svg: Str) -> Seen {
   (_, some(foot)) = from_key.cut_text("<g font-weight=\"bold\">") else panic("no heading follows")
   headings = head.split_text("<g font-weight=\"bold\">").list()
   Seen {
+    title: texts(headings[1])[0],
     inventory: texts(headings[1])[1..].join(" "),
     notice: headings.get(2).map(source => texts(source).join(" ")),
     columns: groups(svg, "column").map(source => read_column(source)),

@@ -58,8 +58,14 @@ fn units(chars: [Char]) -> List<Unit> {
 
 // Whether text that stands alone reads from right to left.
 pub fn starts_right(chars: [Char]) -> Bool {
-  plain = chars.filter(char => char != '\u{202e}')
-  units(plain).first_where(unit => unit.class is :left | :right)?.class == :right
+  var at = 0
+  while at < chars.size {
+    if class_of(chars[at]) is :left | :right { return class_of(chars[at]) is :right }
+    if chars[at] is '\u{2066}'..='\u{2068}' { at = isolate_end(chars, at) }
+    at += 1
+  }
+
+  false
 }
 
 pub fn ordered(chars: [Char], is_right_to_left: Bool) -> Text {
