@@ -16,7 +16,7 @@
 10. Adding `and` never changes what's red, or what's shaded at all.
 11. The printed ranking and the picture agree on every defect's rank, number and panels.
 12. A defect has the same number and rank on its own page as in the full picture.
-13. Without `--only`, every picture and ranking is as it was before that option was added.
+13. Without `--only`, every list that's still accepted has the ranking that it had before that option was added, and the same picture if it has no right-to-left text.
 14. A list with a NUL in it is never drawn or ranked.
 15. No option that I give is silently ignored.
 
@@ -46,6 +46,8 @@
 - Supports may be separated by commas as well as spaces, unless they have an `and`. A group with only a comma in it is empty.
 - `ground` counts as a support, so it can be in only one group of a line.
 - Below a span's first row of piers, members move under what they carry, and lines go straight down. They stay in their own span and in their listed order, so a cap at a span's edge has its columns packed against that edge. A span is widened to keep the room under an abutment free, but its line may still bend around a cap's four or more columns.
+- The title, the spans' headings and the tooltips keep right-to-left text in its place too. The picture does that with Unicode's invisible isolates, which come along if its text is copied. Arabic digits count as such text, and Persian digits don't.
+- A wrapped finding keeps its direction on every line. A direction control that's in the list reaches only to the end of its name or finding, or of the line that it's drawn on.
 - `--rank` prints a control character as U+FFFD, so that a list can't send commands to a terminal.
 - `--rank --out -` is refused before the list is read. `--rank --out /dev/stdout` prints the picture and then the ranking.
 - /dev/stdout and /dev/stderr are links, so rule 9 covers a file that the shell sends them to. `loadpath list -o /dev/stdout >> log` exits with 2 if log holds something other than a picture. With `-o -` or no `--out`, it prints.

@@ -67,6 +67,8 @@ In gray, they run from darkest to lightest. Only a yellow member has dashed line
 
 The numbers under a member's name are the defects that it's above, each in its own shade, and the member takes the worst of those. Below the diagram, each defect has an entry with its rank, its findings and the panels that depend on it. In a browser, point at a member or a fold to see each name and what it rests on, with any groups.
 
+With Hebrew, Arabic or other right-to-left text, an entry's parts and the names in a list still stand from left to right. Each name or finding reads in its own direction, which is that of its first letter, and a name looks the same on its box as in its entry. `--rank` prints such text just as it's listed.
+
 ## The ranking
 
 Defects rank by how many panels are red or purple for them, added together, most first. Ties go by orange panels, and then yellow. Defects that are still tied share a rank, as in 1, 1, 3, and come in order of number.
@@ -111,14 +113,15 @@ Those proofs begin after the list is read, and stop before anything is drawn or 
 **Checked on every run:** every member is in a listed span and rests on something, its groups hold just its supports and none is empty, and no route goes in a circle.
 
 **Only tested:**
-- Reading the list, including its groups. Which line is blamed is compared with a model that judges each line by itself.
+- Reading the list, including its groups. Which line is blamed is compared with a model that judges each line by itself, and its number with a count of LFs and CRs.
 - That a finding is read or the list is refused when the line break before it is lost. That's tried after every line of generated lists, and the lines that are refused for it are compared with a model of the rule.
 - That matching spans do fold, against plain models.
 - Left-to-right positions, the paths that lines take, and that no box or line is drawn twice. That covers columns under their cap and an abutment's straight line, for a cap on up to three columns.
 - That the lines at a fold's edges show the connections between its spans.
 - That names fit their boxes, and that no section or text is cut off or runs into another. The width of text is an estimate, for Helvetica or Arial.
 - Turning all this into the SVG's shapes, colors and words. On generated bridges, with and without folds and `--only`, the SVG is read back by its own key. Its counts, shades, numbers, signs, lines, ranks and lists of panels are compared with a model that walks every route and takes the defects away. The shades' grays are compared too.
+- The order in which right-to-left text is shown, against a small model of how a browser lays it out.
 - That the printed ranking and the picture agree, and the order of the panels in each. Both are made from the same entries, and on generated bridges their words are compared with each other and with the model.
 - Finding the member that `--only` names, and the words of the `Only` line.
 - That the check of `--out` keeps just the files that aren't pictures, for generated contents and through links. It's made just before the save, and doesn't see what another program writes after that.
-- The command's files and exit codes. A script runs a list of 500,000 members.
+- The command's files and exit codes. That includes refusing a repeated option. A script runs a list of 500,000 members, and text with a million characters that have no width.

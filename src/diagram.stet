@@ -2,6 +2,7 @@
 import markup
 import unicode
 import ./bridge { Member }
+import ./direction { isolated }
 import ./ink { Rect }
 import ./layout {
   Column, Layout, Row, Tile, heading_size, mark_height, mark_size, name_height, name_size,
@@ -139,14 +140,16 @@ fn draw_marks(survey: Survey, tile: Tile, top: Int) -> List<Html> {
 // Names each member that the tile stands for, and what it rests on.
 fn tooltip(survey: Survey, tile: Tile) -> Text {
   members = survey.bridge.members
-  tile.members.map(id => "{members[id].name} on {supports_text(members, members[id])}").join("; ")
+  tile.members
+    .map(id => "{isolated(members[id].name)} on {supports_text(members, members[id])}")
+    .join("; ")
 }
 
 // Writes "A, B", or for a member that has several groups, "(A or B) and C".
 fn supports_text(members: [Member], member: Member) -> Text {
   member.groups
     .map(group => {
-      var names = group.supports.map(support => members[support].name)
+      var names = group.supports.map(support => isolated(members[support].name))
       if group.has_ground { names.push("ground") }
       if member.has_and() and names.size > 1 { "({names.join(" or ")})" } else { names.join(", ") }
     })

@@ -2,6 +2,7 @@
 // deck that lines up with the diagram.
 import markup
 import ./diagram { gutter }
+import ./direction
 import ./ink { Rect }
 import ./layout { Layout, name_size }
 import ./page { Page }
@@ -12,11 +13,11 @@ const strip_height = 22
 
 pub fn add_to(edit page: Page, survey: Survey, grid: Layout) {
   if survey.defects.is_empty() {
-    page.add_heading(ranking.no_findings, 16)
+    page.add_heading([ranking.no_findings], 16)
     return
   }
 
-  page.add_heading("What the deck depends on", 16)
+  page.add_heading(["What the deck depends on"], 16)
   for entry in ranking.shown_entries(survey) {
     page.skip(12)
     page.add(ink.defect_disc(gutter - 34, 8, entry.number), 0)
@@ -36,7 +37,8 @@ fn draw_strip(survey: Survey, grid: Layout, dependents: [Dependent]) -> Html {
   for Dependent { panel, dependence } in dependents {
     cell = grid.deck.get(panel) else panic("a panel above a defect is never folded")
     at = Rect { x: gutter + cell.x, y: 0, width: cell.width, height: strip_height }
-    parts.push(ink.chip(at, ink.shade(dependence), survey.bridge.members[panel].name, name_size))
+    label = direction.isolated(survey.bridge.members[panel].name)
+    parts.push(ink.chip(at, ink.shade(dependence), label, name_size))
   }
 
   "<g class=\"deck\">{parts}</g>\n"

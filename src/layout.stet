@@ -1,5 +1,6 @@
 // Places the members on a grid, with a column for each fold, in pixels from the grid's top left.
 import ./bridge { Kind, MemberId }
+import ./direction { isolated }
 import ./folds { Fold }
 import ./lettering
 import ./packing { Wish }
@@ -116,8 +117,9 @@ pub fn arrange(survey: Survey) -> Layout {
 }
 
 fn heading_of(span_names: [Text], fold: Fold) -> Text {
-  if fold.count == 1 { return "Span {span_names[fold.first]}" }
-  "Spans {span_names[fold.first]} to {span_names[fold.last()]}"
+  first = isolated(span_names[fold.first])
+  if fold.count == 1 { return "Span {first}" }
+  "Spans {first} to {isolated(span_names[fold.last()])}"
 }
 
 // Makes the tile for the member that's at this position in each of the column's spans.
@@ -134,9 +136,9 @@ fn new_tile(survey: Survey, column: Size, at: Size) -> Tile {
   }
 
   first = members[0]
-  label = survey.bridge.members[first].name
+  label = isolated(survey.bridge.members[first].name)
   last = survey.bridge.members[members[fold.count - 1]]
-  last_label: Text? = if fold.count == 1 { none } else { "… {last.name}" }
+  last_label: Text? = if fold.count == 1 { none } else { "… {isolated(last.name)}" }
   label_width =
     max(lettering.width(label, name_size), lettering.width(last_label else "", name_size))
 

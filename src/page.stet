@@ -1,5 +1,6 @@
 // A page that grows downward as sections are added.
 import markup
+import ./direction
 import ./ink
 import ./lettering
 
@@ -22,26 +23,28 @@ pub fn Page.add(edit self, section: Html, height: Int) {
   @height += height
 }
 
-pub fn Page.add_heading(edit self, text: Str, size: Int, indent: Int = 0) {
-  lines = @set_lines(text, size, ink.dark, indent)
+pub fn Page.add_heading(edit self, phrases: [Text], size: Int, indent: Int = 0) {
+  lines = @set_lines(phrases, size, ink.dark, indent)
   @parts.push(ink.bold(lines))
 }
 
 pub fn Page.add_paragraph(
   edit self,
-  text: Str,
+  phrases: [Text],
   size: Int = 13,
   color: Str = ink.dark,
   indent: Int = 0,
 ) {
-  lines = @set_lines(text, size, color, indent)
+  lines = @set_lines(phrases, size, color, indent)
   @parts.push(lines)
 }
 
-// Draws wrapped text at the foot of the page, and makes room for it.
-fn Page.set_lines(edit self, text: Str, size: Int, color: Str, indent: Int) -> Html {
+// Draws wrapped text at the foot of the page, and makes room for it. The phrases stand from left
+// to right, and each reads in its own direction.
+fn Page.set_lines(edit self, phrases: [Text], size: Int, color: Str, indent: Int) -> Html {
+  wrapped = lettering.wrap(phrases.join(""), size, min(@width - indent, max_prose_width))
   var lines = List<Html>()
-  for line in lettering.wrap(text, size, min(@width - indent, max_prose_width)) {
+  for line in direction.isolated_lines(phrases, wrapped) {
     lines.push("{ink.text(indent, @height + size, line, size, color)}\n")
     @height += size * 3 / 2
   }

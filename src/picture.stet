@@ -24,18 +24,18 @@ pub fn svg(survey: Survey) -> Text {
   title = survey.bridge.title else "Bridge load paths"
   var page = Page(max(diagram.gutter + grid.width(), key.width))
 
-  page.add_heading(title, 22)
-  page.add_paragraph(inventory(survey), color: ink.muted)
-  if ranking.only_notice(survey) is some(notice) { page.add_heading(notice, 13) }
+  page.add_heading([title], 22)
+  page.add_paragraph([inventory(survey)], color: ink.muted)
+  if ranking.only_notice(survey) is some(notice) { page.add_heading([notice], 13) }
   page.skip(14)
   page.add(diagram.draw(survey, grid), diagram.height(grid))
   page.skip(20)
   page.add(key.draw(survey.only_number()), key.height)
-  page.add_paragraph("{marks_note(survey.only_number())} {held_note}", size: 12)
+  page.add_paragraph(["{marks_note(survey.only_number())} {held_note}"], size: 12)
   page.skip(20)
   findings.add_to(edit page, survey, grid)
   page.skip(20)
-  page.add_paragraph(caution, color: ink.muted)
+  page.add_paragraph([caution], color: ink.muted)
 
   width = page.width + 2 * margin
   height = page.height + 2 * margin

@@ -444,6 +444,7 @@ table Scrap     | written: Str {
   digits        | "12"
   arabic_digits | "١٢"
   sign          | "!"
+  arabic_sign   | "؟"
   space         | " "
   left_mark     | "\u{200e}"
   right_mark    | "\u{200f}"

@@ -8,8 +8,8 @@ pub fn text(survey: Survey) -> Text {
   if ranking.only_notice(survey) is some(notice) { add_line(edit printed, notice) }
   if survey.defects.is_empty() { add_line(edit printed, ranking.no_findings) }
   for entry in ranking.shown_entries(survey) {
-    add_line(edit printed, entry.heading(survey))
-    for line in entry.lines(survey) { add_line(edit printed, "  {line}") }
+    add_line(edit printed, entry.heading(survey).join(""))
+    for line in entry.lines(survey) { add_line(edit printed, "  {line.join("")}") }
   }
 
   add_line(edit printed, picture.caution)

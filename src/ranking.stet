@@ -113,22 +113,41 @@ fn ranks_of(tallies: [Tally], order: [Size]) -> List<Int> {
   ranks
 }
 
-pub fn Entry.heading(self, survey: Survey) -> Text {
+// A line in phrases, with each name or finding by itself, since it may read from right to left.
+pub type Line = List<Text>
+
+pub fn Entry.heading(self, survey: Survey) -> Line {
   member = survey.bridge.members[survey.defects[@number - 1]]
-  place = "Span {survey.bridge.span_names[member.span]}, {member.kind.singular} {member.name}"
-  "Rank {@rank}, defect {@number}. {place}: {member.findings.join("; ")}"
+  var line: Line = [
+    "Rank {@rank}, defect {@number}. Span ",
+    survey.bridge.span_names[member.span],
+    ", {member.kind.singular} ",
+    member.name,
+    ": ",
+  ]
+  add_separated(edit line, member.findings, "; ")
+  line
 }
 
 // The lines below the heading, which name the panels of each shade.
-pub fn Entry.lines(self, survey: Survey) -> List<Text> {
-  if @dependents.is_empty() { return ["No deck panel is above it."] }
+pub fn Entry.lines(self, survey: Survey) -> List<Line> {
+  if @dependents.is_empty() { return [["No deck panel is above it."]] }
   Dependence.all.filter_map(dependence => {
     names = @dependents
       .filter(each => each.dependence == dependence)
       .map(each => survey.bridge.members[each.panel].name)
     if names.is_empty() { return none }
-    "{wording(dependence)} ({names.size.with_noun("panel", "panels")}): {names.join(", ")}"
+    var line: Line = ["{wording(dependence)} ({names.size.with_noun("panel", "panels")}): "]
+    add_separated(edit line, names, ", ")
+    line
   })
+}
+
+fn add_separated(edit line: Line, phrases: [Text], separator: Str) {
+  for at, phrase in phrases {
+    if at > 0 { line.push(separator) }
+    line.push(phrase)
+  }
 }
 
 // Returns the panels above each of the survey's defects, in order along the bridge.

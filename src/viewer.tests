@@ -13,7 +13,7 @@ pub fn is_control(char: Char) -> Bool {
 fn class_of(char: Char) -> Class {
   match char {
     'a'..='z' | 'A'..='Z' | '\u{200e}' => :left
-    'א'..='ת' | 'ا'..='ي' | '\u{200f}' => :right
+    'א'..='ת' | 'ا'..='ي' | '؟' | '\u{200f}' => :right
     '0'..='9' => :digit
     '٠'..='٩' => :arabic_digit
     else => :neutral

@@ -1,0 +1,106 @@
+// Keeps right-to-left text in its place. A browser lays out neighboring right-to-left words as one
+// run, along with the numbers and signs between them. So each name or finding that has any goes in
+// one of Unicode's isolates, which have no width. Other text is left as it is.
+import unicode
+
+const open_left_to_right = '\u{2066}'
+const open_right_to_left = '\u{2067}'
+const open_either = '\u{2068}'
+const close = '\u{2069}'
+
+// Makes a name safe to put in a line of the picture.
+pub fn isolated(text: Str) -> Text { enclosed(text, opener_for(text)) }
+
+// `lines` are the phrases, joined and then wrapped, and the phrases' words have one space between
+// them. An isolate ends with its line, so a phrase that goes on to the next is opened again there.
+pub fn isolated_lines(phrases: [Text], take lines: List<Text>) -> List<Text> {
+  if not phrases.any(phrase => has_right_to_left(phrase)) { return lines }
+
+  var next_phrase = 0, rest: Str = "", opener: Char? = none
+  for edit line in lines {
+    var marked = "", at = 0
+    while at < line.size {
+      if rest.is_empty() {
+        rest = phrases[next_phrase]
+        opener = opener_for(rest)
+        next_phrase += 1
+      }
+
+      if at == 0 { rest = rest.trim_start() }  // Wrapping dropped this space.
+      size = min(rest.size, line.size - at)
+      marked.add(enclosed(rest[..size], opener))
+      rest = rest[size..]
+      at += size
+    }
+
+    line = marked
+  }
+
+  lines
+}
+
+// The text may have isolates of its own, so they're paired up. Otherwise one of them could close
+// this one early, or leave it open.
+fn enclosed(text: Str, opener: Char?) -> Text {
+  first = opener else return text
+  var marked = "{first}", depth = 0
+  for char in text.chars {
+    if char == close and depth == 0 { marked.push_char(open_left_to_right) }
+    depth = depth_after(char, depth)
+    marked.push_char(char)
+  }
+
+  for _ in 0..=depth { marked.push_char(close) }
+
+  marked
+}
+
+// How many isolates are open after this character.
+fn depth_after(char: Char, depth: Int) -> Int {
+  if char == open_left_to_right or char == open_right_to_left or char == open_either {
+    return depth + 1
+  }
+
+  if char == close and depth > 0 { depth - 1 } else { depth }
+}
+
+// Text reads in the direction of its first character that has one, leaving out those that are in
+// isolates of its own. This is none if it needs no isolate.
+fn opener_for(text: Str) -> Char? {
+  if not has_right_to_left(text) { return none }
+  var depth = 0
+  for char in text.chars {
+    depth = depth_after(char, depth)
+    if depth == 0 and sets_direction(char) {
+      return if is_right_to_left(char) { open_right_to_left } else { open_left_to_right }
+    }
+  }
+
+  open_left_to_right
+}
+
+// Letters do, and so do the direction marks, and some signs of Hebrew's and Arabic's own, such as
+// the Arabic question mark.
+fn sets_direction(char: Char) -> Bool {
+  unicode.is_letter(char)
+    or char is '\u{200e}' | '\u{200f}' | '\u{61c}'
+    or char is '\u{5be}' | '\u{5f3}' | '\u{5f4}' | '\u{61b}' | '\u{61f}' | '\u{6d4}'
+}
+
+fn has_right_to_left(text: Str) -> Bool {
+  not text.is_ascii() and text.chars.any(char => is_right_to_left(char))
+}
+
+fn is_right_to_left(char: Char) -> Bool {
+  match char {
+    // Persian digits are laid out like Latin ones. Arabic digits aren't: two such numbers swap
+    // places around a comma.
+    '\u{6f0}'..='\u{6f9}' => false
+    // Unicode keeps these blocks for right-to-left scripts.
+    '\u{590}'..='\u{8ff}' | '\u{fb1d}'..='\u{fdff}' | '\u{fe70}'..='\u{fefc}' => true
+    '\u{10800}'..='\u{10fff}' | '\u{1e800}'..='\u{1efff}' => true
+    // The right-to-left mark, embedding, override and isolate.
+    '\u{200f}' | '\u{202b}' | '\u{202e}' | '\u{2067}' => true
+    else => false
+  }
+}
