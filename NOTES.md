@@ -1,7 +1,7 @@
 # Notes
 
 ## Open questions about the spec
-- **Should one defect's page color the lines that lead to other defects?** They're gray there, since the page is meant to show what one defect does, and its key says that a gray line may meet another. So an orange member's page doesn't show which other defect blocks its way around.
+None.
 
 ## Rules that must always hold
 1. A part is marked solely dependent on a defect when all of its listed routes to the ground pass through that defect, and only then. With `--only`, that's for the defect that's shown.
