@@ -190,6 +190,20 @@ test "a mistake exits with 1, and a list that can't be read with 2" with scenari
   })
 }
 
+test "nothing is drawn from a list with a circle or an unknown kind" with scenarios {
+  (members, message) = each(
+    ("panel D on H\nbeam G on P and H\nbeam H on G", "a member rests on itself: G on H on G"),
+    (
+      "panel D on G\ngirder G on P",
+      "expected bridge, span, panel, beam, bearing, pier or finding, but found girder",
+    ),
+  )
+  with_tool(() => {
+    expect run_command("", input: "span 1\n{members}\npier P on ground\n")
+      == CommandResult { exit_code: 1, stderr: "loadpath: line 3: {message}\n" }
+  })
+}
+
 test "nothing is drawn from files whose join hides a finding" with scenarios {
   first = "span 1\npanel D on P Q\npier P on ground\npier Q on ground\nfinding P: scour"
   with_tool(() => {
@@ -240,15 +254,19 @@ test "no ranking is printed if the picture isn't saved" with scenarios {
     expect run_command("list --rank --out notes.txt") == not_a_picture("notes.txt")
     expect read_file("notes.txt") == "my notes\n"
 
-    outcome = run_command("list --rank --out missing/a.svg")
-    expect outcome.exit_code == 3 and outcome.stdout == ""
+    for outcome in [
+      run_command("list --rank --out missing/a.svg"),
+      run_command("--rank --out missing/a.svg", input: two_defects),
+    ] {
+      expect outcome.exit_code == 3 and outcome.stdout == ""
+    }
   })
 }
 
 test "--rank --out - exits with 2, whatever the list holds" with scenarios {
-  list = each(footbridge, "span 1")
+  (source, list) = each(("", footbridge), ("", "span 1"), ("missing.txt", ""))
   with_tool(() => {
-    expect run_command("--rank --out -", input: list) == CommandResult {
+    expect run_command("{source} --rank --out -", input: list) == CommandResult {
       exit_code: 2,
       stderr: "loadpath: --rank and --out - can't both use standard output\n",
     }
@@ -296,6 +314,19 @@ fn ranking_of(lines: [Str]) -> CommandResult {
   CommandResult { stdout: "{lines.join("\n")}\n{picture.caution}\n" }
 }
 
+test "--rank reads - as standard input, and tidies the list's spaces and controls" with scenarios {
+  list = "\u{feff}span  West   end\r\npanel D on P,Q\r\npier Q on ground\u{c}pier P on ground\r\n"
+    + "\u{feff}finding P : scour\t<1 m> \u{1b}[2J\r\nfinding Q: crack #2: 3 mm\r\n"
+  with_tool(() => {
+    expect run_command("- --rank", input: list) == ranking_of([
+      "Rank 1, defect 1. Span West end, pier Q: crack #2: 3 mm",
+      "  No way around all the defects (1 panel): D",
+      "Rank 1, defect 2. Span West end, pier P: scour <1 m> \u{fffd}[2J",
+      "  No way around all the defects (1 panel): D",
+    ])
+  })
+}
+
 test "--only prints one entry, with the number and rank that it has among them all" with scenarios {
   with_tool(() => {
     expect run_command("--rank --only W", input: three_defects) == ranking_of([
@@ -313,6 +344,28 @@ test "--only prints one entry, with the number and rank that it has among them a
         "Rank 1, defect 1. Span 1, deck panel A: rut",
         "  No deck panel is above it.",
       ])
+  })
+}
+
+const two_defects = """
+  span 1
+  panel D on P Q
+  panel E on P R
+  pier P on ground
+  pier Q on ground
+  pier R on ground
+  finding P: scour
+  finding Q: crack
+
+  """
+
+test "--only prints a panel as orange because of a defect that isn't shown" with scenarios {
+  with_tool(() => {
+    expect run_command("--rank --only Q", input: two_defects) == ranking_of([
+      "Only defect 2 of 2 is shown.",
+      "Rank 2, defect 2. Span 1, pier Q: crack",
+      "  No way around all the defects (1 panel): D",
+    ])
   })
 }
 
@@ -371,6 +424,23 @@ test "a mistake in the list is reported before a wrong --only" with scenarios {
       "--only {name}",
       input: "span 1\npanel A on P\npier P on ground\nfinding R: scour\n",
     ) == CommandResult { exit_code: 1, stderr: "loadpath: line 4: no member is named R\n" }
+  })
+}
+
+test "--help prints the usage" with scenarios {
+  expected = """
+    usage: loadpath [options] [LIST]
+    Draws what rests on what in a bridge as an SVG, and shades all that's above each defect.
+      LIST            the spans, members and findings (default: standard input)
+      -o, --out FILE  where to save the picture (default: standard output) (- for standard input or output)
+      --rank          print the defects in order of rank, in place of the picture
+      --only NAME     show just this member's defect, with its usual number and rank
+      -h, --help
+
+    """
+  options = each("--help", "-h", "missing --rank --out - --help")
+  with_tool(() => {
+    expect run_command(options) == CommandResult { stdout: expected }
   })
 }
 

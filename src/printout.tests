@@ -41,6 +41,30 @@ test "a cap that two spans need outranks a bearing that one does" {
   expect_ranking(list, entries)
 }
 
+test "a hung span needs the bearing under the arm that it hangs on" {
+  list = """
+    span 1
+    panel A on Arm
+    beam Arm on B and ground
+    bearing B on P
+    span 2
+    panel H on Hung
+    beam Hung on J and East
+    bearing J on Arm
+    pier P on ground
+    pier East on ground
+    finding J: cracked
+    finding B: cracked
+    """
+  entries = """
+    Rank 1, defect 1. Span 1, bearing B: cracked
+      Needs it (2 panels): A, H
+    Rank 2, defect 2. Span 2, bearing J: cracked
+      Needs it (1 panel): H
+    """
+  expect_ranking(list, entries)
+}
+
 test "defects that are still tied share a rank" {
   list = """
     span 1
