@@ -1,8 +1,7 @@
-import ./listing
-import ./samples { Seeds, tangle, viaduct }
+import ./samples { Seeds, surveyed, tangle, viaduct }
 
 fn expect_tidy(list: Str) {
-  survey = Survey(listing.parse(list))
+  survey = surveyed(list)
   layout = arrange(survey)
   expect layout.tiles.flat_map(tile => tile.members).sorted()
     == List.filled_by(survey.bridge.members.size, id => Size(id))
@@ -29,7 +28,7 @@ test "each member has one tile, in its span and row, and no tiles overlap" (seed
 test "that holds for folded spans too" { expect_tidy(viaduct(12, [each("P0", "P5", "L12")])) }
 
 test "a fold's tiles and heading name its first and last" {
-  layout = arrange(Survey(listing.parse(viaduct(6))))
+  layout = arrange(surveyed(viaduct(6)))
   expect layout.columns.map(column => column.heading) == ["Span 1", "Spans 2 to 5", "Span 6"]
   expect layout.tiles
       .filter(tile => tile.column == 1)
@@ -38,13 +37,13 @@ test "a fold's tiles and heading name its first and last" {
 }
 
 test "a shared pier stands between the bearings that it carries" {
-  tiles = arrange(Survey(listing.parse(viaduct(2)))).tiles
+  tiles = arrange(surveyed(viaduct(2))).tiles
   centers = Map.of(tiles, tile => (tile.label, tile.center()))
   expect centers["R1"] < centers["P1"] < centers["L2"]
 }
 
 test "a strip of deck lines up with the panels above it" {
-  layout = arrange(Survey(listing.parse(viaduct(5, ["G3"]))))
+  layout = arrange(surveyed(viaduct(5, ["G3"])))
   for tile in layout.tiles {
     if tile.row == 0 {
       expect layout.deck[tile.members[0]] == Cell { x: tile.x, width: tile.width }
@@ -81,7 +80,7 @@ test "a shared pier's columns and footing are under their cap, and an abutment's
   column_count = each(1..=3)
   list = shared_cap(column_count, girder_count: each(1..=4), cap_span: each(1, 2))
   expect_tidy(list)
-  tiles = Map.of(arrange(Survey(listing.parse(list))).tiles, tile => (tile.label, tile))
+  tiles = Map.of(arrange(surveyed(list)).tiles, tile => (tile.label, tile))
   expect tiles["F"].center() == tiles["Cap"].center()
 
   // The cap is at its span's edge, so one column is right under it and the rest are close beside.
@@ -109,7 +108,7 @@ test "with room on both sides, columns are centered under their cap, and each ha
     pier FB on ground
     panel AVeryLongPanelThatMakesTheSpanWideEnoughForAll on West Cap East
     """
-  centers = Map.of(arrange(Survey(listing.parse(list))).tiles, tile => (tile.label, tile.center()))
+  centers = Map.of(arrange(surveyed(list)).tiles, tile => (tile.label, tile.center()))
   expect centers["A"] + centers["B"] == 2 * centers["Cap"]
   expect [centers["WestFooting"], centers["FA"], centers["FB"]]
     == [centers["West"], centers["A"], centers["B"]]

@@ -1,4 +1,3 @@
-import ./listing
 import ./model { Plan }
 import ./samples { Seeds, seed_supports, surveyed, tangle, viaduct }
 
@@ -58,7 +57,7 @@ test "with nothing folded, the lines are exactly the listed connections" (seeds:
 }
 
 fn expect_clear_paths(list: Str) {
-  survey = Survey(listing.parse(list))
+  survey = surveyed(list)
   grid = layout.arrange(survey)
   for link in connect(survey, grid) {
     for at in 1..link.path.size {
@@ -90,6 +89,6 @@ test "and where a fold's first span rests on a lower row than its others do" {
     for name in ["Left", "Middle", "P"] { list.add("pier {name}{n} on ground\n") }
   }
 
-  expect Survey(listing.parse(list)).folds[1].count == 2
+  expect surveyed(list).folds[1].count == 2
   expect_clear_paths(list)
 }

@@ -1,9 +1,11 @@
 // These tests run the real main on a simulated machine.
 import file_details
 import server/scenarios { CommandResult, check_all_or_nothing, read_file, run_command, write_file }
-import ./samples { surveyed }
+import ./samples { drawn }
 
 const footbridge = "span 1\npanel D on P\npier P on ground\nfinding P: scour\n"
+
+fn footbridge_picture() -> Text { drawn(footbridge) }
 
 fn with_tool(scene: fn()) {
   scenarios.run(main, autostart: false, files: [("list", footbridge)], scene)
@@ -17,7 +19,7 @@ fn not_a_picture(name: Str) -> CommandResult {
 }
 
 test "reads a file or standard input, and prints or saves the picture" with scenarios {
-  expected = picture.svg(Survey(listing.parse(footbridge)))
+  expected = footbridge_picture()
   with_tool(() => {
     expect run_command("list") == CommandResult { stdout: expected }
     expect run_command("", input: footbridge) == CommandResult { stdout: expected }
@@ -68,7 +70,7 @@ test "a file of findings is kept, and so is another bridge's list" with scenario
 
     expect run_command("south.txt -o bridge.svg") == CommandResult {}
     expect run_command("list -o bridge.svg") == CommandResult {}
-    expect read_file("bridge.svg") == picture.svg(Survey(listing.parse(footbridge)))
+    expect read_file("bridge.svg") == footbridge_picture()
   })
 }
 
@@ -107,7 +109,7 @@ test "a file is replaced just when it's empty or a picture, whatever --out calls
     outcome = run_command("list -o {out}")
     if contents.is_empty() or contents.starts_with("<svg") {
       expect outcome == CommandResult {}
-      expect read_through_links(out) == picture.svg(Survey(listing.parse(footbridge))).bytes
+      expect read_through_links(out) == footbridge_picture().bytes
     } else {
       expect outcome == not_a_picture(out)
       expect read_through_links("old") == contents and read_through_links(out) == contents
@@ -120,7 +122,7 @@ test "an empty file is replaced" with scenarios {
   with_tool(() => {
     make_old_file([])
     expect run_command("list -o {out}") == CommandResult {}
-    expect read_file("old") == picture.svg(Survey(listing.parse(footbridge)))
+    expect read_file("old") == footbridge_picture()
   })
 }
 
@@ -143,7 +145,7 @@ test "a picture that's as long as the list is replaced" with scenarios {
   with_tool(() => {
     write_file("a.svg", "<svg".pad_end(footbridge.size))
     expect run_command("{each("list", "")} -o a.svg", input: footbridge) == CommandResult {}
-    expect read_file("a.svg") == picture.svg(Survey(listing.parse(footbridge)))
+    expect read_file("a.svg") == footbridge_picture()
   })
 }
 
@@ -244,7 +246,7 @@ test "--rank prints the ranking in place of the picture, which --out still saves
   with_tool(() => {
     expect run_command("--rank", input: footbridge) == CommandResult { stdout: footbridge_ranking }
     expect run_command("list --rank --out a.svg") == CommandResult { stdout: footbridge_ranking }
-    expect read_file("a.svg") == picture.svg(Survey(listing.parse(footbridge)))
+    expect read_file("a.svg") == footbridge_picture()
   })
 }
 
@@ -377,9 +379,9 @@ test "--only prints or saves that defect's picture" with scenarios {
       "Rank 1, defect 3. Span 2, pier Q: scour; spall",
       "  Solely dependent (2 panels): C, D",
     ])
-    expect read_file("page.svg") == picture.svg(surveyed(three_defects, only: "Q"))
+    expect read_file("page.svg") == drawn(three_defects, only: "Q")
 
-    page = picture.svg(surveyed(three_defects, only: "C"))
+    page = drawn(three_defects, only: "C")
     expect run_command("list.txt --only C --out page.svg") == CommandResult {}
     expect read_file("page.svg") == page
     expect run_command("--only C list.txt") == CommandResult { stdout: page }

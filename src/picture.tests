@@ -1,11 +1,8 @@
 import ./lettering
-import ./listing
 import ./model { Model, Piece, Plan }
 import ./reading { Seen, read_back }
-import ./samples { Seeds, surveyed, tangle, viaduct }
+import ./samples { Seeds, drawn, surveyed, tangle, viaduct }
 import ./viewer { alone, shown }
-
-fn drawn(list: Str) -> Text { svg(Survey(listing.parse(list))) }
 
 // Reads a picture back, and returns the names of the members that have this shade.
 fn names_shaded(picture: Str, shade: Str) -> List<Text> {
@@ -46,7 +43,7 @@ test "adding and changes neither what's red nor what's shaded" (seeds: Seeds) {
 }
 
 test "each member is drawn once, in the color for its dependence" (seeds: Seeds) {
-  survey = Survey(listing.parse(tangle(seeds)))
+  survey = surveyed(tangle(seeds))
   picture = svg(survey)
   for shade in ink.Shade.all {
     var expected = List<Text>()
@@ -360,7 +357,7 @@ fn expect_all_in_view(picture: Str) {
 
 fn expect_true_picture(bridge: Model) {
   only = bridge.only.map(defect => bridge.name_of(defect))
-  picture = svg(surveyed(bridge.list(), only))
+  picture = drawn(bridge.list(), only)
   expect_all_in_view(picture)
   seen = read_back(picture)
   expect_true_counts(bridge, seen)
@@ -399,7 +396,7 @@ test "all that one defect's page says of a tangled bridge is true" (seeds: Seeds
 
 test "a defect that isn't shown still leaves no way around, and keeps its span out of a fold" {
   list = viaduct(9, ["L2", "R2", "G6"])
-  picture = svg(surveyed(list, only: "R2"))
+  picture = drawn(list, only: "R2")
   expect names_shaded(picture, "no_way_around") == ["D2", "G2"]
   expect names_shaded(picture, each("sole", "needed", "other_route")) == []
   expect read_back(picture).inventory == read_back(drawn(list)).inventory
@@ -409,7 +406,7 @@ test "a defect that isn't shown still leaves no way around, and keeps its span o
 test "one defect's page doesn't say that every damaged member has a frame" {
   list = viaduct(2, ["L1", "R2"])
   expect drawn(list).contains("A damaged member has a heavy frame")
-  picture = svg(surveyed(list, only: "R2"))
+  picture = drawn(list, only: "R2")
   expect picture.contains("Defect 2 has a heavy frame") and picture.contains("are not marked")
   expect not picture.contains(each("A damaged member has a heavy frame", "Not above any defect"))
 }

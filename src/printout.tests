@@ -1,4 +1,3 @@
-import ./listing
 import ./model { Model, Plan }
 import ./reading { read_back }
 import ./samples { Seeds, surveyed, viaduct }
@@ -6,7 +5,7 @@ import ./samples { Seeds, surveyed, viaduct }
 const last_line =
   "This shows listed routes only. It does not judge whether any route is strong enough.\n"
 
-fn printed(list: Str) -> Text { text(Survey(listing.parse(list))) }
+fn printed(list: Str) -> Text { text(surveyed(list)) }
 
 fn expect_ranking(list: Str, entries: Str) { expect printed(list) == "{entries}\n{last_line}" }
 
@@ -182,7 +181,7 @@ test "a control character isn't printed, but markup and direction marks are" {
 // The printed lines are the model's, and the picture has the same words, with each number in a
 // disc.
 fn expect_true_ranking(bridge: Model) {
-  survey = Survey(listing.parse(bridge.list()))
+  survey = surveyed(bridge.list())
   entries = bridge.ranked().map(defect => bridge.entry(defect).join("\n  ") + "\n").join("")
   expect text(survey)
     == if entries.is_empty() {

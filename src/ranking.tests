@@ -1,4 +1,4 @@
-import ./listing
+import ./samples { surveyed }
 
 // Gives each damaged pier this many red, "Needs it", orange and yellow panels, and returns each
 // entry's rank and number. The orange panels rest on a last defect too, which is left out.
@@ -12,7 +12,7 @@ fn ranks(counts: [[Int; 4]]) -> List<(Int, Int)> {
   }
 
   list.add("pier Last on ground\nfinding Last: scour\n")
-  entries(Survey(listing.parse(list)))
+  entries(surveyed(list))
     .filter(entry => entry.number <= counts.size)
     .map(entry => (entry.rank, entry.number))
 }

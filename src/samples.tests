@@ -1,6 +1,7 @@
 // Bridges for the other modules' tests.
 import ./bridge { Bridge, Kind, MemberId }
 import ./listing
+import ./picture
 import ./survey { Survey }
 
 pub fn id_of(bridge: Bridge, name: Str) -> MemberId {
@@ -15,6 +16,8 @@ pub fn surveyed(list: Str, only: Str? = none) -> Survey {
   if not bridge.members[defect].is_damaged() { panic("{name} has no finding") }
   Survey(bridge, only: defect)
 }
+
+pub fn drawn(list: Str, only: Str? = none) -> Text { picture.svg(surveyed(list, only)) }
 
 // A generated member. Each support counts back through the members before it, and past them is the
 // ground, so any kind may rest on any other, in any span, but never in a circle.

@@ -1,8 +1,7 @@
-import ./listing
-import ./samples { id_of, viaduct }
+import ./samples { id_of, surveyed, viaduct }
 
 test "defects are numbered along the bridge, and a member has a mark for each one below it" {
-  survey = Survey(listing.parse(viaduct(4, ["P2", "G2", "L2", "G2"])))
+  survey = surveyed(viaduct(4, ["P2", "G2", "L2", "G2"]))
   expect survey.defects.map(id => survey.bridge.members[id].name) == ["G2", "L2", "P2"]
   expect survey.defect_number(id_of(survey.bridge, "D2")) is none
   expect survey.marks(id_of(survey.bridge, "D2")) == [
@@ -15,6 +14,6 @@ test "defects are numbered along the bridge, and a member has a mark for each on
 }
 
 test "the totals count the folded spans" {
-  survey = Survey(listing.parse(viaduct(10)))
+  survey = surveyed(viaduct(10))
   expect Kind.all.map(kind => survey.total(kind)) == [10, 10, 20, 11]
 }
