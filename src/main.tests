@@ -11,6 +11,48 @@ fn with_tool(scene: fn()) {
   scenarios.run(main, autostart: false, files: [("list", footbridge)], scene)
 }
 
+// What a test can do to the machine's disk, beyond writing files.
+type DiskChange =
+  | symlink(target: Path, at: Path)
+  | hard_link(target: Path, at: Path)
+  | write_only(Path)
+  | ignore_modes  // Any file can be read from then on, as it can by root.
+  | deny(Text)    // The name can't be used at all.
+
+fn change_disk(changes: [DiskChange]) {
+  scenarios.main_host().edit_disk(disk => {
+    with Fs, Disk, FileInfo, FileControl = edit disk {
+      for change in changes {
+        match change {
+          :symlink(target, at) => file_details.make_symlink(target, at)
+          :hard_link(target, at) => file_details.make_hard_link(target, at)
+          :write_only(file) => file_details.chmod(file, 0o200)
+          :ignore_modes => Fs.ignores_modes = true
+          :deny(name) => Fs.denied.push(name)
+        }
+      }
+    }
+  })
+}
+
+// Gives a file the other names "soft", "softer" and "hard".
+fn link_to(file: Path) {
+  change_disk([:symlink(file, "soft"), :symlink("soft", "softer"), :hard_link(file, "hard")])
+}
+
+// Unlike read_file, this finds a file by any of its names.
+fn read_through_links(name: Str) -> List<u8> {
+  var contents = List<u8>()
+  scenarios.main_host().edit_disk(disk => {
+    with Fs, Disk, FileInfo, FileControl = edit disk {
+      file = io.open("./{name}")
+      contents = file.read_exact(0, file.size()) else panic("the file shrank")
+    }
+  })
+
+  contents
+}
+
 fn not_a_picture(name: Str) -> CommandResult {
   CommandResult {
     exit_code: 2,
@@ -45,13 +87,7 @@ test "the list is kept, however it comes in and whatever --out calls it" with sc
   source = each("list", "./list", "soft", "hard", "-", "")
   out = each("list", "./list", "soft", "hard")
   with_tool(() => {
-    scenarios.main_host().edit_disk(disk => {
-      with Fs, Disk, FileInfo, FileControl = edit disk {
-        file_details.make_symlink("list", "soft")
-        file_details.make_hard_link("list", "hard")
-      }
-    })
-
+    link_to("list")
     expect run_command("{source} -o {out}", input: footbridge) == not_a_picture(out)
     expect read_file("list") == footbridge
   })
@@ -74,29 +110,9 @@ test "a file of findings is kept, and so is another bridge's list" with scenario
   })
 }
 
-// Gives the file "old" these contents, and the other names "soft", "softer" and "hard".
 fn make_old_file(contents: [u8]) {
   write_file("old", contents)
-  scenarios.main_host().edit_disk(disk => {
-    with Fs, Disk, FileInfo, FileControl = edit disk {
-      file_details.make_symlink("old", "soft")
-      file_details.make_symlink("soft", "softer")
-      file_details.make_hard_link("old", "hard")
-    }
-  })
-}
-
-// Unlike read_file, this finds a file by any of its names.
-fn read_through_links(name: Str) -> List<u8> {
-  var contents = List<u8>()
-  scenarios.main_host().edit_disk(disk => {
-    with Fs, Disk, FileInfo, FileControl = edit disk {
-      file = io.open("./{name}")
-      contents = file.read_exact(0, file.size()) else panic("the file shrank")
-    }
-  })
-
-  contents
+  link_to("old")
 }
 
 test "a file is replaced just when it's empty or a picture, whatever --out calls it" (
@@ -131,12 +147,9 @@ test "a file that can be written but not read is kept, and exits with 3" with sc
   out = each("old", "soft")
   with_tool(() => {
     make_old_file(contents)
-    scenarios.main_host().edit_disk(disk => {
-      with Fs, Disk, FileInfo, FileControl = edit disk { file_details.chmod("old", 0o200) }
-    })
-
+    change_disk([:write_only("old")])
     expect run_command("list -o {out}").exit_code == 3
-    scenarios.main_host().edit_disk(disk => { disk.ignores_modes = true })
+    change_disk([:ignore_modes])
     expect read_file("old") == contents
   })
 }
@@ -160,11 +173,7 @@ test "a picture that can't be saved exits with 3" with scenarios {
   source = each("list", "")
   out = each("missing/a.svg", "list/a.svg", ".", "forbidden", "loop")
   with_tool(() => {
-    scenarios.main_host().edit_disk(disk => {
-      with Fs, Disk, FileInfo, FileControl = edit disk { file_details.make_symlink("loop", "loop") }
-      disk.denied = ["forbidden"]
-    })
-
+    change_disk([:symlink("loop", "loop"), :deny("forbidden")])
     expect run_command("{source} -o {out}", input: footbridge).exit_code == 3
   })
 }
@@ -173,7 +182,7 @@ test "a list that can't be read exits with 2, wherever the picture would go" wit
   source = each("missing", "list/x", ".", "forbidden")
   out = each("-", "list", "a.svg", "missing/a.svg")
   with_tool(() => {
-    scenarios.main_host().edit_disk(disk => { disk.denied = ["forbidden"] })
+    change_disk([:deny("forbidden")])
     expect run_command("{source} -o {out}").exit_code == 2
   })
 }
