@@ -1,50 +1,42 @@
 import ./lettering
 import ./model { Model, Piece, Plan }
-import ./reading { Seen, read_back }
+import ./svg_reader { Seen, read_back }
 import ./samples { Seeds, drawn, surveyed, tangle, viaduct }
 import ./viewer { alone, shown }
 
-// Reads a picture back, and returns the names of the members that have this shade.
-fn names_shaded(picture: Str, shade: Str) -> List<Text> {
-  var names = List<Text>()
-  for line in picture.lines() {
-    rest = line.strip_prefix("<g class=\"member {shade}\"><title>") else continue
-    for entry in rest.cut('<').0.split(';') { names.push(entry.trim().cut(' ').0) }
-  }
-
-  names.sorted()
-}
-
 test "everything above a defect is shaded, in both spans that share it" {
-  picture = drawn(viaduct(6, ["P3"]))
-  expect names_shaded(picture, "sole") == ["L4", "R3"]
-  expect names_shaded(picture, "other_route") == ["D3", "D4", "G3", "G4"]
-  expect names_shaded(picture, "no_way_around") == []
+  seen = read_back(drawn(viaduct(6, ["P3"])))
+  expect seen.names_shaded("sole") == ["L4", "R3"]
+  expect seen.names_shaded("other_route") == ["D3", "D4", "G3", "G4"]
+  expect seen.names_shaded("no_way_around") == []
 }
 
 test "a span with both ends damaged isn't shown as having a way around" {
-  picture = drawn(viaduct(3, ["L2", "R2"]))
-  expect names_shaded(picture, "no_way_around") == ["D2", "G2"]
-  expect names_shaded(picture, each("sole", "other_route")) == []
+  seen = read_back(drawn(viaduct(3, ["L2", "R2"])))
+  expect seen.names_shaded("no_way_around") == ["D2", "G2"]
+  expect seen.names_shaded(each("sole", "other_route")) == []
 }
 
 test "a cracked cap under two spans is needed by both, if their beams need both ends" {
-  picture = drawn(viaduct(4, ["P2"]).replace("L2 R2", "L2 and R2").replace("L3 R3", "L3 and R3"))
-  expect names_shaded(picture, "sole") == ["L3", "R2"]
-  expect names_shaded(picture, "needed") == ["D2", "D3", "G2", "G3"]
-  expect names_shaded(picture, each("no_way_around", "other_route")) == []
-  expect not read_back(picture).lines.any(line => line.is_dashed)
+  seen =
+    read_back(drawn(viaduct(4, ["P2"]).replace("L2 R2", "L2 and R2").replace("L3 R3", "L3 and R3")))
+  expect seen.names_shaded("sole") == ["L3", "R2"]
+  expect seen.names_shaded("needed") == ["D2", "D3", "G2", "G3"]
+  expect seen.names_shaded(each("no_way_around", "other_route")) == []
+  expect not seen.lines.any(line => line.is_dashed)
 }
 
 test "adding and changes neither what's red nor what's shaded" (seeds: Seeds) {
-  (with_and, without) = (drawn(tangle(seeds)), drawn(tangle(seeds).replace(" and ", " ")))
+  with_and = read_back(drawn(tangle(seeds)))
+  without = read_back(drawn(tangle(seeds).replace(" and ", " ")))
   shade = each("sole", "unshaded")
-  expect names_shaded(with_and, shade) == names_shaded(without, shade)
+  expect with_and.names_shaded(shade) == without.names_shaded(shade)
 }
 
 test "each member is drawn once, in the color for its dependence" (seeds: Seeds) {
   survey = surveyed(tangle(seeds))
   picture = svg(survey)
+  seen = read_back(picture)
   for shade in ink.Shade.all {
     var expected = List<Text>()
     for id, member in survey.bridge.members {
@@ -57,7 +49,7 @@ test "each member is drawn once, in the color for its dependence" (seeds: Seeds)
       if name == shade.name { expected.push(member.name) }
     }
 
-    expect names_shaded(picture, shade.name) == expected.sorted()
+    expect seen.names_shaded(shade.name) == expected.sorted()
     for line in picture.lines() {
       if line.contains("member {shade.name}\"") {
         // The box behind the name is the last shape before the first text.
@@ -71,7 +63,7 @@ test "a fold shows its count, and still names all of its members" {
   picture = drawn(viaduct(10))
   expect picture.count("class=\"column\"") == 3
   expect picture.contains(">× 8 alike<")
-  expect names_shaded(picture, "unshaded").size == 51
+  expect read_back(picture).names_shaded("unshaded").size == 51
 }
 
 test "a member that has and gets a sign, and pointing at it shows its groups" {
@@ -98,14 +90,6 @@ test "the heading adds up the folds, and the picture says what it doesn't judge"
     .contains(">1 span: 0 deck panels, 0 beams, 0 bearings, 1 pier.<")
 }
 
-// The text of the section on findings, a line for each piece.
-fn findings_text(list: Str) -> List<Text> {
-  (_, some(section)) =
-    drawn(list).cut_text("What the deck depends on") else panic("no such section")
-  pieces: List<Text> = section.split('>').map(piece => "{piece.cut('<').0.trim()}")
-  pieces.filter(piece => not piece.is_empty() and piece != caution)
-}
-
 test "each defect lists the panels that depend on it, and shows them on a strip" {
   list = """
     span A
@@ -122,7 +106,7 @@ test "each defect lists the panels that depend on it, and shows them on a strip"
     finding G3: bent
     finding G1: rusty
     """
-  expect findings_text(list) == [
+  expect read_back(drawn(list)).entry_texts() == [
     "1",
     "Rank 1, defect 1. Span A, beam G1: cracked; rusty",
     "Solely dependent (1 panel): Edge",
@@ -345,7 +329,7 @@ fn expect_true_strips(bridge: Model, seen: Seen) {
 
 // Nothing is cut off at the picture's edge, or drawn over another section or a line of prose.
 fn expect_all_in_view(picture: Str) {
-  (whole, shapes) = reading.read_page(picture)
+  (whole, shapes) = svg_reader.read_page(picture)
   for at, shape in shapes {
     expect whole.encloses(shape.area)
     expect shapes[..at].all(other => {
@@ -396,11 +380,11 @@ test "all that one defect's page says of a tangled bridge is true" (seeds: Seeds
 
 test "a defect that isn't shown still leaves no way around, and keeps its span out of a fold" {
   list = viaduct(9, ["L2", "R2", "G6"])
-  picture = drawn(list, only: "R2")
-  expect names_shaded(picture, "no_way_around") == ["D2", "G2"]
-  expect names_shaded(picture, each("sole", "needed", "other_route")) == []
-  expect read_back(picture).inventory == read_back(drawn(list)).inventory
-  expect read_back(picture).tiles.filter_map(tile => tile.number) == ["2"]
+  seen = read_back(drawn(list, only: "R2"))
+  expect seen.names_shaded("no_way_around") == ["D2", "G2"]
+  expect seen.names_shaded(each("sole", "needed", "other_route")) == []
+  expect seen.inventory == read_back(drawn(list)).inventory
+  expect seen.tiles.filter_map(tile => tile.number) == ["2"]
 }
 
 test "one defect's page doesn't say that every damaged member has a frame" {
@@ -428,7 +412,7 @@ test "an entry's parts stand from left to right, and each reads in its own direc
   list = "span 1\npanel א1 on ז1\npanel ב2 on ז1\nbearing ז1 on ground\n"
     + "finding ז1: ראו תמונה 12\nfinding ז1: סדק\n"
   (name, photo, crack) = (alone("ז1"), alone("ראו תמונה 12"), alone("סדק"))
-  expect findings_text(list)[1..3].map(line => shown(line)) == [
+  expect read_back(drawn(list)).entry_texts()[1..3].map(line => shown(line)) == [
     "Rank 1, defect 1. Span 1, bearing {name}: {photo}; {crack}",
     "Solely dependent (2 panels): {alone("א1")}, {alone("ב2")}",
   ]
@@ -479,7 +463,7 @@ fn expect_own_directions(first: [Scrap], second: [Scrap]) {
     finding {d}: {one}
     finding {d}: {two}
     """
-  expect findings_text(list)[1..3].map(line => shown(line)) == [
+  expect read_back(drawn(list)).entry_texts()[1..3].map(line => shown(line)) == [
     "Rank 1, defect 1. Span {alone(two)}, pier {alone(d)}: {alone(one)}; {alone(two)}",
     "Another listed route meets no defect (2 panels): {alone(a)}, {alone(b)}",
   ]
@@ -551,8 +535,9 @@ test "that holds on each line of an entry that's wrapped" (first: Scraps, second
   (name, gap) = (name_of(second, 1), each(" ", ""))
   one = phrase_of(first) + "{gap}{phrase_of(second)}{gap}1".repeat(40)
   two = phrase_of(second) + "{gap}{phrase_of(first)}{gap}2".repeat(40)
-  pieces =
-    findings_text("span 1\npier {name} on ground\nfinding {name}: {one}\nfinding {name}: {two}")
+  pieces = read_back(
+    drawn("span 1\npier {name} on ground\nfinding {name}: {one}\nfinding {name}: {two}")
+  ).entry_texts()
   expect_wrapped_in_order(pieces[1..pieces.size - 1], [
     "Rank 1, defect 1. Span 1, pier ",
     name,

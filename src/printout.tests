@@ -1,5 +1,5 @@
 import ./model { Model, Plan }
-import ./reading { read_back }
+import ./svg_reader { read_back }
 import ./samples { Seeds, surveyed, viaduct }
 
 const last_line =

@@ -1,5 +1,6 @@
 // Reads an SVG back as a person would: by its shapes, its words and its key.
 import ./lettering
+import ./picture
 
 // A tag with its attributes, and the text that follows it.
 data Element { tag: Text, text: Text }
@@ -45,6 +46,7 @@ pub data SeenColumn { area: Area, heading: Text, count: Text? }
 pub data SeenTile {
   tooltip: Text,
   names: List<Text>,  // These are from the tooltip.
+  shade: Text,        // This is from the group's class.
   area: Area,
   face: Chip,
   last_label: Text?,
@@ -66,12 +68,23 @@ pub data Seen {
   lines: List<SeenLine>,
   findings: Text,  // All the words from that section's heading down, except on the strips.
   strips: List<List<Chip>>,
+  foot: List<Text>,  // Each piece of text from that heading down, with those on the strips.
+}
+
+pub fn Seen.names_shaded(self, shade: Str) -> List<Text> {
+  @tiles.filter(tile => tile.shade == shade).flat_map(tile => tile.names).sorted()
+}
+
+// Each entry's number, its lines and the names on its strip, in order.
+pub fn Seen.entry_texts(self) -> List<Text> {
+  expect @foot.first() == "What the deck depends on" and @foot.last() == picture.caution
+  @foot[1..@foot.size - 1]
 }
 
 pub fn read_back(svg: Str) -> Seen {
   (head, some(rest)) = svg.cut_text("<g class=\"column\">") else panic("there's no column")
   key = read_key(rest)
-  tiles = groups(svg, "member").map(source => read_tile(source, key))
+  tiles = drawn_as(svg, "member").map(source => read_tile(source, key))
   ground = first_area(line_with(svg, ">GROUND<")).top
   (_, some(from_key)) = svg.cut_text(">Not above ") else panic("there's no key")
   (_, some(foot)) = from_key.cut_text("<g font-weight=\"bold\">") else panic("no heading follows")
@@ -80,7 +93,7 @@ pub fn read_back(svg: Str) -> Seen {
     title: texts(headings[1])[0],
     inventory: texts(headings[1])[1..].join(" "),
     notice: headings.get(2).map(source => texts(source).join(" ")),
-    columns: groups(svg, "column").map(source => read_column(source)),
+    columns: drawn_as(svg, "column").map(source => read_column(source)),
     tiles,
     lines: svg.lines()
       .filter(line => line.starts_with("<path"))
@@ -89,7 +102,8 @@ pub fn read_back(svg: Str) -> Seen {
       .filter(line => not line.starts_with("<g class=\"deck"))
       .flat_map(line => texts(line))
       .join(" "),
-    strips: groups(svg, "deck").map(source => chips(source, key)),
+    strips: drawn_as(svg, "deck").map(source => chips(source, key)),
+    foot: texts(foot),
   }
 }
 
@@ -148,8 +162,8 @@ fn Element.extent(self) -> Area? {
   Area { left, top: baseline - size, right: left + width, bottom: baseline }
 }
 
-// Each group of a class is on a line of its own.
-fn groups(svg: Str, class: Str) -> List<Text> {
+// Returns the SVG's groups that have this class, each of which is on a line of its own.
+fn drawn_as(svg: Str, class: Str) -> List<Text> {
   svg.lines().filter(line => line.starts_with("<g class=\"{class}")).map(line => "{line}")
 }
 
@@ -214,6 +228,7 @@ fn read_tile(source: Str, key: Key) -> SeenTile {
   SeenTile {
     tooltip,
     names: tooltip.split(';').map(entry => "{entry.trim().cut(' ').0}"),
+    shade: elements(body)[0].get("class").trim_prefix("member "),
     // A fold's face is on top of a stack of boxes, and any other tile's marks hang below its face.
     area: Area { ..all[0].area, bottom: max(all[0].area.bottom, first_area(body).bottom) },
     face: all[0],
