@@ -107,12 +107,24 @@ pub fn read_back(svg: Str) -> Seen {
   }
 }
 
+// Nothing is cut off at the picture's edge, or drawn over another section or a line of prose.
+pub fn expect_all_in_view(svg: Str) {
+  (whole, shapes) = read_page(svg)
+  for at, shape in shapes {
+    expect whole.encloses(shape.area)
+    expect shapes[..at].all(other => {
+      (shape.section is not none and other.section == shape.section)
+        or not other.area.overlaps(shape.area)
+    })
+  }
+}
+
 // Where a box or a line of text is on the page. `section` is the same for all that's in one
 // section's group, and is none for prose.
-pub data Shape { area: Area, section: Int? }
+data Shape { area: Area, section: Int? }
 
 // Returns the area of the whole picture, and each shape on it apart from its background.
-pub fn read_page(svg: Str) -> (Area, List<Shape>) {
+fn read_page(svg: Str) -> (Area, List<Shape>) {
   all = elements(svg)
   page = Area { left: 0, top: 0, right: all[0].number("width"), bottom: all[0].number("height") }
 
