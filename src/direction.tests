@@ -88,7 +88,7 @@ test "each name and finding keeps its place, and reads as it would alone" (
   expect_own_directions(first, second)
 }
 
-test "that holds for every pair of scraps" {
+test "for every pair of scraps, each name and finding keeps its place and its direction" {
   first = each(Scrap.all)
   for second in Scrap.all { expect_own_directions([first, second], [second]) }
 }
@@ -126,7 +126,10 @@ fn expect_wrapped_in_order(lines: [Text], texts: [Text]) {
   expect done == places.size
 }
 
-test "that holds on each line of an entry that's wrapped" (first: Scraps, second: Scraps) {
+test "each name and finding keeps its place and its direction on every line of a wrapped entry" (
+  first: Scraps,
+  second: Scraps,
+) {
   (name, gap) = (name_of(second, 1), each(" ", ""))
   one = phrase_of(first) + "{gap}{phrase_of(second)}{gap}1".repeat(40)
   two = phrase_of(second) + "{gap}{phrase_of(first)}{gap}2".repeat(40)

@@ -13,7 +13,7 @@ test "the middle of an undamaged viaduct folds" {
   expect counts(viaduct(10)) == [1, 8, 1]
 }
 
-test "so does one whose beams need both ends, apart from a span whose beam doesn't" {
+test "a viaduct whose beams need both ends folds, apart from a span whose beam doesn't" {
   list = viaduct(10).replace(" R", " and R").replace("bearing and", "bearing")
   expect counts(list) == [1, 8, 1]
   expect counts(list.replace("L5 and R5", "R5 and L5")) == [1, 8, 1]

@@ -25,7 +25,9 @@ test "each member has one tile, in its span and row, and no tiles overlap" (seed
   expect_tidy(tangle(seeds))
 }
 
-test "that holds for folded spans too" { expect_tidy(viaduct(12, [each("P0", "P5", "L12")])) }
+test "each member of a folded viaduct has one tile, in its span and row, and no tiles overlap" {
+  expect_tidy(viaduct(12, [each("P0", "P5", "L12")]))
+}
 
 test "a fold's tiles and heading name its first and last" {
   layout = arrange(surveyed(viaduct(6)))

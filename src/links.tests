@@ -78,11 +78,11 @@ test "a line goes down, and never passes behind a tile" (seeds: Seeds) {
   expect_clear_paths(tangle(seeds))
 }
 
-test "that holds for folded spans too" (plan: Plan) {
+test "with folded spans, a line goes down, and never passes behind a tile" (plan: Plan) {
   expect_clear_paths(model.of_plan(plan).list())
 }
 
-test "and where a fold's first span rests on a lower row than its others do" {
+test "no line passes behind a tile where a fold's first span rests on a lower row than its others" {
   var list = "span 0\npier Wall on Footing\npier Footing on ground\n"
   for n in 1..=3 {
     list.add("span {n}\nbeam G{n} on {if n == 1 { "Footing" } else { "P{n - 1}" }}\n")

@@ -211,7 +211,7 @@ test "a line is refused just when it has a finding past its start" (scraps: Scra
   expect_run_on_rule(scraps)
 }
 
-test "that holds for every order of a few scraps" {
+test "in every order of a few scraps, a line is refused just when it has a finding past its start" {
   count = Scrap.all.size
   for code in 0..count.pow(4) {
     expect_run_on_rule(List.filled_by(4, at => Scrap.all[code / count.pow(at) % count]))
@@ -279,7 +279,7 @@ test "a faulty member is blamed, and not the lines that count on it" {
     .starts_with("5: expected")
 }
 
-test "so is one whose kind has two words" {
+test "a member whose kind has two words is blamed, and not the line that rests on it" {
   expect refusal_of("span 1; beam G on Cap; pier cap Cap on ground")
     == "3: expected pier NAME on SUPPORT..."
 }
@@ -417,7 +417,7 @@ test "a list is refused at its first wrong line, and accepted if it has none" (l
   expect_first_mistake(each(List<Line>(), [:span(:a), :member(:a, [none])]) + lines)
 }
 
-test "that holds for every order of a few lines" {
+test "in every order of a few lines, a list is refused at its first wrong one, or else accepted" {
   choices: List<Line> = [
     :title,
     :span(:a),

@@ -491,7 +491,7 @@ test "any option that's given twice exits with 2, before the list is read" with 
   })
 }
 
-test "that covers every option that --help lists" with scenarios {
+test "every option that --help lists is in the test of repeated options" with scenarios {
   with_tool(() => {
     listed = run_command("--help").stdout
       .lines()

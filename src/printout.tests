@@ -203,7 +203,9 @@ test "the ranking of a tangled bridge is true, and agrees with the picture" (see
   expect_true_ranking(model.of_seeds(seeds))
 }
 
-test "so is that of a bridge with repeated spans" (plan: Plan) {
+test "the ranking of a bridge with repeated spans is true, and agrees with the picture" (
+  plan: Plan,
+) {
   expect_true_ranking(model.of_plan(plan))
 }
 

@@ -23,7 +23,7 @@ test "names, and the order of kinds and of supports, make no difference" {
   expect letters([plain, other]) == "aa"
 }
 
-test "any difference in members or connections does" {
+test "spans don't match if they differ in any member or connection" {
   other = each(
     "panel d on g; beam g on p; beam h on q; pier p on ground; pier q on ground",
     "panel d on g h; beam g on p; beam h on p; pier p on ground; pier q on ground",
