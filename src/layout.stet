@@ -259,7 +259,7 @@ fn axis_of(tiles: [Tile], axes: Map<Size, Int>, pattern: [Role], at: Size) -> In
       pattern.partition_point(role => Int(role.kind) < Int(place.kind)) + place.position
     )
   )
-  if loads is [only] { return tiles[only].center() }
+  if loads is [load] { return tiles[load].center() }
   loads.sum(load => axes.get(load) else tiles[load].center()) / loads.size
 }
 

@@ -149,7 +149,7 @@ fn tone(survey: Survey, id: MemberId, support: MemberId?) -> Tone {
   exposure = survey.exposures[below]
   if not is_damaged and exposure.dependence() is none { return clear }
 
-  if survey.only is some(defect) {
+  if survey.only_defect is some(defect) {
     proof routes.marks_follow_routes(survey.bridge, survey.exposures, below)
     proof routes.routes_by_support_through(survey.bridge, id, below, defect)
     if below == defect { return :to_defect }
@@ -202,7 +202,7 @@ spec fn is_listed(members: [Member], id: MemberId, support: MemberId?) -> Bool {
 
 // Whether what the key says of this tone is true of the routes from a member by way of a support.
 spec fn is_tone_of(survey: Survey, id: MemberId, support: MemberId?, line_tone: Tone) -> Bool {
-  match survey.only {
+  match survey.only_defect {
     some(defect) => is_tone_for_one(survey.bridge.members, id, support, defect, line_tone)
     none => is_tone_for_all(survey.bridge.members, id, support, line_tone)
   }

@@ -66,15 +66,15 @@ fn main() -> u8 {
     return report(1, "line {line}: {mistake.message}")
   }
 
-  var only: MemberId? = none
+  var only_defect: MemberId? = none
   if options.only?.text() is some(name) {
     id = bridge.members.find_where(member => member.name == name)
       else return report(2, "no member is named {name}")
     if not bridge.members[id].is_damaged() { return report(2, "{name} has no finding") }
-    only = id
+    only_defect = id
   }
 
-  survey = Survey(bridge, only)
+  survey = Survey(bridge, only_defect)
   if out is not none or not prints_ranking {
     // A large picture takes seconds to draw, so the file is looked at only just before it's
     // replaced.

@@ -15,9 +15,9 @@ pub data Piece {
 
 pub fn Piece.groups(self) -> List<List<Int?>> { grouped(@supports, @ands) }
 
-// The pieces are listed by span, and in this order within each. `only` is the one defect that's
-// shown, or none if they all are.
-pub data Model { pieces: List<Piece>, only: Int? = none }
+// The pieces are listed by span, and in this order within each. `only_defect` is none if all the
+// defects are shown.
+pub data Model { pieces: List<Piece>, only_defect: Int? = none }
 
 // One design that's repeated along a bridge, so that spans fold, with a few exceptions.
 pub data Plan { design: Design, span_count: SpanCount, damage: Spots, extra: ExtraJoints }
@@ -107,7 +107,7 @@ pub fn Model.name_of(self, support: Int?) -> Text {
 pub fn Model.defects(self) -> List<Int> { @listed().filter(at => @pieces[at].is_damaged) }
 
 pub fn Model.shows(self, defect: Int) -> Bool {
-  @pieces[defect].is_damaged and (@only is none or @only == defect)
+  @pieces[defect].is_damaged and (@only_defect is none or @only_defect == defect)
 }
 
 // Every route down from a piece, without the piece itself.
@@ -153,7 +153,10 @@ pub fn Model.worst_verdict(self, start: Int) -> Verdict {
 
 // On one defect's page, a white member may be above another.
 pub fn Model.shade_meaning(self, verdict: Verdict) -> Text {
-  if verdict is :not_above and @only is some(defect) { return "Not above defect {@number(defect)}" }
+  if verdict is :not_above and @only_defect is some(defect) {
+    return "Not above defect {@number(defect)}"
+  }
+
   verdict.in_key
 }
 
@@ -161,7 +164,7 @@ pub fn Model.shade_meaning(self, verdict: Verdict) -> Text {
 pub fn Model.line_meaning(self, start: Int, support: Int?) -> Text {
   routes = @routes_by(support)
   damaged = routes.count(route => @meets_defect(route))
-  if @only is some(defect) and (damaged > 0 or @worst_verdict(start) is not :has_clear) {
+  if @only_defect is some(defect) and (damaged > 0 or @worst_verdict(start) is not :has_clear) {
     name = "defect {@number(defect)}"
     through = routes.count(route => route.has(defect))
     if through == 0 {

@@ -49,9 +49,9 @@ pub fn svg(survey: Survey) -> Text {
   document.xml()
 }
 
-// `only` is the number of the one defect that's shown, or none if they all are.
-fn marks_note(only: Int?) -> Text {
-  if only is some(number) {
+// `only_number` is the number of the one defect that's shown, or none if they all are.
+fn marks_note(only_number: Int?) -> Text {
+  if only_number is some(number) {
     """
       Defect {number} has a heavy frame, and its number is under the name of each member that is above it. Any other defects are not marked, so a member with no frame may still be damaged, and a white one may be above damage. They still count wherever this page says “a defect”, “no defect” or “all the defects”.
       """

@@ -50,7 +50,7 @@ fn expect_true_counts(bridge: Model, seen: Seen) {
   )
   expect seen.inventory
     == "{bridge.span_count().with_noun("span", "spans")}{sum}: {totals.join(", ")}."
-  expect seen.notice == bridge.only.map(
+  expect seen.notice == bridge.only_defect.map(
     defect => "Only defect {bridge.number(defect)} of {bridge.defects().size} is shown."
   )
 }
@@ -59,7 +59,7 @@ fn tooltip_of(bridge: Model, piece: Piece) -> Text {
   groups = piece.groups().map(
     group => group.sorted_by(support => support is none).map(support => bridge.name_of(support))
   )
-  if groups is [only] { return "{piece.name} on {only.join(", ")}" }
+  if groups is [group] { return "{piece.name} on {group.join(", ")}" }
   choices = groups.map(names => if names is [name] { name } else { "({names.join(" or ")})" })
   "{piece.name} on {choices.join(" and ")}"
 }
@@ -184,7 +184,7 @@ fn expect_true_strips(bridge: Model, seen: Seen) {
 }
 
 fn expect_true_picture(bridge: Model) {
-  only = bridge.only.map(defect => bridge.name_of(defect))
+  only = bridge.only_defect.map(defect => bridge.name_of(defect))
   svg = drawn(bridge.list(), only)
   expect_all_in_view(svg)
   seen = read_back(svg)
@@ -208,7 +208,7 @@ test "all that the picture says of a tangled bridge is true" (seeds: Seeds) {
 fn expect_true_page(bridge: Model, pick: u8) {
   defects = bridge.defects()
   if defects.is_empty() { return }
-  expect_true_picture(Model { ..bridge, only: defects[Int(pick) % defects.size] })
+  expect_true_picture(Model { ..bridge, only_defect: defects[Int(pick) % defects.size] })
 }
 
 test "all that one defect's page says of a bridge with repeated spans is true" (

@@ -57,7 +57,7 @@ pub fn entries(survey: Survey) -> List<Entry> {
 
 // Returns the entries of the defects that are shown, each as it is among them all.
 pub fn shown_entries(survey: Survey) -> List<Entry> {
-  claim match survey.only {
+  claim match survey.only_defect {
     none => result == entries(survey)
     some(defect) => result.size == 1
       and entries(survey).has(result[0])

@@ -24,7 +24,8 @@ pub proof fn sole_means_every_route(bridge: Bridge, start: MemberId, defect: Mem
 pub proof fn needed_means_not_held(bridge: Bridge, start: MemberId, defect: MemberId) {
   require start < bridge.members.size
   claim (exposures(bridge)[start].dependence_on(defect) is some(:sole | :needed))
-    == (is_defect(bridge.members, defect) and not is_held(bridge.members, start, :only(defect)))
+    == (is_defect(bridge.members, defect)
+      and not is_held(bridge.members, start, :one_member(defect)))
 
   matches_routes(bridge.members, exposures(bridge), start, defect)
   matches_held(bridge.members, exposures(bridge), start, defect)
@@ -230,11 +231,11 @@ pub spec fn has_route_by_through(
 }
 
 // Which members are taken away.
-pub type Removal = only(MemberId) | every_defect
+pub type Removal = one_member(MemberId) | every_defect
 
 spec fn is_removed(members: [Member], id: Int, removal: Removal) -> Bool {
   match removal {
-    :only(removed) => id == removed
+    :one_member(removed) => id == removed
     :every_defect => is_defect(members, id)
   }
 }
@@ -265,7 +266,7 @@ pub spec fn have_same_routes(a: [Member], b: [Member]) -> Bool {
 pub spec fn dependence_by_routes(members: [Member], start: Int, defect: MemberId) -> Dependence? {
   if not (is_defect(members, defect) and has_route_through(members, start, defect)) { return none }
   if not has_route_around(members, start, defect) { return :sole }
-  if not is_held(members, start, :only(defect)) { return :needed }
+  if not is_held(members, start, :one_member(defect)) { return :needed }
   if is_held(members, start, :every_defect) { :other_route } else { :no_way_around }
 }
 
@@ -523,7 +524,7 @@ proof fn every_implies_some(
 proof fn matches_held(members: [Member], found: [Exposure], start: MemberId, defect: MemberId) {
   require is_solved(members, found), start < members.size
   claim found[start].needs.has(defect)
-    == (is_defect(members, defect) and not is_held(members, start, :only(defect)))
+    == (is_defect(members, defect) and not is_held(members, start, :one_member(defect)))
   claim found[start].has_way_around == is_held(members, start, :every_defect)
   claim if found[start].on_every_route.has(defect) { found[start].needs.has(defect) }
   claim if found[start].needs.has(defect) {
@@ -546,11 +547,11 @@ proof fn needs_are_not_held(
   require is_solved(members, found), start < members.size
   decreases start
   claim found[start].needs.has(defect)
-    == (is_defect(members, defect) and not is_held(members, start, :only(defect)))
+    == (is_defect(members, defect) and not is_held(members, start, :one_member(defect)))
 
   prove every support in members[start].supports {
     found[support].needs.has(defect)
-      == (is_defect(members, defect) and not is_held(members, support, :only(defect)))
+      == (is_defect(members, defect) and not is_held(members, support, :one_member(defect)))
   } by {
     needs_are_not_held(members, found, support, defect)
   }
@@ -561,8 +562,8 @@ proof fn needs_are_not_held(
       == (is_defect(members, defect)
         and not (group.has_ground or any support in group.supports {
           support < start
-            and not is_removed(members, support, :only(defect))
-            and is_held(members, support, :only(defect))
+            and not is_removed(members, support, :one_member(defect))
+            and is_held(members, support, :one_member(defect))
         }))
   }
 }

@@ -14,7 +14,7 @@ pub fn surveyed(list: Str, only: Str? = none) -> Survey {
   name = only else return Survey(bridge)
   defect = id_of(bridge, name)
   if not bridge.members[defect].is_damaged() { panic("{name} has no finding") }
-  Survey(bridge, only: defect)
+  Survey(bridge, only_defect: defect)
 }
 
 pub fn drawn(list: Str, only: Str? = none) -> Text { picture.svg(surveyed(list, only)) }

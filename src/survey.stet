@@ -14,9 +14,9 @@ pub type Survey {
   pub readonly folds: List<Fold>,
   pub readonly defects: List<MemberId>,  // These are in the order that the members were listed.
   numbers: Map<MemberId, Int>,
-  pub readonly only: MemberId?,  // The one defect that's shown. If it's none, they all are.
+  pub readonly only_defect: MemberId?,  // If this is none, all the defects are shown.
 }
-  claim if @only is some(defect) { routes.is_defect(@bridge.members, defect) }
+  claim if @only_defect is some(defect) { routes.is_defect(@bridge.members, defect) }
   claim routes.are_exposures_of(@bridge, @exposures)
   claim every exposure in @exposures { routes.is_worst_mark(exposure) }
   claim are_defects_of(@bridge, @defects) and are_numbers_of(@defects, @numbers)
@@ -32,10 +32,10 @@ pub type Survey {
     folds.folded_total(@folds, @spans, kind) == @bridge.members.count(member => member.kind == kind)
   }
 
-// `only` changes nothing that's worked out here, since the defects that aren't shown still count.
-pub fn Survey.new(take bridge: Bridge, only: MemberId? = none) -> Survey {
-  proved require if only is some(defect) { routes.is_defect(bridge.members, defect) }
-  claim result.only == only
+// `only_defect` changes nothing that's worked out here, since the other defects still count.
+pub fn Survey.new(take bridge: Bridge, only_defect: MemberId? = none) -> Survey {
+  proved require if only_defect is some(defect) { routes.is_defect(bridge.members, defect) }
+  claim result.only_defect == only_defect
   claim result.defects == listed_defects(bridge)
 
   exposures = routes.exposures(bridge)
@@ -57,7 +57,7 @@ pub fn Survey.new(take bridge: Bridge, only: MemberId? = none) -> Survey {
     folds: all_folds,
     defects,
     numbers: numbers_of(defects),
-    only,
+    only_defect,
   }
 }
 
@@ -98,12 +98,12 @@ pub fn Survey.defect_number(self, id: MemberId) -> Int? {
 
 // The number of the one defect that's shown, or none if they all are.
 pub fn Survey.only_number(self) -> Int? {
-  claim (result is none) == (@only is none)
+  claim (result is none) == (@only_defect is none)
   claim if result is some(number) {
-    1 <= number <= @defects.size and @defects[number - 1] == @only
+    1 <= number <= @defects.size and @defects[number - 1] == @only_defect
   }
 
-  @defect_number(try @only)
+  @defect_number(try @only_defect)
 }
 
 // How a member depends on the defect with this number.
@@ -144,17 +144,17 @@ pub fn Survey.marks(self, id: MemberId) -> List<Mark> {
 // The number on a member's heavy frame. It's none unless the member is a defect that's shown.
 pub fn Survey.shown_number(self, id: MemberId) -> Int? {
   claim (result is not none)
-    == (routes.is_defect(@bridge.members, id) and (@only is none or @only == id))
+    == (routes.is_defect(@bridge.members, id) and (@only_defect is none or @only_defect == id))
   claim if result is some(number) { 1 <= number <= @defects.size and @defects[number - 1] == id }
 
-  if @only is some(defect) and defect != id { none } else { @defect_number(id) }
+  if @only_defect is some(defect) and defect != id { none } else { @defect_number(id) }
 }
 
 // Returns the member's marks for the defects that are shown.
 pub fn Survey.shown_marks(self, id: MemberId) -> List<Mark> {
   require id < @bridge.members.size
-  claim if @only is none { result == @marks(id) }
-  claim if @only is some(defect) {
+  claim if @only_defect is none { result == @marks(id) }
+  claim if @only_defect is some(defect) {
     match routes.dependence_by_routes(@bridge.members, id, defect) {
       some(dependence) => result.size == 1
         and result[0].number == @defect_number(defect)
@@ -171,14 +171,14 @@ pub fn Survey.shown_marks(self, id: MemberId) -> List<Mark> {
 // The size of `shown_marks`, without the work of sorting them.
 pub fn Survey.shown_mark_count(self, id: MemberId) -> Size {
   below = @exposures[id].on_some_route
-  defect = @only else return below.size
+  defect = @only_defect else return below.size
   if below.has(defect) { 1 } else { 0 }
 }
 
 // What the member is shaded for, which is the worst of its shown marks.
 pub fn Survey.shown_dependence(self, id: MemberId) -> Dependence? {
   require id < @bridge.members.size
-  claim result == match @only {
+  claim result == match @only_defect {
     some(defect) => routes.dependence_by_routes(@bridge.members, id, defect)
     none => @exposures[id].dependence()
   }
@@ -187,7 +187,7 @@ pub fn Survey.shown_dependence(self, id: MemberId) -> Dependence? {
   claim if result is some(:other_route) { routes.is_held(@bridge.members, id, :every_defect) }
 
   proof routes.marks_follow_routes(@bridge, @exposures, id)
-  defect = @only else return @exposures[id].dependence()
+  defect = @only_defect else return @exposures[id].dependence()
   @exposures[id].dependence_on(defect)
 }
 
