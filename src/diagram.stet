@@ -104,7 +104,7 @@ fn draw_tile(survey: Survey, tile: Tile, y: Int) -> Html {
   } else {
     if tile.height > name_height { parts.push(ink.box(whole, "#fff", look.outline)) }
     parts.push(ink.chip(top, look, tile.label, name_size))
-    parts.append(draw_marks(survey, tile, y + name_height))
+    parts.append(draw_marks(tile, y + name_height))
   }
 
   // The sign hangs where the member's lines begin.
@@ -120,10 +120,10 @@ fn draw_tile(survey: Survey, tile: Tile, y: Int) -> Html {
 }
 
 // Draws the number of each shown defect that the member is above, shaded by how it depends on it.
-fn draw_marks(survey: Survey, tile: Tile, top: Int) -> List<Html> {
+fn draw_marks(tile: Tile, top: Int) -> List<Html> {
   left = tile.center() - tile.marks_across * tile.mark_width / 2
   var chips = List<Html>()
-  for at, mark in survey.shown_marks(tile.members[0]) {
+  for at, mark in tile.marks {
     place = Rect {
       x: left + at % tile.marks_across * tile.mark_width + 1,
       y: top + at / tile.marks_across * mark_height + 3,

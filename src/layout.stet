@@ -5,7 +5,7 @@ import ./folds { Fold }
 import ./lettering
 import ./packing { Wish }
 import ./spans { Role }
-import ./survey { Survey, folded_spans_match }
+import ./survey { Mark, Survey, folded_spans_match }
 
 pub const name_size = 13
 pub const name_height = 28  // The part of a tile that has its name. Its marks go below that.
@@ -41,6 +41,7 @@ pub data Tile {
   x: Int = 0,
   width: Int,
   height: Int,
+  marks: List<Mark>,
   marks_across: Int,
   mark_width: Int,
   lowest_support_row: Size,  // The ground counts as one more row.
@@ -142,15 +143,15 @@ fn new_tile(survey: Survey, column: Size, at: Size) -> Tile {
   label_width =
     max(lettering.width(label, name_size), lettering.width(last_label else "", name_size))
 
-  mark_count = survey.shown_mark_count(first)
+  marks = survey.shown_marks(first)
   mark_width = max(lettering.width("{survey.defects.size}", mark_size) + 12, mark_height)
 
   // A member that's above very many defects grows in both directions.
-  marks_across = min(mark_count, max(marks_per_line, mark_count.isqrt()))
-  marks_height = if mark_count == 0 {
+  marks_across = min(marks.size, max(marks_per_line, marks.size.isqrt()))
+  marks_height = if marks.is_empty() {
     0
   } else {
-    mark_count.ceil_div(marks_across) * mark_height + 4
+    marks.size.ceil_div(marks_across) * mark_height + 4
   }
 
   Tile {
@@ -161,6 +162,7 @@ fn new_tile(survey: Survey, column: Size, at: Size) -> Tile {
     row: survey.rows[first],
     width: max(max(label_width + 16, 52), marks_across * mark_width + 8),
     height: name_height + if fold.count > 1 { second_line_height } else { marks_height },
+    marks,
     marks_across,
     mark_width,
     lowest_support_row: members.map(id => lowest_support_row(survey, id)).max()

@@ -168,13 +168,6 @@ pub fn Survey.shown_marks(self, id: MemberId) -> List<Mark> {
   [Mark { number, dependence }]
 }
 
-// The size of `shown_marks`, without the work of sorting them.
-pub fn Survey.shown_mark_count(self, id: MemberId) -> Size {
-  below = @exposures[id].on_some_route
-  defect = @only_defect else return below.size
-  if below.has(defect) { 1 } else { 0 }
-}
-
 // What the member is shaded for, which is the worst of its shown marks.
 pub fn Survey.shown_dependence(self, id: MemberId) -> Dependence? {
   require id < @bridge.members.size
