@@ -26,12 +26,8 @@ pub fn fold(bridge: Bridge, exposures: [Exposure], all_spans: [Span]) -> List<Fo
     folded_total(result, all_spans, kind) == bridge.members.count(member => member.kind == kind)
   }
 
-  is_clear = all_spans.map(span => span.members.all(id => is_unmarked(bridge, exposures, id)))
+  is_clear = all_spans.map(span => span.members.all(id => routes.is_clear(bridge, exposures, id)))
   runs(all_spans, is_clear)
-}
-
-fn is_unmarked(bridge: Bridge, exposures: [Exposure], id: MemberId) -> Bool {
-  not bridge.members[id].is_damaged() and exposures[id].dependence() is none
 }
 
 fn runs(all_spans: [Span], is_clear: [Bool]) -> List<Fold> {

@@ -136,31 +136,27 @@ fn targets_of(survey: Survey, grid: Layout, tile_of: [Size], from: Size) -> Map<
 
 fn tone(survey: Survey, id: MemberId, support: MemberId?) -> Tone {
   proved require is_listed(survey.bridge.members, id, support)
-  claim is_tone_of(survey, id, support, result)
-
-  proof routes.overall_mark_follows_routes(survey.bridge, survey.exposures, id)
-  prove if support is none { routes.is_route(survey.bridge.members, id, []) }
-  clear: Tone = if survey.shown_dependence(id) is some(:other_route) { :way_around } else { :plain }
-
-  below = support else return clear
-  proof routes.overall_mark_follows_routes(survey.bridge, survey.exposures, below)
-  proof routes.routes_by_support(survey.bridge, id, below)
-  is_damaged = survey.bridge.members[below].is_damaged()
-  exposure = survey.exposures[below]
-  if not is_damaged and exposure.dependence() is none { return clear }
-
-  if survey.only_defect is some(defect) {
-    proof routes.marks_follow_routes(survey.bridge, survey.exposures, below)
-    proof routes.routes_by_support_through(survey.bridge, id, below, defect)
-    if below == defect { return :to_defect }
-    return match exposure.dependence_on(defect) {
-      none => :plain
-      some(:sole) => :to_defect
-      else => :both
+  claim is_tone_of(survey, id, support, result) by {
+    routes.overall_mark_follows_routes(survey.bridge, survey.exposures, id)
+    prove if support is none { routes.is_route(survey.bridge.members, id, []) }
+    if support is some(below) {
+      routes.overall_mark_follows_routes(survey.bridge, survey.exposures, below)
+      routes.routes_by_support(survey.bridge, id, below)
+      if survey.only_defect is some(defect) {
+        routes.routes_by_support_through(survey.bridge, id, below, defect)
+      }
     }
   }
 
-  if not is_damaged and exposure.has_clear_route { :both } else { :to_defect }
+  if support is some(below) {
+    match survey.share_meeting_shown(below) {
+      :every_route => return :to_defect
+      :some_routes => return :both
+      :no_route => if not survey.is_clear(below) { return :plain }
+    }
+  }
+
+  if survey.shown_dependence(id) is some(:other_route) { :way_around } else { :plain }
 }
 
 fn path(grid: Layout, tile: Tile, to: Size?) -> List<Point> {

@@ -144,6 +144,11 @@ fn needs_of_group(group: Group, members: [Member], below: [Exposure]) -> Set<Mem
   needs
 }
 
+// Whether a member is neither damaged nor above a defect.
+pub fn is_clear(bridge: Bridge, found: [Exposure], id: MemberId) -> Bool {
+  not bridge.members[id].is_damaged() and found[id].dependence() is none
+}
+
 // How the member depends on one defect, or none if it isn't above it.
 pub fn Exposure.dependence_on(self, defect: MemberId) -> Dependence? {
   if not @on_some_route.has(defect) { return none }

@@ -147,7 +147,12 @@ pub fn Survey.shown_number(self, id: MemberId) -> Int? {
     == (routes.is_defect(@bridge.members, id) and (@only_defect is none or @only_defect == id))
   claim if result is some(number) { 1 <= number <= @defects.size and @defects[number - 1] == id }
 
-  if @only_defect is some(defect) and defect != id { none } else { @defect_number(id) }
+  if @is_shown(id) { @defect_number(id) } else { none }
+}
+
+fn Survey.is_shown(self, id: MemberId) -> Bool {
+  if @only_defect is some(defect) { return defect == id }
+  @bridge.members[id].is_damaged()
 }
 
 // Returns the member's marks for the defects that are shown.
@@ -182,6 +187,28 @@ pub fn Survey.shown_dependence(self, id: MemberId) -> Dependence? {
   proof routes.marks_follow_routes(@bridge, @exposures, id)
   defect = @only_defect else return @exposures[id].dependence()
   @exposures[id].dependence_on(defect)
+}
+
+pub type Share = no_route | some_routes | every_route
+
+// How many of the routes by way of this support meet a shown defect, which may be the support.
+pub fn Survey.share_meeting_shown(self, support: MemberId) -> Share {
+  require support < @bridge.members.size
+
+  if @is_shown(support) { return :every_route }
+  dependence = @shown_dependence(support) else return :no_route
+  can_miss = if @only_defect is none {
+    @exposures[support].has_clear_route
+  } else {
+    dependence is not :sole
+  }
+
+  if can_miss { :some_routes } else { :every_route }
+}
+
+// Whether no route by way of this support meets a defect, shown or not.
+pub fn Survey.is_clear(self, support: MemberId) -> Bool {
+  routes.is_clear(@bridge, @exposures, support)
 }
 
 // How many members of a kind the folds stand for.
