@@ -36,16 +36,16 @@ pub fn describe(bridge: Bridge, rows: [Size]) -> List<Span> {
   claim are_spans_of(bridge, result)
   claim are_described(bridge, rows, result)
 
-  groups = members_by_span(bridge)
-  found = roles(bridge, rows, positions(bridge, groups))
-  described = groups.map(members => Span { members, pattern: members.map(id => found[id]) })
+  by_span = members_by_span(bridge)
+  found = roles(bridge, rows, positions(bridge, by_span))
+  described = by_span.map(ids => Span { members: ids, pattern: ids.map(id => found[id]) })
 
   // Without this step, the counts need the prover's longer search.
   prove every kind: Kind {
     described.sum(span => span.pattern.count(role => role.kind == kind))
-      == groups.sum(group => group.count(id => is_kind(bridge.members, id, kind)))
+      == by_span.sum(ids => ids.count(id => is_kind(bridge.members, id, kind)))
   } by {
-    patterns_count_alike(bridge.members, groups, described, kind)
+    patterns_count_alike(bridge.members, by_span, described, kind)
   }
 
   described
@@ -64,41 +64,42 @@ pub spec fn are_spans_of(bridge: Bridge, spans: [Span]) -> Bool {
 
 fn members_by_span(bridge: Bridge) -> List<List<MemberId>> {
   claim result.size == bridge.span_names.size
-  claim are_groups_of(bridge.members, bridge.members.size, result)
-  claim every span, group in result { is_group_of(bridge.members, span, group) }
+  claim are_members_by_span(bridge.members, bridge.members.size, result)
+  claim every span, ids in result { are_members_of_span(bridge.members, span, ids) }
 
-  var groups = List<List<MemberId>>.filled(bridge.span_names.size, [])
+  var by_span = List<List<MemberId>>.filled(bridge.span_names.size, [])
   for id, member in bridge.members {
-    invariant groups.size == bridge.span_names.size and are_groups_of(bridge.members, id, groups)
-    invariant every span, group in groups { group == ids_in_span(bridge.members, span, id) }
+    invariant by_span.size == bridge.span_names.size
+      and are_members_by_span(bridge.members, id, by_span)
+    invariant every span, ids in by_span { ids == ids_in_span(bridge.members, span, id) }
 
-    groups[member.span].push(id)
+    by_span[member.span].push(id)
   }
 
-  for span in 0..groups.size { sort_group(bridge, span, edit groups[span]) }
+  for span in 0..by_span.size { sort_span_members(bridge, span, edit by_span[span]) }
 
-  groups
+  by_span
 }
 
-fn sort_group(bridge: Bridge, span: Size, edit group: [MemberId]) {
-  proved require group == ids_in_span(bridge.members, span, bridge.members.size)
-  claim is_permutation(group, old group)
-  claim is_group_of(bridge.members, span, group)
+fn sort_span_members(bridge: Bridge, span: Size, edit ids: [MemberId]) {
+  proved require ids == ids_in_span(bridge.members, span, bridge.members.size)
+  claim is_permutation(ids, old ids)
+  claim are_members_of_span(bridge.members, span, ids)
 
-  group.sort_by(id => (Int(bridge.members[id].kind), bridge.members[id].position, id))
+  ids.sort_by(id => (Int(bridge.members[id].kind), bridge.members[id].position, id))
 }
 
-// Whether the groups hold the first `count` members, each in its own span.
-spec fn are_groups_of(members: [Member], count: Int, groups: [List<MemberId>]) -> Bool {
+// Whether the first `count` members have been shared out, each to its own span.
+spec fn are_members_by_span(members: [Member], count: Int, by_span: [List<MemberId>]) -> Bool {
   0 <= count <= members.size
-    and (every group in groups {
-      every id in group { id < members.size }
+    and (every ids in by_span {
+      every id in ids { id < members.size }
     })
     and (every id in 0..count {
-      members[id].span < groups.size and groups[members[id].span].has(id)
+      members[id].span < by_span.size and by_span[members[id].span].has(id)
     })
     and every kind: Kind {
-      groups.sum(group => group.count(id => is_kind(members, id, kind)))
+      by_span.sum(ids => ids.count(id => is_kind(members, id, kind)))
         == members[..count].count(member => member.kind == kind)
     }
 }
@@ -107,56 +108,53 @@ spec fn is_kind(members: [Member], id: MemberId, kind: Kind) -> Bool {
   id < members.size and members[id].kind == kind
 }
 
-fn positions(bridge: Bridge, groups: [List<MemberId>]) -> List<Position> {
-  proved require groups.size == bridge.span_names.size
-  proved require every span, group in groups { is_group_of(bridge.members, span, group) }
+fn positions(bridge: Bridge, by_span: [List<MemberId>]) -> List<Position> {
+  proved require by_span.size == bridge.span_names.size
+  proved require every span, ids in by_span { are_members_of_span(bridge.members, span, ids) }
   claim are_positions(bridge, result)
 
   var found = List.filled(bridge.members.size, Position {})
-  for span, group in groups {
-    proof counts_in_group(bridge.members, span, group)
-    for at, position in positions_in(bridge, group) {
+  for span, ids in by_span {
+    proof counts_in_order(bridge.members, span, ids)
+    for at, position in positions_in(bridge, ids) {
       invariant found.size == bridge.members.size and every id, member in bridge.members {
-        if member.span < span or group[..at].has(id) {
-          is_position_of(bridge.members, id, found[id])
-        }
+        if member.span < span or ids[..at].has(id) { is_position_of(bridge.members, id, found[id]) }
       }
 
-      found[group[at]] = position
+      found[ids[at]] = position
     }
   }
 
   found
 }
 
-fn positions_in(bridge: Bridge, group: [MemberId]) -> List<Position> {
-  proved require every id in group { id < bridge.members.size }
-  claim result.size == group.size
+fn positions_in(bridge: Bridge, ids: [MemberId]) -> List<Position> {
+  proved require every id in ids { id < bridge.members.size }
+  claim result.size == ids.size
   claim every at, position in result {
-    position.from_first == kind_count(bridge.members, group[..at], bridge.members[group[at]].kind)
+    position.from_first == kind_count(bridge.members, ids[..at], bridge.members[ids[at]].kind)
       and position.from_last
-        == kind_count(bridge.members, group[at + 1..], bridge.members[group[at]].kind)
+        == kind_count(bridge.members, ids[at + 1..], bridge.members[ids[at]].kind)
   }
 
   var totals = [0; 4], seen = [0; 4], found = List<Position>()
-  for at, id in group {
+  for at, id in ids {
     invariant every kind: Kind {
-      totals[Int(kind)] == kind_count(bridge.members, group[..at], kind)
+      totals[Int(kind)] == kind_count(bridge.members, ids[..at], kind)
     }
 
     totals[Int(bridge.members[id].kind)] += 1
   }
 
-  for at, id in group {
+  for at, id in ids {
     invariant every kind: Kind {
-      seen[Int(kind)] == kind_count(bridge.members, group[..at], kind)
+      seen[Int(kind)] == kind_count(bridge.members, ids[..at], kind)
     }
 
     invariant found.size == at and every done, position in found {
-      position.from_first
-          == kind_count(bridge.members, group[..done], bridge.members[group[done]].kind)
+      position.from_first == kind_count(bridge.members, ids[..done], bridge.members[ids[done]].kind)
         and position.from_last
-          == kind_count(bridge.members, group[done + 1..], bridge.members[group[done]].kind)
+          == kind_count(bridge.members, ids[done + 1..], bridge.members[ids[done]].kind)
     }
 
     kind = Int(bridge.members[id].kind)

@@ -95,7 +95,7 @@ spec fn has_place(bridge: Bridge, id: MemberId, group: Group, place: Place) -> B
 // Whether each span has just its own members, in order, and a true Role for each.
 pub spec fn are_described(bridge: Bridge, rows: [Size], spans: [Span]) -> Bool {
   every index, span in spans {
-    is_group_of(bridge.members, index, span.members)
+    are_members_of_span(bridge.members, index, span.members)
       and span.pattern.size == span.members.size
       and every at, id in span.members { is_role_of(bridge, rows, id, span.pattern[at]) }
   }
@@ -230,49 +230,48 @@ spec fn ids_in_span(members: [Member], span: Int, count: Int) -> [MemberId] {
   if members[count - 1].span == span { earlier + [count - 1] } else { earlier }
 }
 
-// Whether the group has just this span's members, once each, and in order.
-spec fn is_group_of(members: [Member], span: Int, group: [MemberId]) -> Bool {
-  is_permutation(group, ids_in_span(members, span, members.size))
-    and (every id in group { id < members.size and members[id].span == span })
+// Whether these are just this span's members, once each, and in order.
+spec fn are_members_of_span(members: [Member], span: Int, ids: [MemberId]) -> Bool {
+  is_permutation(ids, ids_in_span(members, span, members.size))
+    and (every id in ids { id < members.size and members[id].span == span })
     and (every id, member in members {
-      if member.span == span { group.has(id) }
+      if member.span == span { ids.has(id) }
     })
-    and every later in 0..group.size {
-      every earlier in 0..later { precedes(members, group[earlier], group[later]) }
+    and every later in 0..ids.size {
+      every earlier in 0..later { precedes(members, ids[earlier], ids[later]) }
     }
 }
 
-// Counting within a sorted group gives the same answers as counting through the whole bridge.
-proof fn counts_in_group(members: [Member], span: Int, group: [MemberId]) {
-  require is_group_of(members, span, group), members.size <= 1 << 48
-  claim every at, id in group {
-    count_before(members, id) == kind_count(members, group[..at], members[id].kind)
-      and count_after(members, id) == kind_count(members, group[at + 1..], members[id].kind)
+// Counting within a span's sorted members gives the same answers as counting through the whole
+// bridge.
+proof fn counts_in_order(members: [Member], span: Int, ids: [MemberId]) {
+  require are_members_of_span(members, span, ids), members.size <= 1 << 48
+  claim every at, id in ids {
+    count_before(members, id) == kind_count(members, ids[..at], members[id].kind)
+      and count_after(members, id) == kind_count(members, ids[at + 1..], members[id].kind)
   } by {
-    counts_at(members, span, group, at)
+    counts_at(members, span, ids, at)
   }
 }
 
-proof fn counts_at(members: [Member], span: Int, group: [MemberId], at: Int) {
-  require is_group_of(members, span, group), members.size <= 1 << 48, 0 <= at < group.size
-  claim count_before(members, group[at])
-    == kind_count(members, group[..at], members[group[at]].kind)
-  claim count_after(members, group[at])
-    == kind_count(members, group[at + 1..], members[group[at]].kind)
+proof fn counts_at(members: [Member], span: Int, ids: [MemberId], at: Int) {
+  require are_members_of_span(members, span, ids), members.size <= 1 << 48, 0 <= at < ids.size
+  claim count_before(members, ids[at]) == kind_count(members, ids[..at], members[ids[at]].kind)
+  claim count_after(members, ids[at]) == kind_count(members, ids[at + 1..], members[ids[at]].kind)
 
-  id = group[at]
+  id = ids[at]
   counts_in_span(members, id, members.size)
-  prove count_before(members, id) == group.count(other => is_listed_before(members, other, id))
-  prove count_after(members, id) == group.count(other => is_listed_before(members, id, other))
-  prove group[at..].count(other => is_listed_before(members, other, id)) == 0
-  prove group[..at + 1].count(other => is_listed_before(members, id, other)) == 0
+  prove count_before(members, id) == ids.count(other => is_listed_before(members, other, id))
+  prove count_after(members, id) == ids.count(other => is_listed_before(members, id, other))
+  prove ids[at..].count(other => is_listed_before(members, other, id)) == 0
+  prove ids[..at + 1].count(other => is_listed_before(members, id, other)) == 0
   count_same(
-    group[..at],
+    ids[..at],
     other => is_listed_before(members, other, id),
     other => is_kind(members, other, members[id].kind),
   )
   count_same(
-    group[at + 1..],
+    ids[at + 1..],
     other => is_listed_before(members, id, other),
     other => is_kind(members, other, members[id].kind),
   )
@@ -354,24 +353,24 @@ proof fn same_kinds_count_alike(members: [Member], a: [MemberId], b: [MemberId],
 
 proof fn patterns_count_alike(
   members: [Member],
-  groups: [List<MemberId>],
+  by_span: [List<MemberId>],
   spans: [Span],
   kind: Kind,
 ) {
-  require spans.size == groups.size,
+  require spans.size == by_span.size,
     every index, span in spans {
-      span.pattern.size == groups[index].size and every at, role in span.pattern {
-        (role.kind == kind) == is_kind(members, groups[index][at], kind)
+      span.pattern.size == by_span[index].size and every at, role in span.pattern {
+        (role.kind == kind) == is_kind(members, by_span[index][at], kind)
       }
     }
 
   decreases spans.size
   claim spans.sum(span => span.pattern.count(role => role.kind == kind))
-    == groups.sum(group => group.count(id => is_kind(members, id, kind)))
+    == by_span.sum(ids => ids.count(id => is_kind(members, id, kind)))
 
   if spans.size > 0 {
     last = spans.size - 1
-    patterns_count_alike(members, groups[..last], spans[..last], kind)
+    patterns_count_alike(members, by_span[..last], spans[..last], kind)
   }
 }
 
