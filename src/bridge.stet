@@ -11,14 +11,18 @@ pub table Kind | singular: Str | plural: Str {
 // A member's index in `Bridge.members`.
 pub type MemberId = Size
 
+// This is the most that any List can hold, and not a limit of this program's. A list in a proof can
+// be any size, so a lemma has to say that its members are few enough to have ids.
+pub const max_member_count = 1 << 48
+
 // Supports that can stand in for each other. A member needs one from each of its groups.
 pub data Group { supports: List<MemberId>, has_ground: Bool }
 
 pub data Member {
   name: Text,
   kind: Kind,
-  span: Size,      // This is an index in `Bridge.span_names`.
-  position: Size,  // How many members are listed before it, which orders it among its neighbors.
+  span: Size,        // This is an index in `Bridge.span_names`.
+  list_order: Size,  // How many members come before it in the whole list.
   groups: List<Group>,
   // These two are all of the groups together, which is what routes go by.
   supports: List<MemberId>,

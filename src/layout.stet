@@ -123,7 +123,7 @@ fn heading_of(span_names: [Text], fold: Fold) -> Text {
   "Spans {first} to {isolated(span_names[fold.last()])}"
 }
 
-// Makes the tile for the member that's at this position in each of the column's spans.
+// Makes the tile for the member that's at this index in each of the column's spans.
 fn new_tile(survey: Survey, column: Size, at: Size) -> Tile {
   claim stands_for(survey, column, at, result) and is_tile_of(survey, result)
 
@@ -274,8 +274,8 @@ fn slots_by_row(tiles: [Tile], pattern: [Role]) -> Map<Size, List<Slot>> {
     passing.retain(slot => tiles[slot.tile].lowest_support_row > row)
 
     var slots = copy passing
-    for position, tile in in_row {
-      across = (F64(position) + 0.5) / F64(in_row.size)
+    for at, tile in in_row {
+      across = (F64(at) + 0.5) / F64(in_row.size)
       slots.push(Slot { tile, is_lane: false, width: tiles[tile].width, across })
 
       // An abutment keeps the room below it, or the next pier's columns would crowd its line.

@@ -242,7 +242,7 @@ fn Draft.check_spans(self, edit mistakes: List<Mistake>) {
 // A name that isn't known is left out.
 fn Draft.linked_members(self, edit mistakes: List<Mistake>) -> List<Member> {
   var members = List<Member>()
-  for position, listed in @members {
+  for list_order, listed in @members {
     var groups = List<Group>()
     for names in listed.rests_on.split_where(word => word == group_break) {
       groups.push(Group {
@@ -257,7 +257,7 @@ fn Draft.linked_members(self, edit mistakes: List<Mistake>) -> List<Member> {
       name: listed.name,
       kind: listed.kind,
       span: listed.span,
-      position,
+      list_order,
       supports: groups.flat_map(group => group.supports),
       groups,
       is_on_ground: listed.rests_on.has(ground),

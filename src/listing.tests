@@ -3,7 +3,7 @@ import ./samples { Seeds, tangle }
 // Describes each member by names, in the list's order.
 fn summary(text: Str) -> List<Text> {
   parsed = parse(text)
-  parsed.members.sorted_by(member => member.position).map(member => {
+  parsed.members.sorted_by(member => member.list_order).map(member => {
     groups = member.groups.map(group => {
       var supports = group.supports.map(id => parsed.members[id].name)
       if group.has_ground { supports.push("ground") }

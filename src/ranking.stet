@@ -98,7 +98,7 @@ fn worst_first(tallies: [Tally]) -> List<Size> {
   order
 }
 
-// Returns the rank for each position in the order.
+// Returns the rank for each item of the order.
 fn ranks_of(tallies: [Tally], order: [Size]) -> List<Int> {
   proved require is_worst_first(tallies, order)
   claim result.size == order.size

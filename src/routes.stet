@@ -1,6 +1,6 @@
 // Works out how each member's routes to the ground meet the defects. A defect is a member that has
 // a finding.
-import ./bridge { Bridge, Group, Member, MemberId }
+import ./bridge { Bridge, Group, Member, MemberId, max_member_count }
 
 part routes_proofs
 

@@ -474,7 +474,7 @@ spec fn clear_route(members: [Member], found: [Exposure], start: Int) -> [Member
 }
 
 proof fn matches_routes(members: [Member], found: [Exposure], start: MemberId, defect: MemberId) {
-  require is_solved(members, found), start < members.size <= 1 << 48
+  require is_solved(members, found), start < members.size <= max_member_count
   claim found[start].on_some_route.has(defect)
     == (is_defect(members, defect) and has_route_through(members, start, defect))
   claim (found[start].on_every_route.has(defect) and is_defect(members, defect))

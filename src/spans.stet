@@ -1,5 +1,5 @@
 // Describes each span without its members' names, so that two spans can be compared.
-import ./bridge { Bridge, Group, Kind, Member, MemberId }
+import ./bridge { Bridge, Group, Kind, Member, MemberId, max_member_count }
 
 part spans_proofs
 
@@ -86,7 +86,7 @@ fn sort_span_members(bridge: Bridge, span: Size, edit ids: [MemberId]) {
   claim is_permutation(ids, old ids)
   claim are_members_of_span(bridge.members, span, ids)
 
-  ids.sort_by(id => (Int(bridge.members[id].kind), bridge.members[id].position, id))
+  ids.sort_by(id => (Int(bridge.members[id].kind), bridge.members[id].list_order, id))
 }
 
 // Whether the first `count` members have been shared out, each to its own span.

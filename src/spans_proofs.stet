@@ -178,8 +178,8 @@ spec fn precedes(members: [Member], a: Int, b: Int) -> Bool {
     and 0 <= b < members.size
     and (Int(members[a].kind) < Int(members[b].kind)
       or (members[a].kind == members[b].kind
-        and (members[a].position < members[b].position
-          or (members[a].position == members[b].position and a < b))))
+        and (members[a].list_order < members[b].list_order
+          or (members[a].list_order == members[b].list_order and a < b))))
 }
 
 // Whether these are of one kind and in one span, and `a` is listed first.
@@ -220,12 +220,12 @@ spec fn ids_in_span(members: [Member], span: Int, count: Int) -> [MemberId] {
   }
 
   claim every id in 0..min(count, members.size) {
-    if members[id].span == span and count <= members.size <= 1 << 48 { result.has(id) }
+    if members[id].span == span and count <= members.size <= max_member_count { result.has(id) }
   }
 
   claim result.all_distinct(id => id)
 
-  if not (0 < count <= members.size <= 1 << 48) { return [] }
+  if not (0 < count <= members.size <= max_member_count) { return [] }
   earlier = ids_in_span(members, span, count - 1)
   if members[count - 1].span == span { earlier + [count - 1] } else { earlier }
 }
@@ -245,7 +245,7 @@ spec fn are_members_of_span(members: [Member], span: Int, ids: [MemberId]) -> Bo
 // Counting within a span's sorted members gives the same answers as counting through the whole
 // bridge.
 proof fn counts_in_order(members: [Member], span: Int, ids: [MemberId]) {
-  require are_members_of_span(members, span, ids), members.size <= 1 << 48
+  require are_members_of_span(members, span, ids), members.size <= max_member_count
   claim every at, id in ids {
     count_before(members, id) == kind_count(members, ids[..at], members[id].kind)
       and count_after(members, id) == kind_count(members, ids[at + 1..], members[id].kind)
@@ -255,7 +255,9 @@ proof fn counts_in_order(members: [Member], span: Int, ids: [MemberId]) {
 }
 
 proof fn counts_at(members: [Member], span: Int, ids: [MemberId], at: Int) {
-  require are_members_of_span(members, span, ids), members.size <= 1 << 48, 0 <= at < ids.size
+  require are_members_of_span(members, span, ids),
+    members.size <= max_member_count,
+    0 <= at < ids.size
   claim count_before(members, ids[at]) == kind_count(members, ids[..at], members[ids[at]].kind)
   claim count_after(members, ids[at]) == kind_count(members, ids[at + 1..], members[ids[at]].kind)
 
@@ -278,7 +280,7 @@ proof fn counts_at(members: [Member], span: Int, ids: [MemberId], at: Int) {
 }
 
 proof fn counts_in_span(members: [Member], id: Int, count: Int) {
-  require 0 <= id < members.size, 0 <= count <= members.size <= 1 << 48
+  require 0 <= id < members.size, 0 <= count <= members.size <= max_member_count
   decreases count
   claim range_list(0, count).count(other => is_listed_before(members, other, id))
     == ids_in_span(members, members[id].span, count)

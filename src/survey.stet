@@ -74,7 +74,7 @@ fn listed_defects(bridge: Bridge) -> List<MemberId> {
     if member.is_damaged() { defects.push(id) }
   }
 
-  defects.sort_by(id => bridge.members[id].position)
+  defects.sort_by(id => bridge.members[id].list_order)
   defects
 }
 
@@ -265,7 +265,7 @@ spec fn are_defects_of(bridge: Bridge, defects: [MemberId]) -> Bool {
     })
     and defects.all_distinct(id => id)
     and every at in 1..defects.size {
-      bridge.members[defects[at - 1]].position <= bridge.members[defects[at]].position
+      bridge.members[defects[at - 1]].list_order <= bridge.members[defects[at]].list_order
     }
 }
 
