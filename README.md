@@ -110,7 +110,7 @@ Those proofs begin after the list is read, and stop before anything is drawn or 
 
 **Proved of the command:** it changes a file only by saving the picture, and only after its check has found that the file may be replaced. That the check judges rightly is only tested.
 
-**Checked on every run:** every member is in a listed span and rests on something, its groups hold just its supports and none is empty, and no route goes in a circle.
+**Checked on every run:** every member is in a listed span and rests on something, none of its groups is empty, and no route goes in a circle.
 
 **Only tested:**
 - Reading the list, including its groups. Which line is blamed is compared with a model that judges each line by itself, and its number with a count of LFs and CRs.

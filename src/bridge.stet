@@ -16,7 +16,7 @@ pub type MemberId = Size
 pub const max_member_count = 1 << 48
 
 // Supports that can stand in for each other. A member needs one from each of its groups.
-pub data Group { supports: List<MemberId>, has_ground: Bool }
+pub data Group { supports: List<MemberId>, has_ground: Bool } where has_ground or supports.size > 0
 
 pub data Member {
   name: Text,
@@ -24,10 +24,20 @@ pub data Member {
   span: Size,        // This is an index in `Bridge.span_names`.
   list_order: Size,  // How many members come before it in the whole list.
   groups: List<Group>,
-  // These two are all of the groups together, which is what routes go by.
-  supports: List<MemberId>,
-  is_on_ground: Bool,
   findings: List<Text>,
+} where groups.size > 0
+
+// The members that it rests on, in all of its groups. Routes go by these, and ignore "and".
+pub fn Member.supports(self) -> List<MemberId> {
+  claim result == supports_of(self)
+
+  @groups.flat_map(group => group.supports)
+}
+
+pub fn Member.is_on_ground(self) -> Bool {
+  claim result == any group in @groups { group.has_ground }
+
+  @groups.any(group => group.has_ground)
 }
 
 pub fn Member.is_damaged(self) -> Bool { not @findings.is_empty() }
@@ -36,21 +46,23 @@ pub fn Member.has_and(self) -> Bool { @groups.size > 1 }
 
 // The members are in order from the ground up, so that one pass can follow every route.
 pub data Bridge { title: Text?, span_names: List<Text>, members: List<Member> }
-  where is_ground_up(members)
-    and every member in members { member.span < span_names.size and is_grouped(member) }
+  where is_ground_up(members) and every member in members { member.span < span_names.size }
 
-// Whether a member's groups hold just what it rests on, and none of them is empty.
-pub fn is_grouped(member: Member) -> Bool {
-  member.supports == member.groups.flat_map(group => group.supports)
-    and member.is_on_ground == member.groups.any(group => group.has_ground)
-    and member.groups.all(group => group.has_ground or group.supports.size > 0)
+// Whether each member comes after all that it rests on. Then no route goes in a circle, and since
+// every member rests on something, every route ends at the ground.
+fn is_ground_up(members: [Member]) -> Bool {
+  every id, member in members {
+    member.groups.all(group => group.supports.all(support => support < id))
+  }
 }
 
-// Whether each member rests on something, and comes after all that it rests on. Then no route goes
-// in a circle, and every one ends at the ground.
-pub fn is_ground_up(members: [Member]) -> Bool {
-  every id, member in members {
-    (member.is_on_ground or member.supports.size > 0)
-      and member.supports.all(support => support < id)
+// ## The claims' terms
+pub spec fn supports_of(member: Member) -> [MemberId] {
+  opaque
+
+  claim every id: MemberId {
+    result.has(id) == any group in member.groups { group.supports.has(id) }
   }
+
+  member.groups.flat_map(group => group.supports)
 }

@@ -1,5 +1,5 @@
 // Places the members on a grid, with a column for each fold, in pixels from the grid's top left.
-import ./bridge { Kind, MemberId }
+import ./bridge { Kind, MemberId, supports_of }
 import ./direction { isolated }
 import ./folds { Fold }
 import ./lettering
@@ -68,7 +68,7 @@ pub fn arrange(survey: Survey) -> Layout {
   claim every upper in result.tiles {
     every lower in result.tiles {
       if any id in upper.members {
-        any support in survey.bridge.members[id].supports { lower.members.has(support) }
+        any support in supports_of(survey.bridge.members[id]) { lower.members.has(support) }
       } {
         result.rows[upper.row].y + upper.height < result.rows[lower.row].y
       }
@@ -172,8 +172,8 @@ fn new_tile(survey: Survey, column: Size, at: Size) -> Tile {
 
 fn lowest_support_row(survey: Survey, id: MemberId) -> Size {
   member = survey.bridge.members[id]
-  if member.is_on_ground { return survey.row_count }
-  member.supports.map(support => survey.rows[support]).max() else panic("it rests on something")
+  if member.is_on_ground() { return survey.row_count }
+  member.supports().map(support => survey.rows[support]).max() else panic("it rests on something")
 }
 
 // A place in a row for a tile, or for a lane of a tile above. `across` runs from 0 at the left

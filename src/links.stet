@@ -1,5 +1,5 @@
 // Finds a path for the line from each tile to each thing that it rests on.
-import ./bridge { Member, MemberId }
+import ./bridge { Member, MemberId, supports_of }
 import ./layout { Layout, Tile, row_gap }
 import ./routes { has_route_by, has_route_by_through }
 import ./survey { Survey }
@@ -112,14 +112,14 @@ fn targets_of(survey: Survey, grid: Layout, tile_of: [Size], from: Size) -> Map<
       are_targets_for(survey, tile_of, done, targets)
     }
 
-    if members[id].is_on_ground { targets[none] = tone(survey, id, none) }
-    for at, support in members[id].supports {
+    if members[id].is_on_ground() { targets[none] = tone(survey, id, none) }
+    for at, support in members[id].supports() {
       invariant every done in tile.members[..offset] {
         are_targets_for(survey, tile_of, done, targets)
       }
 
-      invariant if members[id].is_on_ground { targets.has(none) }
-      invariant every done in members[id].supports[..at] {
+      invariant if members[id].is_on_ground() { targets.has(none) }
+      invariant every done in supports_of(members[id])[..at] {
         targets.has(tile_of[done]) or is_within_fold(survey, id, done)
       }
 
@@ -191,8 +191,8 @@ fn cross_gap(edit points: List<Point>, end: Point) {
 // Whether the list says that a member rests on this support, which is none for the ground.
 spec fn is_listed(members: [Member], id: MemberId, support: MemberId?) -> Bool {
   id < members.size and match support {
-    some(below) => members[id].supports.has(below)
-    none => members[id].is_on_ground
+    some(below) => supports_of(members[id]).has(below)
+    none => members[id].is_on_ground()
   }
 }
 
@@ -263,10 +263,10 @@ spec fn is_true_line(survey: Survey, grid: Layout, from: Size, to: Size?, line_t
 spec fn has_its_lines(survey: Survey, grid: Layout, from: Int, links: [Link]) -> Bool {
   0 <= from < grid.tiles.size and every id in grid.tiles[from].members {
     id < survey.bridge.members.size
-      and (if survey.bridge.members[id].is_on_ground {
+      and (if survey.bridge.members[id].is_on_ground() {
         any link in links { link.from == from and link.to is none }
       })
-      and every support in survey.bridge.members[id].supports {
+      and every support in supports_of(survey.bridge.members[id]) {
         is_within_fold(survey, id, support)
           or any link in links { link.from == from and is_end(grid, link.to, support) }
       }
@@ -301,8 +301,8 @@ spec fn are_targets_for(
   targets: Map<Size?, Tone>,
 ) -> Bool {
   id < survey.bridge.members.size == tile_of.size
-    and (if survey.bridge.members[id].is_on_ground { targets.has(none) })
-    and every support in survey.bridge.members[id].supports {
+    and (if survey.bridge.members[id].is_on_ground() { targets.has(none) })
+    and every support in supports_of(survey.bridge.members[id]) {
       targets.has(tile_of[support]) or is_within_fold(survey, id, support)
     }
 }
@@ -323,7 +323,7 @@ proof fn dashed_line_ends_clear(survey: Survey, grid: Layout, from: Size, to: Si
   claim every id in grid.tiles[to].members { is_clear(survey.bridge.members, id) } by {
     routes.overall_mark_follows_routes(survey.bridge, survey.exposures, id)
     prove every upper in grid.tiles[from].members {
-      if survey.bridge.members[upper].supports.has(id)
+      if supports_of(survey.bridge.members[upper]).has(id)
           and is_tone_of(survey, upper, id, :way_around) {
         is_clear(survey.bridge.members, id)
       }

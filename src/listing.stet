@@ -64,14 +64,17 @@ pub fn parse(text: Str) -> Bridge {
 
   draft.check_run_ons(edit mistakes)
   draft.check_spans(edit mistakes)
-  members = draft.sorted_ground_up(draft.linked_members(edit mistakes)) catch circle {
-    mistakes.push(circle)
+  rests_on = draft.support_graph(edit mistakes)
+  findings = draft.findings_by_member(edit mistakes)
+  ground_up = rests_on.reverse_toposort() catch _ {
+    mistakes.push(draft.first_circle(rests_on))
     []
   }
 
   if mistakes.min_by(mistake => mistake.line else 0) is some(first) { fail first }
   if draft.span_lines.is_empty() { fail Mistake { line: none, message: "no spans are listed" } }
 
+  members = draft.members_in(ground_up, findings)
   Bridge { title: draft.title, span_names: draft.span_lines.keys(), members }
 }
 
@@ -238,39 +241,25 @@ fn Draft.check_spans(self, edit mistakes: List<Mistake>) {
   }
 }
 
-// Returns the members in the list's order, with their findings, and supports that index that order.
-// A name that isn't known is left out.
-fn Draft.linked_members(self, edit mistakes: List<Mistake>) -> List<Member> {
-  var members = List<Member>()
-  for list_order, listed in @members {
-    var groups = List<Group>()
-    for names in listed.rests_on.split_where(word => word == group_break) {
-      groups.push(Group {
-        supports: names
-          .filter(name => name != ground)
-          .filter_map(name => @find(name, listed.line, edit mistakes)),
-        has_ground: names.has(ground),
-      })
+// Joins each member to those that it rests on, by their indexes in `members`. A name that isn't
+// known is left out.
+fn Draft.support_graph(self, edit mistakes: List<Mistake>) -> graph.Graph {
+  graph.Graph.of(@members, (edges, listed) => {
+    for name in listed.rests_on {
+      if name == ground or name == group_break { continue }
+      if @find(name, listed.line, edit mistakes) is some(index) { edges.add(index) }
     }
+  })
+}
 
-    members.push(Member {
-      name: listed.name,
-      kind: listed.kind,
-      span: listed.span,
-      list_order,
-      supports: groups.flat_map(group => group.supports),
-      groups,
-      is_on_ground: listed.rests_on.has(ground),
-      findings: [],
-    })
-  }
-
+fn Draft.findings_by_member(self, edit mistakes: List<Mistake>) -> List<List<Text>> {
+  var found = List<List<Text>>.filled(@members.size, [])
   for finding in @findings {
     index = @find(finding.member, finding.line, edit mistakes) else continue
-    members[index].findings.push(finding.text)
+    found[index].push(finding.text)
   }
 
-  members
+  found
 }
 
 fn Draft.find(self, name: Str, line: Size, edit mistakes: List<Mistake>) -> Size? {
@@ -282,22 +271,26 @@ fn Draft.find(self, name: Str, line: Size, edit mistakes: List<Mistake>) -> Size
   index
 }
 
-// Puts each member after all that it rests on, and renumbers the supports to match.
-fn Draft.sorted_ground_up(self, members: [Member]) -> List<Member> {
-  rests_on = graph.Graph.of(members, (edges, member) => {
-    for support in member.supports { edges.add(support) }
-  })
-
-  order = rests_on.reverse_toposort() catch _ { fail @first_circle(rests_on) }
-
-  var ids = List<MemberId>.filled(members.size, 0)
+// Makes the members of a list that has no mistakes. `order` has their indexes, in order of id.
+fn Draft.members_in(self, order: [u32], findings: [List<Text>]) -> List<Member> {
+  var ids = List<MemberId>.filled(order.size, 0)
   for id, index in order { ids[index] = id }
 
   order.map(index => {
-    member = members[index]
-    groups =
-      member.groups.map(group => Group { ..group, supports: group.supports.map(at => ids[at]) })
-    Member { ..member, groups, supports: member.supports.map(support => ids[support]) }
+    listed = @members[index]
+    groups = listed.rests_on.split_where(word => word == group_break).map(names => Group {
+      supports: names.filter_map(name => if name == ground { none } else { ids[@indexes[name]] }),
+      has_ground: names.has(ground),
+    })
+
+    Member {
+      name: listed.name,
+      kind: listed.kind,
+      span: listed.span,
+      list_order: index,
+      groups,
+      findings: findings[index],
+    }
   })
 }
 

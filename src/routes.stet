@@ -1,6 +1,6 @@
 // Works out how each member's routes to the ground meet the defects. A defect is a member that has
 // a finding.
-import ./bridge { Bridge, Group, Member, MemberId, max_member_count }
+import ./bridge { Bridge, Group, Member, MemberId, max_member_count, supports_of }
 
 part routes_proofs
 
@@ -45,23 +45,23 @@ pub fn exposures(bridge: Bridge) -> List<Exposure> {
 
 // `below` has the Exposure of each of the member's supports.
 fn exposure_of(member: Member, members: [Member], below: [Exposure]) -> Exposure {
-  require below.size <= members.size, member.supports.all(support => support < below.size)
-  require member.is_on_ground or member.supports.size > 0
-  proved require has_sound_groups(member)
+  proved require below.size <= members.size, rests_before(member, below.size)
   claim follows_from_supports(result, member, members, below)
   claim follows_from_groups(result, member, members, below)
 
+  supports = member.supports()
+  is_on_ground = member.is_on_ground()
   var on_some_route = Set<MemberId>(), on_every_route = Set<MemberId>()
-  for at, support in member.supports {
+  for at, support in supports {
     invariant every defect: MemberId {
-      on_some_route.has(defect) == any done in member.supports[..at] {
+      on_some_route.has(defect) == any done in supports[..at] {
         is_at(members, done, defect) or below[done].on_some_route.has(defect)
       }
     }
 
     invariant every defect: MemberId {
       on_every_route.has(defect)
-        == (at > 0 and not member.is_on_ground and every done in member.supports[..at] {
+        == (at > 0 and not is_on_ground and every done in supports[..at] {
           is_at(members, done, defect) or below[done].on_every_route.has(defect)
         })
     }
@@ -73,15 +73,13 @@ fn exposure_of(member: Member, members: [Member], below: [Exposure]) -> Exposure
       unavoidable.add(support)
     }
 
-    if not member.is_on_ground {
+    if not is_on_ground {
       on_every_route = if at == 0 { unavoidable } else { on_every_route.intersection(unavoidable) }
     }
   }
 
-  has_clear_route = member.is_on_ground
-    or member.supports.any(
-      support => not members[support].is_damaged() and below[support].has_clear_route
-    )
+  has_clear_route = is_on_ground
+    or supports.any(support => not members[support].is_damaged() and below[support].has_clear_route)
   has_way_around = member.groups.all(group => {
     group.has_ground
       or group.supports.any(
@@ -100,8 +98,7 @@ fn exposure_of(member: Member, members: [Member], below: [Exposure]) -> Exposure
 
 // A member needs whatever any of its groups does.
 fn needs_of(member: Member, members: [Member], below: [Exposure]) -> Set<MemberId> {
-  proved require below.size <= members.size
-  proved require every group in member.groups { is_sound_group(group, below.size) }
+  proved require below.size <= members.size, rests_before(member, below.size)
   claim every defect: MemberId {
     result.has(defect) == any group in member.groups { group_needs(group, members, below, defect) }
   }
@@ -121,7 +118,8 @@ fn needs_of(member: Member, members: [Member], below: [Exposure]) -> Set<MemberI
 
 // A group needs the defects that each of its supports is, or needs.
 fn needs_of_group(group: Group, members: [Member], below: [Exposure]) -> Set<MemberId> {
-  proved require below.size <= members.size, is_sound_group(group, below.size)
+  proved require below.size <= members.size,
+    every support in group.supports { support < below.size }
   claim every defect: MemberId {
     result.has(defect) == group_needs(group, members, below, defect)
   }

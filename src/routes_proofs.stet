@@ -118,7 +118,7 @@ pub proof fn overall_mark_follows_routes(bridge: Bridge, found: [Exposure], star
 
 // The routes by way of a support are that support's own routes, with it in front.
 pub proof fn routes_by_support(bridge: Bridge, start: MemberId, support: MemberId) {
-  require start < bridge.members.size, bridge.members[start].supports.has(support)
+  require start < bridge.members.size, supports_of(bridge.members[start]).has(support)
   claim has_route_by(bridge.members, start, support, meets_defect: false)
     == (not is_defect(bridge.members, support) and has_clear_route(bridge.members, support))
   claim has_route_by(bridge.members, start, support, meets_defect: true)
@@ -147,7 +147,7 @@ pub proof fn routes_by_support_through(
   support: MemberId,
   id: MemberId,
 ) {
-  require start < bridge.members.size, bridge.members[start].supports.has(support)
+  require start < bridge.members.size, supports_of(bridge.members[start]).has(support)
   claim has_route_by_through(bridge.members, start, support, id, meets_it: false)
     == (support != id and has_route_around(bridge.members, support, id))
   claim has_route_by_through(bridge.members, start, support, id, meets_it: true)
@@ -171,8 +171,8 @@ pub spec fn is_route(members: [Member], start: Int, route: [MemberId]) -> Bool {
   decreases route.size
 
   if not (0 <= start < members.size) { return false }
-  if route.size == 0 { return members[start].is_on_ground }
-  members[start].supports.has(route[0]) and is_route(members, route[0], route[1..])
+  if route.size == 0 { return members[start].is_on_ground() }
+  supports_of(members[start]).has(route[0]) and is_route(members, route[0], route[1..])
 }
 
 pub spec fn is_defect(members: [Member], id: Int) -> Bool {
@@ -256,8 +256,8 @@ pub spec fn is_held(members: [Member], id: Int, removal: Removal) -> Bool {
 // Whether two bridges differ at most in their groups, as far as the shades go.
 pub spec fn have_same_routes(a: [Member], b: [Member]) -> Bool {
   a.size == b.size and every id in 0..a.size {
-    a[id].supports == b[id].supports
-      and a[id].is_on_ground == b[id].is_on_ground
+    supports_of(a[id]) == supports_of(b[id])
+      and a[id].is_on_ground() == b[id].is_on_ground()
       and is_defect(a, id) == is_defect(b, id)
   }
 }
@@ -293,35 +293,27 @@ spec fn follows_from_supports(
   below: [Exposure],
 ) -> Bool {
   below.size <= members.size
-    and (every support in member.supports { support < below.size })
+    and rests_before(member, below.size)
     and (every defect: MemberId {
-      exposure.on_some_route.has(defect) == any support in member.supports {
+      exposure.on_some_route.has(defect) == any support in supports_of(member) {
         is_at(members, support, defect) or below[support].on_some_route.has(defect)
       }
     })
     and (every defect: MemberId {
       exposure.on_every_route.has(defect)
-        == (not member.is_on_ground and every support in member.supports {
+        == (not member.is_on_ground() and every support in supports_of(member) {
           is_at(members, support, defect) or below[support].on_every_route.has(defect)
         })
     })
     and exposure.has_clear_route
-      == (member.is_on_ground or any support in member.supports {
+      == (member.is_on_ground() or any support in supports_of(member) {
         not is_defect(members, support) and below[support].has_clear_route
       })
 }
 
-spec fn is_sound_group(group: Group, end: Int) -> Bool {
-  (group.has_ground or group.supports.size > 0)
-    and every support in group.supports { support < end }
-}
-
-spec fn has_sound_groups(member: Member) -> Bool {
-  member.groups.size > 0 and every group in member.groups {
-    (group.has_ground or group.supports.size > 0)
-      and (if group.has_ground { member.is_on_ground })
-      and every support in group.supports { member.supports.has(support) }
-  }
+// Whether all that a member rests on has an id below `end`.
+spec fn rests_before(member: Member, end: Int) -> Bool {
+  every support in supports_of(member) { support < end }
 }
 
 spec fn group_needs(group: Group, members: [Member], below: [Exposure], defect: MemberId) -> Bool {
@@ -344,7 +336,7 @@ spec fn follows_from_groups(
 ) -> Bool {
   opaque
 
-  (every group in member.groups { is_sound_group(group, below.size) })
+  rests_before(member, below.size)
     and (every defect: MemberId {
       exposure.needs.has(defect)
         == any group in member.groups { group_needs(group, members, below, defect) }
@@ -397,11 +389,9 @@ proof fn on_any_route(
 }
 
 spec fn is_solved(members: [Member], found: [Exposure]) -> Bool {
-  found.size == members.size and are_exposures(members, found) and every id, member in members {
-    (member.is_on_ground or member.supports.size > 0)
-      and has_sound_groups(member)
-      and every support in member.supports { support < id }
-  }
+  found.size == members.size
+    and are_exposures(members, found)
+    and every id, member in members { rests_before(member, id) }
 }
 
 // Each of the next three builds the route that an Exposure says there is.
@@ -420,11 +410,12 @@ spec fn route_around(
       })
   }
 
-  if not (is_solved(members, found) and 0 <= start < members.size) or members[start].is_on_ground {
+  if not (is_solved(members, found) and 0 <= start < members.size)
+      or members[start].is_on_ground() {
     return []
   }
 
-  supports = members[start].supports
+  supports = supports_of(members[start])
   next = supports[
     supports.find_where(id => id != defect and not found[id].on_every_route.has(defect)) else 0
   ]
@@ -446,7 +437,7 @@ spec fn route_through(
   }
 
   if not (is_solved(members, found) and 0 <= start < members.size) { return [] }
-  supports = members[start].supports
+  supports = supports_of(members[start])
   at = supports.find_where(id => is_at(members, id, defect) or found[id].on_some_route.has(defect))
     else return []
   next = supports[at]
@@ -463,11 +454,12 @@ spec fn clear_route(members: [Member], found: [Exposure], start: Int) -> [Member
     is_route(members, start, result) and every id in result { not is_defect(members, id) }
   }
 
-  if not (is_solved(members, found) and 0 <= start < members.size) or members[start].is_on_ground {
+  if not (is_solved(members, found) and 0 <= start < members.size)
+      or members[start].is_on_ground() {
     return []
   }
 
-  supports = members[start].supports
+  supports = supports_of(members[start])
   at = supports.find_where(id => not is_defect(members, id) and found[id].has_clear_route)
     else return []
   [supports[at]] + clear_route(members, found, supports[at])
@@ -516,7 +508,7 @@ proof fn every_implies_some(
   decreases start
   claim if found[start].on_every_route.has(defect) { found[start].on_some_route.has(defect) }
 
-  if members[start].supports.first() is some(next) {
+  if supports_of(members[start]).first() is some(next) {
     every_implies_some(members, found, next, defect)
   }
 }
@@ -549,7 +541,7 @@ proof fn needs_are_not_held(
   claim found[start].needs.has(defect)
     == (is_defect(members, defect) and not is_held(members, start, :one_member(defect)))
 
-  prove every support in members[start].supports {
+  prove every support in supports_of(members[start]) {
     found[support].needs.has(defect)
       == (is_defect(members, defect) and not is_held(members, support, :one_member(defect)))
   } by {
@@ -557,6 +549,10 @@ proof fn needs_are_not_held(
   }
 
   prove follows_from_groups(found[start], members[start], members, found)
+  prove every group in members[start].groups {
+    group.has_ground or supports_of(members[start]).has(group.supports[0])
+  }
+
   prove every group in members[start].groups {
     group_needs(group, members, found, defect)
       == (is_defect(members, defect)
@@ -573,7 +569,7 @@ proof fn way_around_is_held(members: [Member], found: [Exposure], start: MemberI
   decreases start
   claim found[start].has_way_around == is_held(members, start, :every_defect)
 
-  prove every support in members[start].supports {
+  prove every support in supports_of(members[start]) {
     found[support].has_way_around == is_held(members, support, :every_defect)
   } by {
     way_around_is_held(members, found, support)
@@ -592,13 +588,21 @@ proof fn shades_are_nested(
   decreases start
   claim is_nested(found[start], defect)
 
-  prove every support in members[start].supports { is_nested(found[support], defect) } by {
+  prove every support in supports_of(members[start]) { is_nested(found[support], defect) } by {
     shades_are_nested(members, found, support, defect)
   }
 
   prove follows_from_groups(found[start], members[start], members, found)
   prove if found[start].on_every_route.has(defect) {
     group_needs(members[start].groups[0], members, found, defect)
+  }
+
+  prove every group in members[start].groups {
+    if group_needs(group, members, found, defect) {
+      supports_of(members[start]).has(group.supports[0])
+        and found[start].on_some_route.has(defect)
+        and not group_holds(group, members, found)
+    }
   }
 
   prove if found[start].has_way_around { group_holds(members[start].groups[0], members, found) }
@@ -618,11 +622,16 @@ proof fn held_unless_above_a_defect(members: [Member], found: [Exposure], start:
   claim found[start].has_way_around
     or any defect: MemberId { found[start].on_some_route.has(defect) }
 
-  prove every support in members[start].supports {
+  prove every support in supports_of(members[start]) {
     found[support].has_way_around
       or any defect: MemberId { found[support].on_some_route.has(defect) }
   } by {
     held_unless_above_a_defect(members, found, support)
+  }
+
+  prove follows_from_groups(found[start], members[start], members, found)
+  prove every group in members[start].groups {
+    group.has_ground or supports_of(members[start]).has(group.supports[0])
   }
 }
 
@@ -638,7 +647,7 @@ proof fn routes_ignore_groups(
   decreases start
   claim meet_alike(found_a[start], found_b[start], defect)
 
-  prove every support in a[start].supports {
+  prove every support in supports_of(a[start]) {
     meet_alike(found_a[support], found_b[support], defect)
   } by {
     routes_ignore_groups(a, found_a, b, found_b, support, defect)

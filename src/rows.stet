@@ -3,7 +3,7 @@
 // Each kind has a band of rows, so that like members line up along the bridge. A band has several
 // rows if its members rest on each other, as a cap does on its columns. A member drops out of its
 // own band only if a lower kind rests on it, as a bearing does on a beam at a half joint.
-import ./bridge { Bridge, Kind, MemberId }
+import ./bridge { Bridge, Kind, MemberId, supports_of }
 
 type Band = Int where 0 <= it < Kind.all.size
 type Level { band: Band, depth: Size }
@@ -18,7 +18,7 @@ pub fn assign(bridge: Bridge) -> List<Size> {
 
   // Every member is above all that it rests on.
   claim every id, member in bridge.members {
-    every support in member.supports { result[id] < result[support] }
+    every support in supports_of(member) { result[id] < result[support] }
   }
 
   found = levels(bridge)
@@ -37,11 +37,11 @@ pub fn assign(bridge: Bridge) -> List<Size> {
 fn levels(bridge: Bridge) -> List<Level> {
   claim result.size == bridge.members.size
   claim every id, member in bridge.members {
-    every support in member.supports { result[id].is_above(result[support]) }
+    every support in supports_of(member) { result[id].is_above(result[support]) }
   }
 
   var found = bridge.members.map(member => Level { band: Int(member.kind), depth: 0 })
-  for id, member in reverse bridge.members { push_below(edit found, id, member.supports) }
+  for id, member in reverse bridge.members { push_below(edit found, id, member.supports()) }
 
   found
 }

@@ -1,5 +1,5 @@
 // Describes each span without its members' names, so that two spans can be compared.
-import ./bridge { Bridge, Group, Kind, Member, MemberId, max_member_count }
+import ./bridge { Bridge, Group, Kind, Member, MemberId, max_member_count, supports_of }
 
 part spans_proofs
 
@@ -174,10 +174,10 @@ fn roles(bridge: Bridge, rows: [Size], member_positions: [Position]) -> List<Rol
   var found = List<Role>()
   for id, member in bridge.members {
     var rests_on = Set<Place>()
-    for at, support in member.supports {
+    for at, support in member.supports() {
       invariant every each: Place {
         rests_on.has(each)
-          == any done in member.supports[..at] { place_of(bridge, done, id) == each }
+          == any done in supports_of(member)[..at] { place_of(bridge, done, id) == each }
       }
 
       invariant found.size == id and every done, role in found {
@@ -185,7 +185,7 @@ fn roles(bridge: Bridge, rows: [Size], member_positions: [Position]) -> List<Rol
           and are_loads(
             bridge,
             done,
-            if member.supports[..at].has(done) { id + 1 } else { id },
+            if supports_of(member)[..at].has(done) { id + 1 } else { id },
             role.carries,
           )
       }
@@ -197,7 +197,7 @@ fn roles(bridge: Bridge, rows: [Size], member_positions: [Position]) -> List<Rol
     found.push(Role {
       kind: member.kind,
       row: rows[id],
-      is_on_ground: member.is_on_ground,
+      is_on_ground: member.is_on_ground(),
       rests_on,
       carries: Set(),
       groups: placed_groups(bridge, member_positions, id),

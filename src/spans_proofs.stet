@@ -50,22 +50,22 @@ pub spec fn are_counterparts(bridge: Bridge, a: MemberId, b: MemberId) -> Bool {
     and is_grouped_like(bridge, b, a)
     and bridge.members[a].kind == bridge.members[b].kind
     and count_before(bridge.members, a) == count_before(bridge.members, b)
-    and bridge.members[a].is_on_ground == bridge.members[b].is_on_ground
+    and bridge.members[a].is_on_ground() == bridge.members[b].is_on_ground()
 }
 
 // Whether for each member that `a` rests on or carries, `b` has one in the same Place.
 spec fn is_connected_like(bridge: Bridge, a: MemberId, b: MemberId) -> Bool {
   a < bridge.members.size
     and b < bridge.members.size
-    and (every support in bridge.members[a].supports {
-      any other in bridge.members[b].supports {
+    and (every support in supports_of(bridge.members[a]) {
+      any other in supports_of(bridge.members[b]) {
         place_of(bridge, support, a) == place_of(bridge, other, b)
       }
     })
     and every load in 0..bridge.members.size {
-      if bridge.members[load].supports.has(a) {
+      if supports_of(bridge.members[load]).has(a) {
         any other in 0..bridge.members.size {
-          bridge.members[other].supports.has(b)
+          supports_of(bridge.members[other]).has(b)
             and place_of(bridge, load, a) == place_of(bridge, other, b)
         }
       }
@@ -110,7 +110,7 @@ spec fn has_own_part(bridge: Bridge, rows: [Size], id: MemberId, role: Role) -> 
   id < bridge.members.size == rows.size
     and role.kind == bridge.members[id].kind
     and role.row == rows[id]
-    and role.is_on_ground == bridge.members[id].is_on_ground
+    and role.is_on_ground == bridge.members[id].is_on_ground()
     and are_placed_groups(bridge, id, role.groups)
     and every place: Place {
       role.rests_on.has(place) == rests_on_place(bridge, id, place)
@@ -142,14 +142,14 @@ spec fn is_placed_group(bridge: Bridge, id: MemberId, group: Group, placed: Plac
 spec fn are_loads(bridge: Bridge, id: MemberId, count: Int, carries: Set<Place>) -> Bool {
   count <= bridge.members.size and every place: Place {
     carries.has(place) == any load in 0..count {
-      bridge.members[load].supports.has(id) and place_of(bridge, load, id) == place
+      supports_of(bridge.members[load]).has(id) and place_of(bridge, load, id) == place
     }
   }
 }
 
 spec fn rests_on_place(bridge: Bridge, id: MemberId, place: Place) -> Bool {
   id < bridge.members.size
-    and any support in bridge.members[id].supports { place_of(bridge, support, id) == place }
+    and any support in supports_of(bridge.members[id]) { place_of(bridge, support, id) == place }
 }
 
 // Where one member is, as seen from another. It's none only if there's no such member.
@@ -306,14 +306,14 @@ proof fn equal_roles_connect_alike(
     equal_groups_match(bridge, a, b, role_a.groups, role_b.groups)
   }
 
-  prove every support in bridge.members[a].supports {
+  prove every support in supports_of(bridge.members[a]) {
     place_of(bridge, support, a) is some(place)
       and role_a.rests_on.has(place)
       and role_b.rests_on.has(place)
   }
 
   prove every load in 0..bridge.members.size {
-    if bridge.members[load].supports.has(a) {
+    if supports_of(bridge.members[load]).has(a) {
       place_of(bridge, load, a) is some(place)
         and role_a.carries.has(place)
         and role_b.carries.has(place)

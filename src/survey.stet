@@ -1,5 +1,5 @@
 // All that's worked out about a bridge before anything is placed or drawn.
-import ./bridge { Bridge, Kind, MemberId }
+import ./bridge { Bridge, Kind, MemberId, supports_of }
 import ./folds { Fold }
 import ./routes { Dependence, Exposure }
 import ./rows
@@ -21,7 +21,7 @@ pub type Survey {
   claim every exposure in @exposures { routes.is_worst_mark(exposure) }
   claim are_defects_of(@bridge, @defects) and are_numbers_of(@defects, @numbers)
   claim @rows.size == @bridge.members.size and every id, member in @bridge.members {
-    every support in member.supports { @rows[id] < @rows[support] }
+    every support in supports_of(member) { @rows[id] < @rows[support] }
   }
   claim spans.are_spans_of(@bridge, @spans) and spans.are_described(@bridge, @rows, @spans)
   claim folds.are_in_a_row(@folds, @spans.size)
