@@ -8,12 +8,13 @@ import ./layout { Layout, name_size }
 import ./page { Page }
 import ./ranking { Dependent }
 import ./survey { Survey }
+import ./wording
 
 const strip_height = 22
 
 pub fn add_to(edit page: Page, survey: Survey, grid: Layout) {
   if survey.defects.is_empty() {
-    page.add_heading([ranking.no_findings], 16)
+    page.add_heading([wording.no_findings], 16)
     return
   }
 
@@ -21,8 +22,8 @@ pub fn add_to(edit page: Page, survey: Survey, grid: Layout) {
   for entry in ranking.shown_entries(survey) {
     page.skip(12)
     page.add(ink.defect_disc(gutter - 34, 8, entry.number), 0)
-    page.add_heading(entry.heading(survey), 13, indent: gutter)
-    for line in entry.lines(survey) { page.add_paragraph(line, indent: gutter) }
+    page.add_heading(wording.entry_heading(survey, entry), 13, indent: gutter)
+    for line in wording.entry_lines(survey, entry) { page.add_paragraph(line, indent: gutter) }
     if not entry.dependents.is_empty() {
       page.skip(4)
       page.add(draw_strip(survey, grid, entry.dependents), strip_height)

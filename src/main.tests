@@ -2,6 +2,7 @@
 import file_details
 import server/scenarios { CommandResult, check_all_or_nothing, read_file, run_command, write_file }
 import ./samples { drawn }
+import ./wording
 
 const footbridge = "span 1\npanel D on P\npier P on ground\nfinding P: scour\n"
 
@@ -322,7 +323,7 @@ const three_defects = """
   """
 
 fn ranking_of(lines: [Str]) -> CommandResult {
-  CommandResult { stdout: "{lines.join("\n")}\n{picture.caution}\n" }
+  CommandResult { stdout: "{lines.join("\n")}\n{wording.caution}\n" }
 }
 
 test "--rank reads - as standard input, and tidies the list's spaces and controls" with scenarios {

@@ -7,17 +7,14 @@ import ./ink { Rect }
 import ./key
 import ./layout
 import ./page { Page }
-import ./ranking
 import ./survey { Survey }
+import ./wording
 
 const margin = 28
 
 const held_note = """
   A member is held if each group of its supports has the ground, or a member that remains and is held.
   """
-
-pub const caution =
-  "This shows listed routes only. It does not judge whether any route is strong enough."
 
 pub fn svg(survey: Survey) -> Text {
   grid = layout.arrange(survey)
@@ -26,7 +23,7 @@ pub fn svg(survey: Survey) -> Text {
 
   page.add_heading([title], 22)
   page.add_paragraph([inventory(survey)], color: ink.muted)
-  if ranking.only_notice(survey) is some(notice) { page.add_heading([notice], 13) }
+  if wording.only_notice(survey) is some(notice) { page.add_heading([notice], 13) }
   page.skip(14)
   page.add(diagram.draw(survey, grid), diagram.height(grid))
   page.skip(20)
@@ -35,7 +32,7 @@ pub fn svg(survey: Survey) -> Text {
   page.skip(20)
   findings.add_to(edit page, survey, grid)
   page.skip(20)
-  page.add_paragraph([caution], color: ink.muted)
+  page.add_paragraph([wording.caution], color: ink.muted)
 
   width = page.width + 2 * margin
   height = page.height + 2 * margin

@@ -2,9 +2,9 @@
 import ./bridge { Kind }
 import ./diagram
 import ./model { Model, Piece, Plan }
-import ./picture { caution }
 import ./samples { Seeds, drawn }
 import ./svg_reader { Seen, expect_all_in_view, read_back }
+import ./wording { caution }
 
 fn tile_of(seen: Seen, name: Str) -> Int {
   expect seen.tiles.sum(tile => tile.names.count(each => each == name)) == 1

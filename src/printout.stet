@@ -1,18 +1,18 @@
 // Writes the picture's entries as plain text, for a report.
-import ./picture
 import ./ranking
 import ./survey { Survey }
+import ./wording
 
 pub fn text(survey: Survey) -> Text {
   var printed = ""
-  if ranking.only_notice(survey) is some(notice) { add_line(edit printed, notice) }
-  if survey.defects.is_empty() { add_line(edit printed, ranking.no_findings) }
+  if wording.only_notice(survey) is some(notice) { add_line(edit printed, notice) }
+  if survey.defects.is_empty() { add_line(edit printed, wording.no_findings) }
   for entry in ranking.shown_entries(survey) {
-    add_line(edit printed, entry.heading(survey).join(""))
-    for line in entry.lines(survey) { add_line(edit printed, "  {line.join("")}") }
+    add_line(edit printed, wording.entry_heading(survey, entry).join(""))
+    for line in wording.entry_lines(survey, entry) { add_line(edit printed, "  {line.join("")}") }
   }
 
-  add_line(edit printed, picture.caution)
+  add_line(edit printed, wording.caution)
   printed
 }
 

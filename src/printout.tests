@@ -1,5 +1,6 @@
 import ./model { Model, Plan }
 import ./svg_reader { read_back }
+import ./picture
 import ./samples { Seeds, surveyed, viaduct }
 
 const last_line =

@@ -1,9 +1,7 @@
-// Ranks the defects by how much of the deck depends on them, and words an entry for each.
+// Ranks the defects by how much of the deck depends on them.
 import ./bridge { MemberId }
 import ./routes { Dependence }
 import ./survey { Survey }
-
-pub const no_findings = "No findings are listed."
 
 pub data Dependent { panel: MemberId, dependence: Dependence }
 
@@ -12,13 +10,6 @@ pub data Entry { rank: Int, number: Int, dependents: List<Dependent> }
 
 // How many panels are above a defect in each shade. `needing` has the red ones too.
 data Tally { needing: Int, no_way_around: Int, other_route: Int }
-
-table wording(dependence: Dependence) -> Str {
-  :sole          => "Solely dependent"
-  :needed        => "Needs it"
-  :no_way_around => "No way around all the defects"
-  :other_route   => "Another listed route meets no defect"
-}
 
 // Returns an Entry for each defect, in order of rank and then of number.
 pub fn entries(survey: Survey) -> List<Entry> {
@@ -69,11 +60,6 @@ pub fn shown_entries(survey: Survey) -> List<Entry> {
   [all.first_where(entry => entry.number == number) else panic("every defect has an entry")]
 }
 
-// The line that says which defect is shown, or none if they all are.
-pub fn only_notice(survey: Survey) -> Text? {
-  "Only defect {try survey.only_number()} of {survey.defects.size} is shown."
-}
-
 fn tally(dependents: [Dependent]) -> Tally {
   claim result.needing == count_of(dependents, :sole) + count_of(dependents, :needed)
   claim result.no_way_around == count_of(dependents, :no_way_around)
@@ -111,43 +97,6 @@ fn ranks_of(tallies: [Tally], order: [Size]) -> List<Int> {
   }
 
   ranks
-}
-
-// A line in phrases, with each name or finding by itself, since it may read from right to left.
-pub type Line = List<Text>
-
-pub fn Entry.heading(self, survey: Survey) -> Line {
-  member = survey.bridge.members[survey.defects[@number - 1]]
-  var line: Line = [
-    "Rank {@rank}, defect {@number}. Span ",
-    survey.bridge.span_names[member.span],
-    ", {member.kind.singular} ",
-    member.name,
-    ": ",
-  ]
-  add_separated(edit line, member.findings, "; ")
-  line
-}
-
-// The lines below the heading, which name the panels of each shade.
-pub fn Entry.lines(self, survey: Survey) -> List<Line> {
-  if @dependents.is_empty() { return [["No deck panel is above it."]] }
-  Dependence.all.filter_map(dependence => {
-    names = @dependents
-      .filter(each => each.dependence == dependence)
-      .map(each => survey.bridge.members[each.panel].name)
-    if names.is_empty() { return none }
-    var line: Line = ["{wording(dependence)} ({names.size.with_noun("panel", "panels")}): "]
-    add_separated(edit line, names, ", ")
-    line
-  })
-}
-
-fn add_separated(edit line: Line, phrases: [Text], separator: Str) {
-  for at, phrase in phrases {
-    if at > 0 { line.push(separator) }
-    line.push(phrase)
-  }
 }
 
 // Returns the panels above each of the survey's defects, in order along the bridge.

@@ -1,6 +1,6 @@
 // Reads an SVG back as a person would: by its shapes, its words and its key.
 import ./lettering
-import ./picture
+import ./wording
 
 // A tag with its attributes, and the text that follows it.
 data Element { tag: Text, text: Text }
@@ -77,7 +77,7 @@ pub fn Seen.names_shaded(self, shade: Str) -> List<Text> {
 
 // Each entry's number, its lines and the names on its strip, in order.
 pub fn Seen.entry_texts(self) -> List<Text> {
-  expect @foot.first() == "What the deck depends on" and @foot.last() == picture.caution
+  expect @foot.first() == "What the deck depends on" and @foot.last() == wording.caution
   @foot[1..@foot.size - 1]
 }
 
