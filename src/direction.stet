@@ -11,32 +11,61 @@ const close = '\u{2069}'
 // Makes a name safe to put in a line of the picture.
 pub fn isolated(text: Str) -> Text { enclosed(text, opener_for(text)) }
 
-// `lines` are the phrases, joined and then wrapped, and the phrases' words have one space between
-// them. An isolate ends with its line, so a phrase that goes on to the next is opened again there.
-pub fn isolated_lines(phrases: [Text], take lines: List<Text>) -> List<Text> {
-  if not phrases.any(phrase => has_right_to_left(phrase)) { return lines }
+// A line in phrases, which stand from left to right. Each name or finding is a phrase by itself,
+// and reads in its own direction.
+pub type Phrases {
+  pub readonly plain: Text,  // This is the line to measure or print, with nothing added.
+  isolates: List<Isolate> = [],
+}
 
-  var next_phrase = 0, rest: Str = "", opener: Char? = none
-  for edit line in lines {
-    var marked = "", at = 0
-    while at < line.size {
-      if rest.is_empty() {
-        rest = phrases[next_phrase]
-        opener = opener_for(rest)
-        next_phrase += 1
-      }
+// The bytes of `plain` that a phrase with right-to-left text takes up.
+type Isolate { start: Size, end: Size, opener: Char }
 
-      if at == 0 { rest = rest.trim_start() }  // Wrapping dropped this space.
-      size = min(rest.size, line.size - at)
-      marked.add(enclosed(rest[..size], opener))
-      rest = rest[size..]
-      at += size
-    }
+// Begins a line with one phrase.
+pub fn Phrases.new(take phrase: Text) -> Phrases {
+  opener = opener_for(phrase) else return Phrases { plain: phrase }
+  Phrases { isolates: [Isolate { start: 0, end: phrase.size, opener }], plain: phrase }
+}
 
-    line = marked
+pub fn Phrases.add(edit self, phrase: Str) {
+  start = @plain.size
+  @plain.add(phrase)
+  if opener_for(phrase) is some(opener) {
+    @isolates.push(Isolate { start, end: @plain.size, opener })
+  }
+}
+
+pub fn Phrases.add_separated(edit self, phrases: [Text], separator: Str) {
+  for at, phrase in phrases {
+    if at > 0 { @add(separator) }
+    @add(phrase)
+  }
+}
+
+// Returns these bytes as a line of their own. A phrase that's cut keeps the direction of the whole.
+pub fn Phrases.part(self, start: Size, end: Size) -> Phrases {
+  first = @isolates.partition_point(each => each.end <= start)
+  after = @isolates.partition_point(each => each.start < end)
+  isolates = @isolates[first..after].map(each => Isolate {
+    ..each,
+    start: max(each.start, start) - start,
+    end: min(each.end, end) - start,
+  })
+
+  Phrases { plain: @plain[start..end], isolates }
+}
+
+// The line as it goes in the picture.
+pub fn Phrases.with_isolates(self) -> Text {
+  var marked = "", done = 0
+  for Isolate { start, end, opener } in @isolates {
+    marked.add(@plain[done..start])
+    marked.add(enclosed(@plain[start..end], opener))
+    done = end
   }
 
-  lines
+  marked.add(@plain[done..])
+  marked
 }
 
 // The text may have isolates of its own, so they're paired up. Otherwise one of them could close

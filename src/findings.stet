@@ -2,7 +2,7 @@
 // deck that lines up with the diagram.
 import markup
 import ./diagram { gutter }
-import ./direction
+import ./direction { Phrases }
 import ./ink { Rect }
 import ./layout { Layout, name_size }
 import ./page { Page }
@@ -14,11 +14,11 @@ const strip_height = 22
 
 pub fn add_to(edit page: Page, survey: Survey, grid: Layout) {
   if survey.defects.is_empty() {
-    page.add_heading([wording.no_findings], 16)
+    page.add_heading(Phrases(wording.no_findings), 16)
     return
   }
 
-  page.add_heading(["What the deck depends on"], 16)
+  page.add_heading(Phrases("What the deck depends on"), 16)
   for entry in ranking.shown_entries(survey) {
     page.skip(12)
     page.add(ink.defect_disc(gutter - 34, 8, entry.number), 0)

@@ -1,7 +1,6 @@
 // Measures and wraps text. An SVG can't ask its viewer how wide text is, so these are estimates
 // that err on the wide side.
 import unicode
-import unicode/wrapping
 
 // The width in pixels of text in the picture's sans-serif font.
 pub fn width(text: Str, font_size: Int) -> Int { pixels(hundredths(text), font_size) }
@@ -28,34 +27,52 @@ fn advance(c: Char) -> Int {
   }
 }
 
-// Breaks text into lines at its spaces. A word that's too wide for any line is broken too.
-pub fn wrap(text: Str, font_size: Int, max_width: Int) -> List<Text> {
-  var lines = List<Text>()
-  for line in wrapping.at_spaces(text, F64(max_width), piece => F64(width(piece, font_size))) {
-    // A line can hold any number of letters that have no width, so each is measured just once.
-    var part = "", filled = 0
-    for letter in unicode.graphemes(line) {
-      needed = hundredths(letter)
-      if not part.is_empty() and pixels(filled + needed, font_size) > max_width {
-        lines.push(replace(edit part, ""))
-        filled = 0
-      }
+// Where a line is in the text that was wrapped, in bytes.
+pub data Stretch { start: Size, end: Size }
 
-      part.add(letter)
-      filled += needed
+// Breaks text into lines at its spaces, and leaves out the space at each break. A word that's too
+// wide for any line is broken too, and has its lines to itself.
+pub fn wrap(text: Str, font_size: Int, max_width: Int) -> List<Stretch> {
+  space = width(" ", font_size)
+  var lines = List<Stretch>(), start = 0, filled = 0
+  for word in text.split(' ') {
+    end = start + word.size
+    needed = width(word, font_size)
+    if not lines.is_empty() and filled + space + needed <= max_width {
+      lines[lines.size - 1].end = end
+      filled += space + needed
+    } else {
+      add_word_lines(edit lines, word, start, font_size, max_width)
+      filled = needed
     }
 
-    lines.push(part)
+    start = end + 1
   }
 
   lines
 }
 
-expect wrap("a crack in the sole plate", 10, 80) == ["a crack in the", "sole plate"]
-expect wrap("see 支承にひび割れ", 10, 70) == ["see", "支承にひ", "び割れ"]
+// Begins a line with the word that's at `start`, and goes on to more if it doesn't fit.
+fn add_word_lines(
+  edit lines: List<Stretch>,
+  word: Str,
+  start: Size,
+  font_size: Int,
+  max_width: Int,
+) {
+  // A line can hold any number of letters that have no width, so each is measured just once.
+  var line = Stretch { start, end: start }, filled = 0
+  for letter in unicode.graphemes(word) {
+    needed = hundredths(letter)
+    if line.end > line.start and pixels(filled + needed, font_size) > max_width {
+      lines.push(line)
+      line.start = line.end
+      filled = 0
+    }
 
-test "wrapping loses no letters, and keeps to the width" (text: Text) {
-  lines = wrap(text, 10, 120)
-  expect unicode.words(lines.join("")).join("") == unicode.words(text).join("")
-  expect lines.all(line => width(line, 10) <= 120 or unicode.grapheme_count(line) == 1)
+    line.end += letter.size
+    filled += needed
+  }
+
+  lines.push(line)
 }

@@ -1,6 +1,6 @@
 // A page that grows downward as sections are added.
 import markup
-import ./direction
+import ./direction { Phrases }
 import ./ink
 import ./lettering
 
@@ -23,14 +23,14 @@ pub fn Page.add(edit self, section: Html, height: Int) {
   @height += height
 }
 
-pub fn Page.add_heading(edit self, phrases: [Text], size: Int, indent: Int = 0) {
+pub fn Page.add_heading(edit self, phrases: Phrases, size: Int, indent: Int = 0) {
   lines = @set_lines(phrases, size, ink.dark, indent)
   @parts.push(ink.bold(lines))
 }
 
 pub fn Page.add_paragraph(
   edit self,
-  phrases: [Text],
+  phrases: Phrases,
   size: Int = 13,
   color: Str = ink.dark,
   indent: Int = 0,
@@ -39,12 +39,11 @@ pub fn Page.add_paragraph(
   @parts.push(lines)
 }
 
-// Draws wrapped text at the foot of the page, and makes room for it. The phrases stand from left
-// to right, and each reads in its own direction.
-fn Page.set_lines(edit self, phrases: [Text], size: Int, color: Str, indent: Int) -> Html {
-  wrapped = lettering.wrap(phrases.join(""), size, min(@width - indent, max_prose_width))
+// Draws wrapped text at the foot of the page, and makes room for it.
+fn Page.set_lines(edit self, phrases: Phrases, size: Int, color: Str, indent: Int) -> Html {
   var lines = List<Html>()
-  for line in direction.isolated_lines(phrases, wrapped) {
+  for stretch in lettering.wrap(phrases.plain, size, min(@width - indent, max_prose_width)) {
+    line = phrases.part(stretch.start, stretch.end).with_isolates()
     lines.push("{ink.text(indent, @height + size, line, size, color)}\n")
     @height += size * 3 / 2
   }

@@ -2,6 +2,7 @@
 import markup
 import ./bridge { Kind }
 import ./diagram
+import ./direction { Phrases }
 import ./findings
 import ./ink { Rect }
 import ./key
@@ -21,18 +22,18 @@ pub fn svg(survey: Survey) -> Text {
   title = survey.bridge.title else "Bridge load paths"
   var page = Page(max(diagram.gutter + grid.width(), key.width))
 
-  page.add_heading([title], 22)
-  page.add_paragraph([inventory(survey)], color: ink.muted)
-  if wording.only_notice(survey) is some(notice) { page.add_heading([notice], 13) }
+  page.add_heading(Phrases(title), 22)
+  page.add_paragraph(Phrases(inventory(survey)), color: ink.muted)
+  if wording.only_notice(survey) is some(notice) { page.add_heading(Phrases(notice), 13) }
   page.skip(14)
   page.add(diagram.draw(survey, grid), diagram.height(grid))
   page.skip(20)
   page.add(key.draw(survey.only_number()), key.height)
-  page.add_paragraph(["{marks_note(survey.only_number())} {held_note}"], size: 12)
+  page.add_paragraph(Phrases("{marks_note(survey.only_number())} {held_note}"), size: 12)
   page.skip(20)
   findings.add_to(edit page, survey, grid)
   page.skip(20)
-  page.add_paragraph([wording.caution], color: ink.muted)
+  page.add_paragraph(Phrases(wording.caution), color: ink.muted)
 
   width = page.width + 2 * margin
   height = page.height + 2 * margin

@@ -8,8 +8,8 @@ pub fn text(survey: Survey) -> Text {
   if wording.only_notice(survey) is some(notice) { add_line(edit printed, notice) }
   if survey.defects.is_empty() { add_line(edit printed, wording.no_findings) }
   for entry in ranking.shown_entries(survey) {
-    add_line(edit printed, wording.entry_heading(survey, entry).join(""))
-    for line in wording.entry_lines(survey, entry) { add_line(edit printed, "  {line.join("")}") }
+    add_line(edit printed, wording.entry_heading(survey, entry).plain)
+    for line in wording.entry_lines(survey, entry) { add_line(edit printed, "  {line.plain}") }
   }
 
   add_line(edit printed, wording.caution)

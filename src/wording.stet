@@ -1,4 +1,5 @@
 // The words that the picture and the printed ranking share.
+import ./direction { Phrases }
 import ./ranking { Entry }
 import ./routes { Dependence }
 import ./survey { Survey }
@@ -20,39 +21,27 @@ pub fn only_notice(survey: Survey) -> Text? {
   "Only defect {try survey.only_number()} of {survey.defects.size} is shown."
 }
 
-// A line in phrases, with each name or finding by itself, since it may read from right to left.
-pub type Line = List<Text>
-
-pub fn entry_heading(survey: Survey, entry: Entry) -> Line {
+pub fn entry_heading(survey: Survey, entry: Entry) -> Phrases {
   member = survey.bridge.members[survey.defects[entry.number - 1]]
-  var line: Line = [
-    "Rank {entry.rank}, defect {entry.number}. Span ",
-    survey.bridge.span_names[member.span],
-    ", {member.kind.singular} ",
-    member.name,
-    ": ",
-  ]
-  add_separated(edit line, member.findings, "; ")
+  var line = Phrases("Rank {entry.rank}, defect {entry.number}. Span ")
+  line.add(survey.bridge.span_names[member.span])
+  line.add(", {member.kind.singular} ")
+  line.add(member.name)
+  line.add(": ")
+  line.add_separated(member.findings, "; ")
   line
 }
 
 // The lines below the heading, which name the panels of each shade.
-pub fn entry_lines(survey: Survey, entry: Entry) -> List<Line> {
-  if entry.dependents.is_empty() { return [["No deck panel is above it."]] }
+pub fn entry_lines(survey: Survey, entry: Entry) -> List<Phrases> {
+  if entry.dependents.is_empty() { return [Phrases("No deck panel is above it.")] }
   Dependence.all.filter_map(dependence => {
     names = entry.dependents
       .filter(each => each.dependence == dependence)
       .map(each => survey.bridge.members[each.panel].name)
     if names.is_empty() { return none }
-    var line: Line = ["{shade_name(dependence)} ({names.size.with_noun("panel", "panels")}): "]
-    add_separated(edit line, names, ", ")
+    var line = Phrases("{shade_name(dependence)} ({names.size.with_noun("panel", "panels")}): ")
+    line.add_separated(names, ", ")
     line
   })
-}
-
-fn add_separated(edit line: Line, phrases: [Text], separator: Str) {
-  for at, phrase in phrases {
-    if at > 0 { line.push(separator) }
-    line.push(phrase)
-  }
 }
