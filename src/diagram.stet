@@ -2,7 +2,7 @@
 import markup
 import unicode
 import ./bridge { Member }
-import ./direction { isolated }
+import ./direction { Phrases }
 import ./ink { Rect }
 import ./layout {
   Column, Layout, Row, Tile, heading_size, mark_height, mark_size, name_height, name_size,
@@ -50,7 +50,8 @@ fn draw_column(column: Column, ground_y: Int) -> Html {
   count: Html = if column.fold.count == 1 {
     ""
   } else {
-    "{ink.box(pill, ink.muted, radius: 9)}{ink.centered(pill, "× {column.fold.count.with_commas()} alike", 12, "#fff")}"
+    label = Phrases("× {column.fold.count.with_commas()} alike")
+    "{ink.box(pill, ink.muted, radius: 9)}{ink.centered(pill, label, 12, "#fff")}"
   }
 
   "<g class=\"column\">{ink.box(band, ink.faint, radius: 0)}{ink.bold("{heading}{count}")}</g>\n"
@@ -59,7 +60,8 @@ fn draw_column(column: Column, ground_y: Int) -> Html {
 fn draw_row_name(row: Row) -> Html {
   var names = List<Html>()
   for at, kind in row.kinds {
-    names.push(ink.text(-gutter, row.y + 18 + 15 * at, unicode.upper(kind.plural), 11, ink.muted))
+    name = Phrases(unicode.upper(kind.plural))
+    names.push(ink.text(-gutter, row.y + 18 + 15 * at, name, 11, ink.muted))
   }
 
   "{names}\n"
@@ -69,7 +71,7 @@ fn draw_ground(grid: Layout) -> Html {
   y = grid.ground_y()
   soil = ink.box(Rect { x: 0, y, width: grid.width(), height: ground_height }, "#e2d8c6", radius: 0)
   surface = ink.box(Rect { x: 0, y, width: grid.width(), height: 3 }, "#85755a", radius: 0)
-  "{soil}{surface}{ink.text(-gutter, y + 16, "GROUND", 11, ink.muted)}\n"
+  "{soil}{surface}{ink.text(-gutter, y + 16, Phrases("GROUND"), 11, ink.muted)}\n"
 }
 
 fn draw_link(link: Link) -> Html {
@@ -116,7 +118,7 @@ fn draw_tile(survey: Survey, tile: Tile, y: Int) -> Html {
     parts.push("{ink.damage_frame(whole)}{ink.defect_disc(whole.x, y - 3, number)}")
   }
 
-  "<g class=\"member {look.name}\"><title>{tooltip(survey, tile)}</title>{parts}</g>\n"
+  "<g class=\"member {look.name}\">{ink.tooltip(tooltip(survey, tile))}{parts}</g>\n"
 }
 
 // Draws the number of each shown defect that the member is above, shaded by how it depends on it.
@@ -131,27 +133,39 @@ fn draw_marks(tile: Tile, top: Int) -> List<Html> {
       height: mark_height - 3,
     }
 
-    chips.push(ink.chip(place, ink.shade(mark.dependence), "{mark.number}", mark_size, radius: 8))
+    number = Phrases("{mark.number}")
+    chips.push(ink.chip(place, ink.shade(mark.dependence), number, mark_size, radius: 8))
   }
 
   chips
 }
 
 // Names each member that the tile stands for, and what it rests on.
-fn tooltip(survey: Survey, tile: Tile) -> Text {
+fn tooltip(survey: Survey, tile: Tile) -> Phrases {
   members = survey.bridge.members
-  tile.members
-    .map(id => "{isolated(members[id].name)} on {supports_text(members, members[id])}")
-    .join("; ")
+  var line = Phrases("")
+  for at, id in tile.members {
+    if at > 0 { line.add("; ") }
+    line.add(members[id].name)
+    line.add(" on ")
+    add_supports(edit line, members, members[id])
+  }
+
+  line
 }
 
-// Writes "A, B", or for a member that has several groups, "(A or B) and C".
-fn supports_text(members: [Member], member: Member) -> Text {
-  member.groups
-    .map(group => {
-      var names = group.supports.map(support => isolated(members[support].name))
-      if group.has_ground { names.push("ground") }
-      if member.has_and() and names.size > 1 { "({names.join(" or ")})" } else { names.join(", ") }
-    })
-    .join(" and ")
+// Adds "A, B", or for a member that has several groups, "(A or B) and C".
+fn add_supports(edit line: Phrases, members: [Member], member: Member) {
+  for at, group in member.groups {
+    if at > 0 { line.add(" and ") }
+    var names = group.supports.map(support => members[support].name)
+    if group.has_ground { names.push("ground") }
+    if member.has_and() and names.size > 1 {
+      line.add("(")
+      line.add_separated(names, " or ")
+      line.add(")")
+    } else {
+      line.add_separated(names, ", ")
+    }
+  }
 }

@@ -8,9 +8,6 @@ const open_right_to_left = '\u{2067}'
 const open_either = '\u{2068}'
 const close = '\u{2069}'
 
-// Makes a name safe to put in a line of the picture.
-pub fn isolated(text: Str) -> Text { enclosed(text, opener_for(text)) }
-
 // A line in phrases, which stand from left to right. Each name or finding is a phrase by itself,
 // and reads in its own direction.
 pub type Phrases {
@@ -25,6 +22,12 @@ type Isolate { start: Size, end: Size, opener: Char }
 pub fn Phrases.new(take phrase: Text) -> Phrases {
   opener = opener_for(phrase) else return Phrases { plain: phrase }
   Phrases { isolates: [Isolate { start: 0, end: phrase.size, opener }], plain: phrase }
+}
+
+pub fn Phrases.of(phrases: [Str]) -> Phrases {
+  var line = Phrases { plain: "" }
+  for phrase in phrases { line.add(phrase) }
+  line
 }
 
 pub fn Phrases.add(edit self, phrase: Str) {
@@ -55,7 +58,7 @@ pub fn Phrases.part(self, start: Size, end: Size) -> Phrases {
   Phrases { plain: @plain[start..end], isolates }
 }
 
-// The line as it goes in the picture.
+// The line as it goes in the picture. ink.stet calls this for all the text that it draws.
 pub fn Phrases.with_isolates(self) -> Text {
   var marked = "", done = 0
   for Isolate { start, end, opener } in @isolates {
@@ -70,9 +73,8 @@ pub fn Phrases.with_isolates(self) -> Text {
 
 // The text may have isolates of its own, so they're paired up. Otherwise one of them could close
 // this one early, or leave it open.
-fn enclosed(text: Str, opener: Char?) -> Text {
-  first = opener else return text
-  var marked = "{first}", depth = 0
+fn enclosed(text: Str, opener: Char) -> Text {
+  var marked = "{opener}", depth = 0
   for char in text.chars {
     if char == close and depth == 0 { marked.push_char(open_left_to_right) }
     depth = depth_after(char, depth)

@@ -38,7 +38,7 @@ fn draw_strip(survey: Survey, grid: Layout, dependents: [Dependent]) -> Html {
   for Dependent { panel, dependence } in dependents {
     cell = grid.deck.get(panel) else panic("a panel above a defect is never folded")
     at = Rect { x: gutter + cell.x, y: 0, width: cell.width, height: strip_height }
-    label = direction.isolated(survey.bridge.members[panel].name)
+    label = Phrases(survey.bridge.members[panel].name)
     parts.push(ink.chip(at, ink.shade(dependence), label, name_size))
   }
 

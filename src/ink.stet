@@ -1,5 +1,7 @@
-// The colors and the small shapes that the picture's sections share.
+// The colors and the small shapes that the picture's sections share. Text is drawn only from
+// Phrases, so that right-to-left names stay in their places wherever they appear.
 import markup
+import ./direction { Phrases }
 import ./layout { mark_size }
 import ./lettering
 import ./links { Tone }
@@ -36,18 +38,21 @@ pub fn box(at: Rect, fill: Str, outline: Str = "none", radius: Int = 3) -> Html 
 }
 
 // Writes text in the middle of a rectangle.
-pub fn centered(at: Rect, text: Str, size: Int, color: Str) -> Html {
+pub fn centered(at: Rect, words: Phrases, size: Int, color: Str) -> Html {
   baseline = at.y + at.height / 2 + size * 3 / 8
   """
-    <text x="{at.x + at.width / 2}" y="{baseline}" font-size="{size}" fill="{color}" text-anchor="middle">{text}</text>
+    <text x="{at.x + at.width / 2}" y="{baseline}" font-size="{size}" fill="{color}" text-anchor="middle">{words.with_isolates()}</text>
     """
 }
 
-pub fn text(x: Int, baseline: Int, words: Str, size: Int, color: Str = dark) -> Html {
+pub fn text(x: Int, baseline: Int, words: Phrases, size: Int, color: Str = dark) -> Html {
   """
-    <text x="{x}" y="{baseline}" font-size="{size}" fill="{color}">{words}</text>
+    <text x="{x}" y="{baseline}" font-size="{size}" fill="{color}">{words.with_isolates()}</text>
     """
 }
+
+// What a browser shows when it's pointed at the group that this is in.
+pub fn tooltip(words: Phrases) -> Html { "<title>{words.with_isolates()}</title>" }
 
 pub fn bold(content: Html) -> Html { "<g font-weight=\"bold\">{content}</g>" }
 
@@ -56,7 +61,7 @@ pub fn moved(x: Int, y: Int, content: [Html]) -> Html {
 }
 
 // A shaded box with a name or a number in it.
-pub fn chip(at: Rect, look: Shade, label: Str, size: Int, radius: Int = 3) -> Html {
+pub fn chip(at: Rect, look: Shade, label: Phrases, size: Int, radius: Int = 3) -> Html {
   "{box(at, look.fill, look.outline, radius)}{centered(at, label, size, look.lettering)}"
 }
 
@@ -69,13 +74,13 @@ pub fn damage_frame(at: Rect, radius: Int = 3) -> Html {
 pub fn defect_disc(x: Int, y: Int, number: Int) -> Html {
   width = max(20, lettering.width("{number}", mark_size) + 8)
   at = Rect { x: x - width / 2, y: y - 10, width, height: 20 }
-  "{box(at, dark, "#fff", 10)}{bold(centered(at, "{number}", mark_size, "#fff"))}"
+  "{box(at, dark, "#fff", 10)}{bold(centered(at, Phrases("{number}"), mark_size, "#fff"))}"
 }
 
 // The sign of a member that has "and", centered at this point.
 pub fn and_sign(x: Int, y: Int) -> Html {
   at = Rect { x: x - 8, y: y - 8, width: 16, height: 16 }
-  "<g class=\"and\">{box(at, faint, dark)}{centered(at, "&", 12, dark)}</g>"
+  "<g class=\"and\">{box(at, faint, dark)}{centered(at, Phrases("&"), 12, dark)}</g>"
 }
 
 // `steps` is SVG path data.

@@ -1,5 +1,6 @@
 // The picture's key, which says what each shade and line means.
 import markup
+import ./direction { Phrases }
 import ./ink { Rect, Shade }
 import ./links { Tone }
 
@@ -37,18 +38,18 @@ pub fn draw(only_number: Int?) -> Html {
   for at, shade in Shade.all.reversed() {
     y = at * line_height
     parts.push(ink.box(Rect { x: 0, y, width: 28, height: 15 }, shade.fill, shade.outline))
-    parts.push(ink.text(38, y + 12, shade_meaning(shade, only_number), size))
+    parts.push(ink.text(38, y + 12, Phrases(shade_meaning(shade, only_number)), size))
   }
 
   for at, tone in [Tone.to_defect, :both, :way_around, :plain] {
     y = at * line_height
     parts.push(ink.line(tone, "M{second_column} {y + 8}h28"))
-    parts.push(ink.text(second_column + 38, y + 12, tone_meaning(tone, only_number), size))
+    parts.push(ink.text(second_column + 38, y + 12, Phrases(tone_meaning(tone, only_number)), size))
   }
 
   sign_y = Tone.all.size * line_height
   parts.push(ink.and_sign(second_column + 14, sign_y + 8))
-  parts.push(ink.text(second_column + 38, sign_y + 12, and_meaning, size))
+  parts.push(ink.text(second_column + 38, sign_y + 12, Phrases(and_meaning), size))
 
   "{parts}\n"
 }

@@ -1,6 +1,6 @@
 // Places the members on a grid, with a column for each fold, in pixels from the grid's top left.
 import ./bridge { Kind, MemberId, supports_of }
-import ./direction { isolated }
+import ./direction { Phrases }
 import ./folds { Fold }
 import ./lettering
 import ./packing { Wish }
@@ -28,14 +28,14 @@ pub data Layout {
   deck: Map<MemberId, Cell>,
 }
 
-pub data Column { fold: Fold, heading: Text, x: Int, width: Int }
+pub data Column { fold: Fold, heading: Phrases, x: Int, width: Int }
 pub data Row { kinds: List<Kind>, y: Int, height: Int }
 
 // The box that's drawn for a member. In a fold, it stands for the same member of each span.
 pub data Tile {
   members: List<MemberId>,
-  label: Text,
-  last_label: Text?,  // A fold's second line, which names its last member.
+  label: Phrases,
+  last_label: Phrases?,  // A fold's second line, which names its last member.
   column: Size,
   row: Size,
   x: Int = 0,
@@ -90,7 +90,7 @@ pub fn arrange(survey: Survey) -> Layout {
     heading = heading_of(survey.bridge.span_names, fold)
     panels = own.filter(tile => survey.bridge.members[tile.members[0]].kind is :panel)
     least = max(
-      lettering.width(heading, heading_size) + tile_gap,
+      lettering.width(heading.plain, heading_size) + tile_gap,
       panels.sum(tile => tile.width + tile_gap),
     )
     width = place_across(edit own, pattern, x, least)
@@ -117,10 +117,9 @@ pub fn arrange(survey: Survey) -> Layout {
   Layout { columns, rows: stack_rows(survey, tiles), tiles, deck }
 }
 
-fn heading_of(span_names: [Text], fold: Fold) -> Text {
-  first = isolated(span_names[fold.first])
-  if fold.count == 1 { return "Span {first}" }
-  "Spans {first} to {isolated(span_names[fold.last()])}"
+fn heading_of(span_names: [Text], fold: Fold) -> Phrases {
+  if fold.count == 1 { return Phrases.of(["Span ", span_names[fold.first]]) }
+  Phrases.of(["Spans ", span_names[fold.first], " to ", span_names[fold.last()]])
 }
 
 // Makes the tile for the member that's at this index in each of the column's spans.
@@ -137,11 +136,13 @@ fn new_tile(survey: Survey, column: Size, at: Size) -> Tile {
   }
 
   first = members[0]
-  label = isolated(survey.bridge.members[first].name)
+  label = Phrases(survey.bridge.members[first].name)
   last = survey.bridge.members[members[fold.count - 1]]
-  last_label: Text? = if fold.count == 1 { none } else { "… {isolated(last.name)}" }
-  label_width =
-    max(lettering.width(label, name_size), lettering.width(last_label else "", name_size))
+  last_label: Phrases? = if fold.count == 1 { none } else { Phrases.of(["… ", last.name]) }
+  label_width = max(
+    lettering.width(label.plain, name_size),
+    lettering.width(last_label?.plain else "", name_size),
+  )
 
   marks = survey.shown_marks(first)
   mark_width = max(lettering.width("{survey.defects.size}", mark_size) + 12, mark_height)

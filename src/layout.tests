@@ -31,16 +31,16 @@ test "each member of a folded viaduct has one tile, in its span and row, and no 
 
 test "a fold's tiles and heading name its first and last" {
   layout = arrange(surveyed(viaduct(6)))
-  expect layout.columns.map(column => column.heading) == ["Span 1", "Spans 2 to 5", "Span 6"]
+  expect layout.columns.map(column => column.heading.plain) == ["Span 1", "Spans 2 to 5", "Span 6"]
   expect layout.tiles
       .filter(tile => tile.column == 1)
-      .map(tile => "{tile.label} {tile.last_label else ""}")
+      .map(tile => "{tile.label.plain} {tile.last_label?.plain else ""}")
     == ["D2 … D5", "G2 … G5", "L2 … L5", "R2 … R5", "P2 … P5"]
 }
 
 test "a shared pier stands between the bearings that it carries" {
   tiles = arrange(surveyed(viaduct(2))).tiles
-  centers = Map.of(tiles, tile => (tile.label, tile.center()))
+  centers = Map.of(tiles, tile => (tile.label.plain, tile.center()))
   expect centers["R1"] < centers["P1"] < centers["L2"]
 }
 
@@ -82,7 +82,7 @@ test "a shared pier's columns and footing are under their cap, and an abutment's
   column_count = each(1..=3)
   list = shared_cap(column_count, girder_count: each(1..=4), cap_span: each(1, 2))
   expect_tidy(list)
-  tiles = Map.of(arrange(surveyed(list)).tiles, tile => (tile.label, tile))
+  tiles = Map.of(arrange(surveyed(list)).tiles, tile => (tile.label.plain, tile))
   expect tiles["F"].center() == tiles["Cap"].center()
 
   // The cap is at its span's edge, so one column is right under it and the rest are close beside.
@@ -110,7 +110,7 @@ test "with room on both sides, columns are centered under their cap, and each ha
     pier FB on ground
     panel AVeryLongPanelThatMakesTheSpanWideEnoughForAll on West Cap East
     """
-  centers = Map.of(arrange(surveyed(list)).tiles, tile => (tile.label, tile.center()))
+  centers = Map.of(arrange(surveyed(list)).tiles, tile => (tile.label.plain, tile.center()))
   expect centers["A"] + centers["B"] == 2 * centers["Cap"]
   expect [centers["WestFooting"], centers["FA"], centers["FB"]]
     == [centers["West"], centers["A"], centers["B"]]

@@ -5,8 +5,8 @@ fn lines(list: Str, only: Str? = none) -> List<Text> {
   survey = surveyed(list, only)
   grid = layout.arrange(survey)
   connect(survey, grid).map(link => {
-    to: Text = if link.to is some(at) { grid.tiles[at].label } else { "ground" }
-    "{grid.tiles[link.from].label} > {to} {link.tone.name}"
+    to: Text = if link.to is some(at) { grid.tiles[at].label.plain } else { "ground" }
+    "{grid.tiles[link.from].label.plain} > {to} {link.tone.name}"
   })
 }
 

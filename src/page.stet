@@ -43,7 +43,7 @@ pub fn Page.add_paragraph(
 fn Page.set_lines(edit self, phrases: Phrases, size: Int, color: Str, indent: Int) -> Html {
   var lines = List<Html>()
   for stretch in lettering.wrap(phrases.plain, size, min(@width - indent, max_prose_width)) {
-    line = phrases.part(stretch.start, stretch.end).with_isolates()
+    line = phrases.part(stretch.start, stretch.end)
     lines.push("{ink.text(indent, @height + size, line, size, color)}\n")
     @height += size * 3 / 2
   }

@@ -23,11 +23,13 @@ pub fn only_notice(survey: Survey) -> Text? {
 
 pub fn entry_heading(survey: Survey, entry: Entry) -> Phrases {
   member = survey.bridge.members[survey.defects[entry.number - 1]]
-  var line = Phrases("Rank {entry.rank}, defect {entry.number}. Span ")
-  line.add(survey.bridge.span_names[member.span])
-  line.add(", {member.kind.singular} ")
-  line.add(member.name)
-  line.add(": ")
+  var line = Phrases.of([
+    "Rank {entry.rank}, defect {entry.number}. Span ",
+    survey.bridge.span_names[member.span],
+    ", {member.kind.singular} ",
+    member.name,
+    ": ",
+  ])
   line.add_separated(member.findings, "; ")
   line
 }
