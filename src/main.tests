@@ -260,6 +260,22 @@ test "--rank prints the ranking in place of the picture, which --out still saves
   })
 }
 
+const readme: [u8] = embed "../README.md"
+const first_example: [u8] = embed "../examples/footbridge.txt"
+
+fn as_code_block(text: Str) -> Text {
+  text.lines().map(line => if line.is_empty() { "\n" } else { "    {line}\n" }).join("")
+}
+
+test "README.md shows its first example as it is, and what that prints" with scenarios {
+  with_tool(() => {
+    outcome = run_command("--rank --out a.svg", input: first_example)
+    expect outcome.exit_code == 0 and outcome.stdout.contains("Rank 2, ")
+    expect readme.contains(as_code_block(first_example.utf8_lossy()))
+    expect readme.contains(as_code_block(outcome.stdout))
+  })
+}
+
 test "no ranking is printed if the picture isn't saved" with scenarios {
   with_tool(() => {
     write_file("notes.txt", "my notes\n")
