@@ -4,39 +4,24 @@
 None.
 
 ## Rules that must always hold
-1. A part is marked solely dependent on a defect when all of its listed routes to the ground pass through that defect, and only then. With `--only`, that's for the defect that's shown.
+1. A part is marked solely dependent on a defect that's shown when all of its listed routes to the ground pass through that defect, and only then.
 2. Everything above a defect that's shown is shaded, and nothing else is.
 3. I'm shown a way around the damage only for a part that's still held with every defect taken away at once, shown or not. Such a part has a listed route that meets no finding.
 4. Spans fold only when their members, connections and groups match, and a fold never hides a finding or a part that's above one, shown or not.
 5. The folded counts add up to my full inventory.
 6. Every member is drawn in its own span, above all that it rests on.
-7. A list with a mistake in it is refused, and never drawn as a guess.
+7. A list with a mistake or a NUL in it is refused, and never drawn or ranked as a guess.
 8. A finding that I wrote for a listed member, and didn't switch off, is either drawn or the list is refused, even if the line break before it is lost. The exceptions are after a bare `#`, and the other members' findings when I ask for `--only` one.
 9. `--out` never changes an ordinary file that has something other than a picture in it.
 10. Adding `and` never changes what's red, or what's shaded at all.
-11. The printed ranking and the picture agree on every defect's rank, number and panels.
-12. A defect has the same number and rank on its own page as in the full picture.
-13. Without `--only`, every list that's still accepted has the ranking that it had before that option was added, and the same picture if it has no right-to-left text.
-14. A list with a NUL in it is never drawn or ranked.
-15. No option that I give is silently ignored.
+11. A defect has the same number, rank and panels in the full picture, in the printed ranking and on its own page.
+12. No option that I give is silently ignored.
 
 ## Other rules
-- A part that isn't held with every defect taken away is at least orange for each defect below it, even one that it could do without. "Another route" would sound like good news.
-- A yellow member has a dashed line to each of its clear supports, even one in a group that has no damage.
-- Routes ignore `and`, so the line from a panel to a beam with one cracked end is gold, and not red.
-- With `--only`, the other defects still count. A member has the shade that its number for that defect has in the full picture, so it can be orange because of a defect that isn't shown.
-- With `--only`, red and gold lines go by the defect that's shown. A dashed line still has to miss every defect, and any other line is gray. The key and the note below it are reworded to say so.
-- With `--only`, spans fold just as in the full picture.
 - `--help` prints the usage and does nothing else. A repeated or unknown option is reported in its place, even one that comes after it.
 - A wrong `--only` is reported before an `--out` that isn't a picture.
-- A span that's above a neighbor's defect is drawn by itself, even if it has no finding of its own.
-- Only neighboring spans fold, so that the picture keeps the bridge's order.
-- Two spans match when they have as many members of each kind, and the first beam of one is connected like the first beam of the other, and so on. That covers what a member carries as well as what it rests on, so the end spans of a viaduct with shared piers are drawn by themselves. Spans whose members are listed in different orders don't match. The order of a member's groups, and of the supports in each, makes no difference.
-- A connection to another span matches by how many spans away it is. So spans under one continuous beam, or on one common footing, don't fold.
-- Matching members have to be in the same row. So a chain of spans that each hang on the one before doesn't fold, and is drawn as a staircase.
+- The order of a member's groups, and of the supports in each, makes no difference to whether spans match.
 - A fold shows one span's own lines, and the lines that join the fold to its neighbors. The lines between its spans repeat those, and aren't drawn.
-- A damaged member isn't shaded for its own finding, only for defects below it.
-- Defects are numbered in the order that their members are listed. The number isn't a rank.
 - A list with no NUL is refused at its first mistake, with the line: an unknown or repeated name, a support that's named twice, a misplaced `and` or title, a member that rests on nothing or on itself, or a span with no members. The first is the one on the earliest line, and a circle of members counts at its earliest.
 - In a list with no title, `bridge` alone on a line after the first span is reported as a misplaced title, and not as an empty one.
 - A faulty line that may have been meant as a member, such as `girder G on P` or `pier cap G on P`, is blamed itself. Earlier lines aren't blamed for naming G, or any other word before its `on`, nor its span for being empty.
@@ -46,9 +31,9 @@ None.
 - Supports may be separated by commas as well as spaces, unless they have an `and`. A group with only a comma in it is empty.
 - `ground` counts as a support, so it can be in only one group of a line.
 - Below a span's first row of piers, members move under what they carry, and lines go straight down. They stay in their own span and in their listed order, so a cap at a span's edge has its columns packed against that edge. A span is widened to keep the room under an abutment free, but its line may still bend around a cap's four or more columns.
-- The title, the spans' headings and the tooltips keep right-to-left text in its place too. The picture does that with Unicode's invisible isolates, which come along if its text is copied. Arabic digits count as such text, and Persian digits don't.
+- The title, the spans' headings and the tooltips keep right-to-left text in its place too. The picture does that with Unicode's invisible isolates, which go only around such text, and come along if it's copied. Arabic digits count as such text, and Persian digits don't.
 - A wrapped finding keeps its direction on every line. A direction control that's in the list reaches only to the end of its name or finding, or of the line that it's drawn on.
 - `--rank` prints a control character as U+FFFD, so that a list can't send commands to a terminal.
-- `--rank --out -` is refused before the list is read. `--rank --out /dev/stdout` prints the picture and then the ranking.
+- `--rank --out /dev/stdout` prints the picture and then the ranking.
 - /dev/stdout and /dev/stderr are links, so rule 9 covers a file that the shell sends them to. `loadpath list -o /dev/stdout >> log` exits with 2 if log holds something other than a picture. With `-o -` or no `--out`, it prints.
 - `--out` knows an empty file by its size, so it replaces one even if it can't be read.
