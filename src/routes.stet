@@ -104,14 +104,7 @@ fn needs_of(member: Member, members: [Member], below: [Exposure]) -> Set<MemberI
   }
 
   var needs = Set<MemberId>()
-  for at, group in member.groups {
-    invariant every defect: MemberId {
-      needs.has(defect)
-        == any done in member.groups[..at] { group_needs(done, members, below, defect) }
-    }
-
-    needs.add_all(needs_of_group(group, members, below))
-  }
+  for group in member.groups { needs.add_all(needs_of_group(group, members, below)) }
 
   needs
 }

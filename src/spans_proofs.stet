@@ -333,8 +333,6 @@ proof fn equal_groups_match(
     placed_a == placed_b
   claim is_grouped_like(bridge, a, b)
 
-  prove every each in placed_a { placed_b.has(each) }
-
   if bridge.members[a].groups.size > 1 {
     prove every each in placed_a {
       any other in bridge.members[b].groups { is_placed_group(bridge, b, other, each) }
