@@ -31,7 +31,9 @@ pub data Member {
 pub fn Member.supports(self) -> List<MemberId> {
   claim result == supports_of(self)
 
-  @groups.flat_map(group => group.supports)
+  var all = List<MemberId>()
+  for group in @groups { all.extend(group.supports) }
+  all
 }
 
 pub fn Member.is_on_ground(self) -> Bool {
