@@ -2,6 +2,7 @@
 // run, along with the numbers and signs between them. So each name or finding that has any goes in
 // one of Unicode's isolates, which have no width. Other text is left as it is.
 import unicode
+import ./lettering { Stretch }
 
 const open_left_to_right = '\u{2066}'
 const open_right_to_left = '\u{2067}'
@@ -11,17 +12,14 @@ const close = '\u{2069}'
 // A line in phrases, which stand from left to right. Each name or finding is a phrase by itself,
 // and reads in its own direction.
 pub type Phrases {
-  pub readonly plain: Text,  // This is the line to measure or print, with nothing added.
-  isolates: List<Isolate> = [],
+  pub readonly plain: Text,       // This is the line to measure or print, with nothing added.
+  non_ascii: List<Stretch> = [],  // Where the phrases are that could have right-to-left text.
 }
-
-// The bytes of `plain` that a phrase with right-to-left text takes up.
-type Isolate { start: Size, end: Size, opener: Char }
 
 // Begins a line with one phrase.
 pub fn Phrases.new(take phrase: Text) -> Phrases {
-  opener = opener_for(phrase) else return Phrases { plain: phrase }
-  Phrases { isolates: [Isolate { start: 0, end: phrase.size, opener }], plain: phrase }
+  if phrase.is_ascii() { return Phrases { plain: phrase } }
+  Phrases { non_ascii: [Stretch { start: 0, end: phrase.size }], plain: phrase }
 }
 
 pub fn Phrases.of(phrases: [Str]) -> Phrases {
@@ -33,9 +31,7 @@ pub fn Phrases.of(phrases: [Str]) -> Phrases {
 pub fn Phrases.add(edit self, phrase: Str) {
   start = @plain.size
   @plain.add(phrase)
-  if opener_for(phrase) is some(opener) {
-    @isolates.push(Isolate { start, end: @plain.size, opener })
-  }
+  if not phrase.is_ascii() { @non_ascii.push(Stretch { start, end: @plain.size }) }
 }
 
 pub fn Phrases.add_separated(edit self, phrases: [Text], separator: Str) {
@@ -45,29 +41,41 @@ pub fn Phrases.add_separated(edit self, phrases: [Text], separator: Str) {
   }
 }
 
-// Returns these bytes as a line of their own. A phrase that's cut keeps the direction of the whole.
-pub fn Phrases.part(self, start: Size, end: Size) -> Phrases {
-  first = @isolates.partition_point(each => each.end <= start)
-  after = @isolates.partition_point(each => each.start < end)
-  isolates = @isolates[first..after].map(each => Isolate {
-    ..each,
-    start: max(each.start, start) - start,
-    end: min(each.end, end) - start,
-  })
-
-  Phrases { plain: @plain[start..end], isolates }
+// The line as it goes in the picture. ink.stet draws all of its text by this or the next function.
+pub fn Phrases.with_isolates(self) -> Text {
+  if @non_ascii.is_empty() { return @plain }
+  @marked(Stretch { start: 0, end: @plain.size }, @isolates())
 }
 
-// The line as it goes in the picture. ink.stet calls this for all the text that it draws.
-pub fn Phrases.with_isolates(self) -> Text {
-  var marked = "", done = 0
-  for Isolate { start, end, opener } in @isolates {
+// The same, for each line that `plain` was wrapped into. An isolate ends with its line, so a phrase
+// that goes on to the next is opened again there, in the direction of the whole phrase.
+pub fn Phrases.lines_with_isolates(self, lines: [Stretch]) -> List<Text> {
+  isolates = @isolates()
+  lines.map(line => @marked(line, isolates))
+}
+
+// A phrase that has right-to-left text.
+type Isolate { phrase: Stretch, opener: Char }
+
+fn Phrases.isolates(self) -> List<Isolate> {
+  @non_ascii.filter_map(phrase => {
+    opener = try opener_for(@plain[phrase.start..phrase.end])
+    Isolate { phrase, opener }
+  })
+}
+
+fn Phrases.marked(self, line: Stretch, isolates: [Isolate]) -> Text {
+  first = isolates.partition_point(each => each.phrase.end <= line.start)
+  var marked = "", done = line.start
+  for Isolate { phrase, opener } in isolates[first..] {
+    if phrase.start >= line.end { break }
+    start = max(phrase.start, line.start)
     marked.add(@plain[done..start])
-    marked.add(enclosed(@plain[start..end], opener))
-    done = end
+    done = min(phrase.end, line.end)
+    marked.add(enclosed(@plain[start..done], opener))
   }
 
-  marked.add(@plain[done..])
+  marked.add(@plain[done..line.end])
   marked
 }
 
@@ -98,7 +106,7 @@ fn depth_after(char: Char, depth: Int) -> Int {
 // Text reads in the direction of its first character that has one, leaving out those that are in
 // isolates of its own. This is none if it needs no isolate.
 fn opener_for(text: Str) -> Char? {
-  if not has_right_to_left(text) { return none }
+  if not text.chars.any(char => is_right_to_left(char)) { return none }
   var depth = 0
   for char in text.chars {
     depth = depth_after(char, depth)
@@ -116,10 +124,6 @@ fn sets_direction(char: Char) -> Bool {
   unicode.is_letter(char)
     or char is '\u{200e}' | '\u{200f}' | '\u{61c}'
     or char is '\u{5be}' | '\u{5f3}' | '\u{5f4}' | '\u{61b}' | '\u{61f}' | '\u{6d4}'
-}
-
-fn has_right_to_left(text: Str) -> Bool {
-  not text.is_ascii() and text.chars.any(char => is_right_to_left(char))
 }
 
 fn is_right_to_left(char: Char) -> Bool {

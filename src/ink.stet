@@ -3,7 +3,7 @@
 import markup
 import ./direction { Phrases }
 import ./layout { mark_size }
-import ./lettering
+import ./lettering { Stretch }
 import ./links { Tone }
 import ./routes { Dependence }
 
@@ -46,8 +46,24 @@ pub fn centered(at: Rect, words: Phrases, size: Int, color: Str) -> Html {
 }
 
 pub fn text(x: Int, baseline: Int, words: Phrases, size: Int, color: Str = dark) -> Html {
+  text_element(x, baseline, words.with_isolates(), size, color)
+}
+
+pub fn line_height(size: Int) -> Int { size * 3 / 2 }
+
+// Writes the lines that `lettering.wrap` gave for these words, going down from `top`.
+pub fn prose(x: Int, top: Int, words: Phrases, lines: [Stretch], size: Int, color: Str) -> Html {
+  var parts = List<Html>()
+  for at, marked in words.lines_with_isolates(lines) {
+    parts.push("{text_element(x, top + size + at * line_height(size), marked, size, color)}\n")
+  }
+
+  "{parts}"
+}
+
+fn text_element(x: Int, baseline: Int, marked: Str, size: Int, color: Str) -> Html {
   """
-    <text x="{x}" y="{baseline}" font-size="{size}" fill="{color}">{words.with_isolates()}</text>
+    <text x="{x}" y="{baseline}" font-size="{size}" fill="{color}">{marked}</text>
     """
 }
 

@@ -27,7 +27,7 @@ fn advance(c: Char) -> Int {
   }
 }
 
-// Where a line is in the text that was wrapped, in bytes.
+// Where a line or a phrase is in a longer text, in bytes.
 pub data Stretch { start: Size, end: Size }
 
 // Breaks text into lines at its spaces, and leaves out the space at each break. A word that's too

@@ -41,12 +41,8 @@ pub fn Page.add_paragraph(
 
 // Draws wrapped text at the foot of the page, and makes room for it.
 fn Page.set_lines(edit self, phrases: Phrases, size: Int, color: Str, indent: Int) -> Html {
-  var lines = List<Html>()
-  for stretch in lettering.wrap(phrases.plain, size, min(@width - indent, max_prose_width)) {
-    line = phrases.part(stretch.start, stretch.end)
-    lines.push("{ink.text(indent, @height + size, line, size, color)}\n")
-    @height += size * 3 / 2
-  }
-
-  "{lines}"
+  lines = lettering.wrap(phrases.plain, size, min(@width - indent, max_prose_width))
+  top = @height
+  @height += lines.size * ink.line_height(size)
+  ink.prose(indent, top, phrases, lines, size, color)
 }
