@@ -74,6 +74,8 @@ pub proof fn overall_mark_is_the_worst(bridge: Bridge, start: MemberId) {
     matches_held(bridge.members, exposures(bridge), start, defect)
     every_implies_some(bridge.members, exposures(bridge), start, defect)
   }
+
+  nested_sets_give_the_worst(exposure)
 }
 
 // The rules for each shade in one, for a module that keeps the exposures.
@@ -614,6 +616,17 @@ spec fn is_nested(exposure: Exposure, defect: MemberId) -> Bool {
       exposure.on_some_route.has(defect) and not exposure.has_way_around
     })
     and (if exposure.has_way_around { exposure.has_clear_route })
+}
+
+// This is slow to prove with the whole bridge in view.
+proof fn nested_sets_give_the_worst(exposure: Exposure) {
+  require every defect: MemberId {
+    if exposure.on_every_route.has(defect) or exposure.needs.has(defect) {
+      exposure.on_some_route.has(defect)
+    }
+  }
+
+  claim is_worst_mark(exposure)
 }
 
 proof fn held_unless_above_a_defect(members: [Member], found: [Exposure], start: MemberId) {
